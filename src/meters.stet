@@ -1,0 +1,35 @@
+// The routes for the building's meters. A room or a row exists as long as a meter is in it.
+import error
+import json { Json }
+import server/http { Request, Response, Staff }
+import server/verbs { Verbs }
+import ./access
+import ./state { database, Meter }
+import ./units { Power }
+import ./zones { Name, Row }
+
+pub fn add_routes(edit router: http.Router<Text>) { router.write("PUT /meters/:meter", put) }
+
+data MeterView is Json { meter: Text, tenant: Text, room: Name, row: Name, normal_kw: Power }
+
+fn view(name: Str, meter: Meter) -> MeterView {
+  Meter { tenant, row, normal_kw } = meter
+  MeterView { meter: name, tenant, room: row.room, row: row.name, normal_kw }
+}
+
+data NewMeter is Json { tenant: Text, room: Name, row: Name, normal_kw: Power }
+
+fn put(caller: Staff<Text>, request: Request, meter: Str, new: NewMeter) -> Response {
+  name = error.check_field(
+    "meter",
+    Name.of(meter),
+    "must be 1 to 40 lower-case letters, digits, hyphens or underscores",
+  )
+  database.write(request, caller, (state, tx) => {
+    access.check_may_hold_meter(tx, new.tenant)
+    row = Row { room: new.room, name: new.row }
+    saved = Meter { tenant: new.tenant, row, normal_kw: new.normal_kw }
+    state.meters.put(name, saved)
+    http.json_of(200, view(name, saved))
+  })
+}
