@@ -3,6 +3,8 @@
 // Each row buys the cheapest blocks that it needs. Then each room counts what its rows have bought,
 // and buys the cheapest of what's left, and then the building does the same. Since zones nest, and
 // part of a block can be bought, no other choice costs less.
+part cheapest
+
 import ./units { Kw, Power, Price }
 import ./zones { Row, Zone }
 
@@ -38,6 +40,11 @@ pub spec fn serves(bids: [Bid], plan: [Power], need: Need) -> Bool {
   }
 }
 
+// What the plan would cost at the prices that were asked.
+pub spec fn cost(bids: [Bid], plan: [Power]) -> Int {
+  range_list(0, bids.size).sum(i => bids[i].price.units * watts_at(plan, i))
+}
+
 // ## Clearing
 
 // Of two bids at the same price, the one that's earlier in `bids` is bought first.
@@ -47,6 +54,13 @@ pub fn clear(needs: [Need], bids: [Bid]) -> Clearing {
 
   // A limit is only missed if all the offers in its zone can't meet it.
   claim every need in needs { serves(result.bids, result.accepted, need) }
+
+  // No other plan that does as well costs less.
+  claim every other: List<Power> {
+    if is_offered(result.bids, other) and every need in needs { serves(result.bids, other, need) } {
+      cost(result.bids, result.accepted) <= cost(result.bids, other)
+    }
+  }
 
   // Nobody's rate is below their accepted offer.
   claim every i, bid in result.bids {
@@ -63,6 +77,9 @@ pub fn clear(needs: [Need], bids: [Bid]) -> Clearing {
   var accepted = List<Power>.filled(bids.size, 0), margins = List<Margin>()
   for done, need in inner_first {
     invariant is_offered(by_price, accepted)
+    invariant margins.size == done
+      and every k, margin in margins { margin.zone == inner_first[k].zone }
+    invariant is_tight(by_price, accepted, inner_first, margins)
     invariant every k in 0..done { serves(by_price, accepted, inner_first[k]) }
     invariant every i, bid in by_price {
       if accepted[i] > 0 {
@@ -77,11 +94,30 @@ pub fn clear(needs: [Need], bids: [Bid]) -> Clearing {
     }
 
     spec earlier = accepted
+    spec earlier_margins = margins
     price = buy_for(need, by_price, edit accepted)
     margins.push(Margin { zone: need.zone, price })
     prove every k in 0..done { serves(by_price, accepted, inner_first[k]) } by {
       more_still_serves(by_price, earlier, accepted, inner_first[k])
     }
+
+    prove every k in 0..done {
+      if has_premium(margins, k) {
+        watts_cut(by_price, accepted, inner_first[k].zone) <= inner_first[k].kw.units
+      }
+    } by {
+      prove has_premium(earlier_margins, k)
+      leaves_dear_zone_alone(by_price, earlier, accepted, margins[k], margins[done])
+    }
+  }
+
+  prove is_inner_first(margins) and follows_prices(by_price, accepted, margins)
+  prove every other: List<Power> {
+    if is_offered(by_price, other) and every need in needs { serves(by_price, other, need) } {
+      cost(by_price, accepted) <= cost(by_price, other)
+    }
+  } by {
+    is_no_dearer(by_price, accepted, other, inner_first, margins)
   }
 
   Clearing { bids: by_price, accepted, margins }
