@@ -4,7 +4,8 @@ import json { Json }
 import server/http { Request, Response, Staff }
 import server/verbs { Verbs }
 import ./access
-import ./state { database, Meter }
+import ./loads { Meter }
+import ./state { database }
 import ./units { Power }
 import ./zones { Name, Row }
 

@@ -1,16 +1,12 @@
 // The stored data, and the rules that every change to it has to pass.
 import server/saved_state { Tx }
 import server/store
-import ./units { Power }
-import ./zones { Row }
+import ./loads { Meter }
 
 // A higher role includes the lower ones.
 pub const tenant_role = 0
 pub const technician_role = 1
 pub const admin_role = 2
-
-// What one tenant draws in one row. `tenant` is their member id.
-pub data Meter { tenant: Text, row: Row, normal_kw: Power }
 
 pub type State {
   pub meters: store.Table<Text, Meter> = store.Table(),  // by name

@@ -1,5 +1,6 @@
 // These tests break each rule in `State.rules` on purpose. The routes never do, so nothing else
 // would notice if a rule were weakened or removed.
+import ./zones { Row }
 
 const meter = Meter { tenant: "ann", row: Row { room: "east", name: "1" }, normal_kw: 100 }
 

@@ -1,0 +1,76 @@
+// How much each zone normally draws, and how much it may draw during a repair.
+import ./units { Kw, Power }
+import ./zones { Row, Zone }
+
+// What one tenant draws in one row. `tenant` is their member id.
+pub data Meter { tenant: Text, row: Row, normal_kw: Power }
+
+pub data Load { zone: Zone, normal_kw: Kw, max_kw: Power? }
+
+// A limit names a zone that has no meter, which is most likely a slip in its name.
+pub data UnknownZone { zone: Zone }
+
+// Returns the load of every zone that has a meter, in the order of their names.
+pub fn survey(meters: [Meter], limits: Map<Zone, Power>) -> List<Load> {
+  claim fails == any zone, _ in limits { not meters.any(meter => zone.has(meter.row)) }
+
+  // No limit is lost, and none is made up.
+  claim if succeeds {
+    every zone, _ in limits { result.any(load => load.zone == zone) }
+  }
+
+  claim if succeeds {
+    every load in result { load.max_kw == limits.get(load.zone) }
+  }
+
+  claim if succeeds {
+    every load in result { load.normal_kw.units == normal_watts(meters, load.zone) }
+  }
+
+  known = zones_of(meters)
+  for zone, _ in limits {
+    if not known.has(zone) { fail UnknownZone { zone } }
+  }
+
+  by_name = known.keys().sorted_by(zone => "{zone}")
+  prove every zone, _ in limits { by_name.has(zone) }
+  by_name.map(zone => Load { zone, normal_kw: normal_in(meters, zone), max_kw: limits.get(zone) })
+}
+
+fn zones_of(meters: [Meter]) -> Set<Zone> {
+  claim every zone: Zone { result.has(zone) == meters.any(meter => zone.has(meter.row)) }
+
+  var found = Set<Zone>()
+  for at, meter in meters {
+    invariant every zone: Zone {
+      found.has(zone) == meters[..at].any(seen => zone.has(seen.row))
+    }
+
+    found.add(:building)
+    found.add(:room(meter.row.room))
+    found.add(:row(meter.row))
+  }
+
+  found
+}
+
+pub spec fn normal_watts(meters: [Meter], zone: Zone) -> Int {
+  meters.sum(meter => if zone.has(meter.row) { meter.normal_kw.units } else { 0 })
+}
+
+fn normal_in(meters: [Meter], zone: Zone) -> Kw {
+  claim result.units == normal_watts(meters, zone)
+
+  var total: Kw = 0
+  for meter in meters {
+    if zone.has(meter.row) { total += meter.normal_kw }
+  }
+
+  total
+}
+
+// How far the zone is over its limit once `cut_kw` has been cut.
+pub fn Load.excess_after(self, cut_kw: Kw) -> Kw {
+  max_kw = @max_kw else return 0
+  max(@normal_kw - cut_kw - max_kw, 0)
+}
