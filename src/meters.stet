@@ -1,7 +1,7 @@
 // The routes for the building's meters. A room or a row exists as long as a meter is in it.
 import error
 import json { Json }
-import server/http { Request, Response, Staff }
+import server/http { Request, Response, SignedIn, Staff }
 import server/verbs { Verbs }
 import ./access
 import ./loads { Meter }
@@ -9,13 +9,27 @@ import ./state { database }
 import ./units { Power }
 import ./zones { Name, Row }
 
-pub fn add_routes(edit router: http.Router<Text>) { router.write("PUT /meters/:meter", put) }
+pub fn add_routes(edit router: http.Router<Text>) {
+  router.read("GET /meters", list)
+  router.write("PUT /meters/:meter", put)
+  router.write("DELETE /meters/:meter", delete)
+}
 
-data MeterView is Json { meter: Text, tenant: Text, room: Name, row: Name, normal_kw: Power }
+pub data MeterView is Json { meter: Text, tenant: Text, room: Name, row: Name, normal_kw: Power }
 
 fn view(name: Str, meter: Meter) -> MeterView {
   Meter { tenant, row, normal_kw } = meter
   MeterView { meter: name, tenant, room: row.room, row: row.name, normal_kw }
+}
+
+pub data MeterList is Json { meters: List<MeterView> }
+
+pub fn list_of(meters: [(Text, Meter)]) -> MeterList {
+  MeterList { meters: meters.map(((name, meter)) => view(name, meter)) }
+}
+
+fn list(caller: SignedIn<Text>, request: Request) -> MeterList {
+  database.read(request, state => list_of(access.meters(state, access.viewer_for(caller))))
 }
 
 data NewMeter is Json { tenant: Text, room: Name, row: Name, normal_kw: Power }
@@ -32,5 +46,13 @@ fn put(caller: Staff<Text>, request: Request, meter: Str, new: NewMeter) -> Resp
     saved = Meter { tenant: new.tenant, row, normal_kw: new.normal_kw }
     state.meters.put(name, saved)
     http.json_of(200, view(name, saved))
+  })
+}
+
+fn delete(caller: Staff<Text>, request: Request, meter: Str) -> Response {
+  database.write(request, caller, (state, _) => {
+    if not state.meters.has(meter) { fail error.not_found() }
+    state.meters.remove(meter)
+    http.empty(204)
   })
 }

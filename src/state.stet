@@ -8,8 +8,14 @@ pub const tenant_role = 0
 pub const technician_role = 1
 pub const admin_role = 2
 
+pub data MeterIndexes { tenant: store.Index<Text> }
+
+pub MeterIndexes is store.Indexes<Text, Meter> {
+  fn add_keys(edit self, _name: Text, meter: Meter) { @tenant.add(meter.tenant) }
+}
+
 pub type State {
-  pub meters: store.Table<Text, Meter> = store.Table(),  // by name
+  pub meters: store.Table<Text, Meter, store.InMemory, MeterIndexes> = store.Table(),  // by name
 }
 
 pub State is store.Tables
