@@ -9,12 +9,14 @@ import server/http
 import server/members
 import server/saved_state
 import ./accounts
+import ./auctions
 import ./meters
 import ./state { admin_role, database, technician_role }
 
 fn add_routes(edit router: http.Router<Text>) {
   accounts.add_routes(edit router)
   meters.add_routes(edit router)
+  auctions.add_routes(edit router)
   router.health("/healthz", () => true)
 }
 
@@ -29,7 +31,7 @@ fn main() {
   port = settings.port("PORT") else 8080
 
   http_config = http.Config {
-    max_body: 65_536,
+    max_body: 262_144,  // This has room for 1,000 limits.
     logged_params: ["id", "meter"],
     staff_role: technician_role,
   }

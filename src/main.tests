@@ -1,6 +1,7 @@
 // These tests run the real server on a simulated network, disk and clock.
-import server/scenarios { anonymous }
-import ./scenes { log_in, put_meter, sign_up }
+import tasks
+import server/scenarios { anonymous, wait }
+import ./scenes { Building, furnish, log_in, open_auction, post_auction, put_meter, sign_up }
 
 with scenarios
 
@@ -59,5 +60,75 @@ test "a new password ends the old sessions" {
     changed = ann.post("/password", `{"old_password":"ann password","new_password":"a better one"}`)
     expect ann.get("/meters").status() == 401
     expect ann.with_login(changed).get("/meters").status() == 200
+  })
+}
+
+// ## Posting
+
+test "tenants see the limits, technicians see the loads too, and strangers see nothing" {
+  with_server(() => {
+    Building { chief, ann, .. } = furnish()
+    auction = open_auction(chief)
+    expect ann.get(auction).json_at("zones.1") == `{"zone":"building/east","max_kw":185.000}`
+    expect chief.get(auction).json_at("zones.1")
+      == `{"zone":"building/east","max_kw":185.000,"normal_kw":200.000,"needed_kw":15.000}`
+    expect ann.get("/auctions").text_at("auctions.0.status") == "open"
+    expect ann.get("{auction}/meters").int_at("meters.size") == 1
+
+    stranger = sign_up("cy").client
+    expect stranger.get(auction).status() == 404
+    expect stranger.get("/auctions").int_at("auctions.size") == 0
+  })
+}
+
+test "an auction with bad times or limits is refused, and the field is named" {
+  with_server(() => {
+    chief = furnish().chief
+    expect post_auction(chief, closes: -1ms).text_at("field") == "closes_at"
+    expect post_auction(chief, starts: 30m).text_at("field") == "starts_at"
+    expect post_auction(chief, ends: 2h).text_at("field") == "ends_at"
+    expect post_auction(chief, ends: 747h).text_at("field") == "ends_at"
+    expect post_auction(chief, []).text_at("field") == "limits"
+    expect post_auction(chief, [("building", 1), ("building", 2)]).text_at("field") == "limits"
+    expect post_auction(chief, [("east", 1)]).text_at("field") == "limits[0].zone"
+    expect post_auction(chief, [("building", 1), ("building/eats", 1)]).text_at("field")
+      == "limits[1].zone"
+    expect chief.get("/auctions").int_at("auctions.size") == 0
+  })
+}
+
+test "auctions may follow one another but not overlap, and are listed newest first" {
+  with_server(() => {
+    (chief, now) = (furnish().chief, Clock.now())
+    first = post_auction(chief, now: now).text_at("id")
+    expect post_auction(chief, starts: 4h, ends: 6h, now: now).text_at("error") == "overlap"
+    expect post_auction(chief, starts: 1h, ends: 9h, now: now).text_at("error") == "overlap"
+    expect post_auction(chief, starts: 5h, ends: 6h, now: now).status() == 201
+    expect post_auction(chief, starts: 1h, ends: 2h, now: now).status() == 201
+
+    next = chief.get("/auctions?limit=2").text_at("next")
+    expect chief.get("/auctions?from={next}").text_at("auctions.0.id") == first
+  })
+}
+
+test "when two technicians post for the same time, only one succeeds" {
+  with_server(() => {
+    chief = furnish().chief
+    statuses = simulate(only: [], () => tasks.map_index(2, _ => post_auction(chief).status()))
+    expect statuses.sorted() == [201, 409]
+  })
+}
+
+test "canceling frees the time, and is refused once the cuts have started" {
+  with_server(() => {
+    chief = furnish().chief
+    first = open_auction(chief)
+    for _ in 0..2 {
+      expect chief.post("{first}/cancel", "").text_at("status") == "canceled"
+    }
+
+    second = open_auction(chief)
+    wait(2h)
+    expect chief.post("{second}/cancel", "").text_at("error") == "started"
   })
 }

@@ -27,3 +27,46 @@ pub fn put_meter(
   body = json.object().put("tenant", tenant).put("room", room).put("row", row)
   by.put("/meters/{name}", body.put("normal_kw", normal_kw).finish())
 }
+
+pub data Building { chief: TestClient, ann: TestClient, bo: TestClient, ann_id: Text, bo_id: Text }
+
+// Each meter normally draws 100 kW. Ann has a1 in east/1, and Bo has b1 in east/2 and b2 in west/1.
+pub fn furnish() -> Building {
+  (chief, ann, bo) = (log_in("chief"), sign_up("ann"), sign_up("bo"))
+  expect put_meter(chief, "a1", ann.id, "east", "1", 100).status() == 200
+  expect put_meter(chief, "b1", bo.id, "east", "2", 100).status() == 200
+  expect put_meter(chief, "b2", bo.id, "west", "1", 100).status() == 200
+  Building { chief, ann: ann.client, bo: bo.client, ann_id: ann.id, bo_id: bo.id }
+}
+
+data Limit is json.Json { zone: Text, max_kw: Int }
+
+// These need 10 kW from east/1, 15 from the east room and 30 from the building.
+pub const nested_limits: List<(Text, Int)> = [
+  ("building/east/1", 90),
+  ("building/east", 185),
+  ("building", 270),
+]
+
+// The times are counted from now.
+pub fn post_auction(
+  by: TestClient,
+  limits: [(Text, Int)] = nested_limits,
+  closes: Duration = 1h,
+  starts: Duration = 2h,
+  ends: Duration = 5h,
+  now: Moment? = none,
+) -> Reply {
+  from = now else Clock.now()
+  body = json.object()
+    .put("title", "Chiller 2")
+    .put("max_price", 50)
+    .put("closes_at", from + closes)
+    .put("starts_at", from + starts)
+    .put("ends_at", from + ends)
+    .put("limits", limits.map(((zone, max_kw)) => Limit { zone, max_kw }))
+  by.post("/auctions", body.finish())
+}
+
+// Returns the new auction's path. It closes in an hour, and its cuts last from hour 2 to hour 5.
+pub fn open_auction(by: TestClient) -> Text { "/auctions/{post_auction(by).text_at("id")}" }

@@ -1,7 +1,8 @@
 // The stored data, and the rules that every change to it has to pass.
 import server/saved_state { Tx }
 import server/store
-import ./loads { Meter }
+import ./loads { Load, Meter }
+import ./terms { Terms }
 
 // A higher role includes the lower ones.
 pub const tenant_role = 0
@@ -14,13 +15,55 @@ pub MeterIndexes is store.Indexes<Text, Meter> {
   fn add_keys(edit self, _name: Text, meter: Meter) { @tenant.add(meter.tenant) }
 }
 
+pub type Status = open | closed | settled | canceled
+pub data Auction { terms: Terms, status: Status }
+
+pub fn Auction.can_be_canceled(self, now: Moment) -> Bool {
+  @status is :open | :closed and now < @terms.starts_at
+}
+
+pub data AuctionIndexes { ends: store.Index<Moment> }
+
+pub AuctionIndexes is store.Indexes<Text, Auction> {
+  fn add_keys(edit self, _id: Text, auction: Auction) {
+    if auction.status is not :canceled { @ends.add(auction.terms.ends_at) }
+  }
+}
+
+// An auction's id and a meter's name.
+pub type MeterKey = (Text, Text)
+
+pub data PostedIndexes { tenant_and_auction: store.Index<(Text, Text)> }
+
+pub PostedIndexes is store.Indexes<MeterKey, Meter> {
+  fn add_keys(edit self, key: MeterKey, meter: Meter) {
+    @tenant_and_auction.add((meter.tenant, key.0))
+  }
+}
+
 pub type State {
   pub meters: store.Table<Text, Meter, store.InMemory, MeterIndexes> = store.Table(),  // by name
+  pub auctions: store.Table<Text, Auction, store.InMemory, AuctionIndexes> = store.Table(),
+  pub loads: store.Table<Text, List<Load>> = store.Table(),  // by auction
+
+  // Each meter as it was when the auction was posted, so that an edit can't change what a tenant
+  // agreed to.
+  pub posted_meters: store.Table<MeterKey, Meter, store.InMemory, PostedIndexes> = store.Table(),
 }
 
 pub State is store.Tables
 
 pub const database = saved_state.Database<State>.new()
+
+pub fn State.loads_of(self, id: Str) -> List<Load> {
+  @loads.get(id) else panic("an auction is posted with its loads")
+}
+
+// Whether an auction other than `id` pays for any of the same time.
+pub fn State.has_overlap(self, id: Str, terms: Terms) -> Bool {
+  ending_later = @auctions.all_by(it => it.ends).after(terms.starts_at).to_list()
+  ending_later.any(((other_id, other)) => other_id != id and other.terms.overlaps(terms))
+}
 
 pub State is saved_state.Stored {
   keeps_members = true
@@ -28,7 +71,8 @@ pub State is saved_state.Stored {
   // This runs after every change, whichever route or job made it. If a rule is broken, nothing is
   // saved.
   fn rules(before: State, after: State, edit tx: Tx) {
-    State { meters } = after  // A new table won't compile until it's listed here.
+    // A new table won't compile until it's listed here.
+    State { meters, auctions, loads, posted_meters } = after
     by_technician = tx.role >= technician_role
 
     tx.guard_rule(
@@ -42,5 +86,35 @@ pub State is saved_state.Stored {
       meters.size() <= 2_000,
       message: "There can be at most 2,000 meters.",
     )
+
+    moves_forward = auctions.all_changes(before.auctions, (_, was, auction) => {
+      is_next_step(was, auction, tx.now, by_technician)
+    })
+
+    tx.guard_rule("an auction keeps its terms, and takes each step in its time", moves_forward)
+
+    stays_apart = auctions.all_changes(before.auctions, (id, was, auction) => {
+      was is not none or (auction is some(posted) and not after.has_overlap(id, posted.terms))
+    })
+
+    tx.guard_rule("no two auctions pay for the same time", stays_apart)
+
+    as_posted = loads.all_changes(before.loads, (id, _, _) => not before.auctions.has(id))
+      and posted_meters.all_changes(
+        before.posted_meters,
+        ((id, _), _, _) => not before.auctions.has(id),
+      )
+    tx.guard_rule("limits and normal use stay as they were posted", as_posted)
+  }
+}
+
+fn is_next_step(before: Auction?, after: Auction?, now: Moment, by_technician: Bool) -> Bool {
+  auction = after else return false
+  was = before else return by_technician and auction.status is :open
+  auction.terms == was.terms and match auction.status {
+    :open => false
+    :closed => was.status is :open and now >= was.terms.closes_at
+    :settled => by_technician and was.status is :closed and now >= was.terms.ends_at
+    :canceled => by_technician and was.status is :open | :closed and now < was.terms.starts_at
   }
 }

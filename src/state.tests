@@ -26,3 +26,58 @@ test "there are at most 2,000 meters" {
   expect technician.may(State {}, state => for i in 0..2_000 { state.meters.put("{i}", meter) })
   expect not technician.may(State {}, state => for i in 0..2_001 { state.meters.put("{i}", meter) })
 }
+
+const standard_terms = Terms {
+  title: "Chiller 2",
+  closes_at: Moment.epoch() + 1h,
+  starts_at: Moment.epoch() + 2h,
+  ends_at: Moment.epoch() + 5h,
+  max_price: none,
+}
+
+const key: MeterKey = ("x", "m")
+
+fn State.set_status(edit self, status: Status) {
+  @auctions.put("x", Auction { terms: standard_terms, status })
+}
+
+// Returns a State with the auction "x", in which Ann has the meter "m".
+fn with_auction(status: Status) -> State {
+  var state = State {}
+  state.set_status(status)
+  state.posted_meters.put(key, meter)
+  state
+}
+
+fn Actor.after(self, at: Duration) -> Actor { Actor { ..self, at } }
+
+test "an auction takes each step in its time" {
+  (from, to, at) = (each(Status.all), each(Status.all), each(0h, 1h, 2h, 5h))
+  is_allowed = technician.after(at).may(with_auction(from), state => state.set_status(to))
+  expect is_allowed == match (from, to) {
+    (:open, :closed) => at >= 1h
+    (:closed, :settled) => at == 5h
+    (:open | :closed, :canceled) => at < 2h
+    else => from == to
+  }
+}
+
+test "an auction isn't edited or removed, and a tenant can't post or cancel one" {
+  edited = Auction { terms: Terms { ..standard_terms, max_price: 1 }, status: :canceled }
+  expect not technician.may(with_auction(:open), state => state.auctions.put("x", edited))
+  expect not technician.may(with_auction(:open), state => state.auctions.remove("x"))
+  expect not ann.may(State {}, state => state.set_status(:open))
+  expect not ann.may(with_auction(:open), state => state.set_status(:canceled))
+}
+
+test "no two auctions pay for the same time" {
+  status = each(Status.all)
+  second = Auction { terms: standard_terms, status: :open }
+  expect technician.may(with_auction(status), state => state.auctions.put("y", second))
+    == (status is :canceled)
+}
+
+test "limits and normal use stay as they were posted" {
+  expect not technician.may(with_auction(:open), state => state.loads.put("x", []))
+  expect not technician.may(with_auction(:open), state => state.posted_meters.remove(key))
+}

@@ -1,0 +1,146 @@
+// The routes that post, show and cancel auctions. There's one auction for each repair.
+import error
+import json { Json }
+import server/http { Created, Reply, Request, Response, SignedIn, Staff }
+import server/verbs { Verbs }
+import ./access { Viewer }
+import ./loads { Load }
+import ./meters { MeterList }
+import ./state { Auction, State, Status, database }
+import ./terms { Terms, Title, longest_repair }
+import ./units { Kw, Power, Price }
+import ./zones { Zone }
+
+pub fn add_routes(edit router: http.Router<Text>) {
+  router.write("POST /auctions", post)
+  router.read("GET /auctions", list)
+  router.read("GET /auctions/:id", show)
+  router.read("GET /auctions/:id/meters", list_meters)
+  router.write("POST /auctions/:id/cancel", cancel)
+}
+
+// ## Showing
+
+data AuctionView is Json {
+  id: Text,
+  title: Text,
+  status: Status,
+  closes_at: Moment,
+  starts_at: Moment,
+  ends_at: Moment,
+  max_price: Price?,
+  zones: List<ZoneView>? = none,  // A list of auctions leaves these out.
+}
+
+data ZoneView { zone: Zone, max_kw: Power?, normal_kw: Kw? = none, needed_kw: Kw? = none }
+
+fn summary(id: Str, auction: Auction) -> AuctionView {
+  Terms { title, closes_at, starts_at, ends_at, max_price } = auction.terms
+  AuctionView { id, title, status: auction.status, closes_at, starts_at, ends_at, max_price }
+}
+
+fn view(state: State, viewer: Viewer, id: Str) -> AuctionView {
+  auction = access.auction(state, viewer, id)
+  zones = state.loads_of(id).map(load => zone_view(viewer, load))
+  AuctionView { ..summary(id, auction), zones }
+}
+
+fn zone_view(viewer: Viewer, load: Load) -> ZoneView {
+  shown = ZoneView { zone: load.zone, max_kw: load.max_kw }
+  if not viewer.sees_totals() { return shown }
+  ZoneView { ..shown, normal_kw: load.normal_kw, needed_kw: load.excess_after(0) }
+}
+
+fn show(caller: SignedIn<Text>, request: Request, id: Str) -> AuctionView {
+  database.read(request, state => view(state, access.viewer_for(caller), id))
+}
+
+type PageSize = Int where 1 <= it <= 200
+data PageWanted is http.Query { from: Text = "", limit: PageSize = 50 }
+data AuctionList is Json { auctions: List<AuctionView>, next: Text? }
+
+fn list(caller: SignedIn<Text>, request: Request, wanted: PageWanted) -> AuctionList {
+  database.read(request, state => {
+    viewer = access.viewer_for(caller)
+    page = state.auctions.all().reversed().page(wanted.from, wanted.limit, (id, auction) => {
+      if viewer.sees_auction(state, id) { some(summary(id, auction)) } else { none }
+    })
+
+    AuctionList { auctions: page.items, next: page.next }
+  })
+}
+
+fn list_meters(caller: SignedIn<Text>, request: Request, id: Str) -> MeterList {
+  database.read(request, state => {
+    meters.list_of(access.posted_meters(state, access.viewer_for(caller), id))
+  })
+}
+
+// ## Posting and canceling
+
+data Limit { zone: Zone, max_kw: Power }
+type Limits = List<Limit> where 1 <= it.size <= 1_000, "must have 1 to 1,000 limits"
+
+data NewAuction is Json {
+  title: Title,
+  closes_at: Moment,
+  starts_at: Moment,
+  ends_at: Moment,
+  max_price: Price?,
+  limits: Limits,
+}
+
+fn NewAuction.terms(self, now: Moment) -> Terms {
+  NewAuction { title, closes_at, starts_at, ends_at, max_price, .. } = self
+  if closes_at <= now { fail bad_field("closes_at", "must be in the future") }
+  if starts_at < closes_at { fail bad_field("starts_at", "can't be before closes_at") }
+  if ends_at <= starts_at or ends_at - starts_at > longest_repair {
+    fail bad_field("ends_at", "must be after starts_at, by at most 31 days")
+  }
+
+  Terms { title, closes_at, starts_at, ends_at, max_price }
+}
+
+fn NewAuction.loads(self, state: State) -> List<Load> {
+  by_zone = Map.of(@limits, limit => (limit.zone, limit.max_kw))
+  if by_zone.size < @limits.size { fail bad_field("limits", "can't name a zone twice") }
+  loads.survey(state.meters.all().values(), by_zone) catch unknown {
+    at = @limits.find_where(limit => limit.zone == unknown.zone) else panic("it's from a limit")
+    fail bad_field("limits[{at}].zone", "has no meter")
+  }
+}
+
+fn bad_field(name: Str, problem: error.Sentence) -> error.Error {
+  error.with_field(error.bad_request(problem), name)
+}
+
+fn post(caller: Staff<Text>, request: Request, new: NewAuction) -> Response {
+  database.write(request, caller, (state, tx) => {
+    id = tx.new_id()
+    terms = new.terms(tx.now)
+    if state.has_overlap(id, terms) {
+      fail error.conflict("Another auction covers some of that time.", code: "overlap")
+    }
+
+    state.auctions.insert(id, Auction { terms, status: :open })
+    state.loads.insert(id, new.loads(state))
+    for (name, meter) in state.meters.all().to_list() {
+      state.posted_meters.insert((id, name), meter)
+    }
+
+    Created(view(state, access.writer_for(tx), id)).respond()
+  })
+}
+
+fn cancel(caller: Staff<Text>, request: Request, id: Str) -> Response {
+  database.write(request, caller, (state, tx) => {
+    viewer = access.writer_for(tx)
+    auction = access.auction(state, viewer, id)
+    if auction.status is not :canceled and not auction.can_be_canceled(tx.now) {
+      fail error.conflict("The cuts have started, so they have to be paid for.", code: "started")
+    }
+
+    state.auctions.put(id, Auction { ..auction, status: :canceled })
+    http.json_of(200, view(state, viewer, id))
+  })
+}
