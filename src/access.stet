@@ -1,21 +1,28 @@
 // Who may see and do what. Handlers don't test a role or an identity themselves.
 import error
 import server/http
+import server/private_rows { Reader }
 import server/saved_state { Tx }
 import ./loads { Meter }
-import ./state { Auction, State, technician_role, tenant_role }
+import ./state { Auction, MeterKey, Offer, State, technician_role, tenant_role }
 
 // Who is asking.
-pub check Viewer { id: Text, is_technician: Bool }
+pub check Viewer { reader: Reader, is_technician: Bool }
 
 pub fn viewer_for(caller: http.SignedIn<Text>) -> Viewer {
-  Viewer { id: caller.id, is_technician: caller.role >= technician_role }
+  claim result.reader.owner == caller.id
+
+  Viewer { reader: private_rows.read_as(caller.id), is_technician: caller.role >= technician_role }
 }
 
 // Who a change is for, which a handler can't set.
 pub fn writer_for(tx: Tx) -> Viewer {
-  Viewer { id: tx.user_id, is_technician: tx.role >= technician_role }
+  claim result.reader.owner == tx.user_id
+
+  Viewer { reader: private_rows.read_as(tx.user_id), is_technician: tx.role >= technician_role }
 }
+
+fn Viewer.id(self) -> Str { @reader.owner }
 
 // A zone's totals would tell a tenant what their neighbors use, and how much they could hold out
 // for.
@@ -23,7 +30,7 @@ pub fn Viewer.sees_totals(self) -> Bool { @is_technician }
 
 // Anyone can sign up, so only those with a meter in an auction learn that cooling will be down.
 pub fn Viewer.sees_auction(self, state: State, id: Str) -> Bool {
-  @is_technician or state.posted_meters.count_by(it => it.tenant_and_auction, (@id, id)) > 0
+  @is_technician or state.posted_meters.count_by(it => it.tenant_and_auction, (@id(), id)) > 0
 }
 
 pub fn auction(state: State, viewer: Viewer, id: Str) -> Auction {
@@ -34,7 +41,7 @@ pub fn auction(state: State, viewer: Viewer, id: Str) -> Auction {
 // A technician sees every meter, and a tenant sees their own.
 pub fn meters(state: State, viewer: Viewer) -> List<(Text, Meter)> {
   if viewer.is_technician { return state.meters.all().to_list() }
-  state.meters.all_with_key(it => it.tenant, viewer.id).to_list()
+  state.meters.all_with_key(it => it.tenant, viewer.id()).to_list()
 }
 
 // The same, of the meters that an auction was posted with.
@@ -43,10 +50,37 @@ pub fn posted_meters(state: State, viewer: Viewer, id: Str) -> List<(Text, Meter
   rows = if viewer.is_technician {
     state.posted_meters.all().under(id).to_list()
   } else {
-    state.posted_meters.all_with_key(it => it.tenant_and_auction, (viewer.id, id)).to_list()
+    state.posted_meters.all_with_key(it => it.tenant_and_auction, (viewer.id(), id)).to_list()
   }
 
   rows.map((((_, name), meter)) => (name, meter))
+}
+
+// A tenant who has since given the meter up can no longer cut anything there.
+pub fn meter_to_offer(state: State, viewer: Viewer, id: Str, name: Str) -> Meter {
+  posted = error.found(state.posted_meters.get((id, name)))
+  if posted.tenant != viewer.id() or not holds_meter(state, viewer.id(), name) {
+    fail error.not_found()
+  }
+
+  posted
+}
+
+pub fn holds_meter(state: State, member_id: Str, name: Str) -> Bool {
+  state.meters.get(name) is some(meter) and meter.tenant == member_id
+}
+
+// Technicians can't read an offer either, even after closing.
+pub fn own_offer(state: State, viewer: Viewer, key: MeterKey) -> Offer? {
+  claim if result is not none { state.offers.get(key)?.owner == viewer.reader.owner }
+
+  sealed = try state.offers.get(key)
+  sealed.read(viewer.reader)
+}
+
+pub fn own_offers(state: State, viewer: Viewer, id: Str) -> List<(Text, Offer)> {
+  posted_meters(state, viewer, id)
+    .filter_map(((name, _)) => { some((name, try own_offer(state, viewer, (id, name)))) })
 }
 
 // Technicians enter normal use and readings, so one who held a meter could set their own pay.

@@ -1,7 +1,8 @@
 // These tests run the real server on a simulated network, disk and clock.
 import tasks
 import server/scenarios { anonymous, wait }
-import ./scenes { Building, furnish, log_in, open_auction, post_auction, put_meter, sign_up }
+import server/two_worlds
+import ./scenes { Building, furnish, log_in, offer, open_auction, post_auction, put_meter, sign_up }
 
 with scenarios
 
@@ -130,5 +131,67 @@ test "canceling frees the time, and is refused once the cuts have started" {
     second = open_auction(chief)
     wait(2h)
     expect chief.post("{second}/cancel", "").text_at("error") == "started"
+  })
+}
+
+// ## Offering
+
+test "a tenant replaces and withdraws an offer until closing" {
+  with_server(() => {
+    Building { chief, ann, .. } = furnish()
+    auction = open_auction(chief)
+    expect offer(ann, auction, "a1", [(5, 1)]).status() == 200
+    expect ann.delete("{auction}/offers/a1").status() == 204
+    expect ann.get("{auction}/offers").int_at("offers.size") == 0
+    expect offer(ann, auction, "a1", [(60, 0), (40, 50)]).status() == 200
+    expect offer(ann, auction, "a1", [(2.5, 0.75)]).status() == 200
+
+    wait(1h)
+    expect offer(ann, auction, "a1", [(5, 1)]).text_at("error") == "not_open"
+    expect ann.delete("{auction}/offers/a1").text_at("error") == "not_open"
+    expect ann.get("{auction}/offers").json_at("offers")
+      == `[{"meter":"a1","blocks":[{"kw":2.500,"price":0.75}]}]`
+  })
+}
+
+test "blocks have to rise in price, and stay within the price cap and normal use" {
+  with_server(() => {
+    Building { chief, ann, .. } = furnish()
+    auction = open_auction(chief)
+    expect offer(ann, auction, "a1", [(5, 2), (5, 2)]).text_at("error") == "prices_not_rising"
+    expect offer(ann, auction, "a1", [(5, 50.01)]).text_at("error") == "over_max_price"
+    expect offer(ann, auction, "a1", [(60, 1), (40.001, 2)]).text_at("error") == "over_normal_use"
+    expect offer(ann, auction, "a1", []).status() == 400
+    expect offer(ann, auction, "a1", [(0, 1)]).status() == 400
+    expect offer(ann, auction, "a1", [(1, -1)]).status() == 400
+    expect ann.put("{auction}/offers/a1", `{"blocks":[{"kw":1,"price":0.005}]}`).status() == 400
+  })
+}
+
+test "offering takes a meter that was yours at posting, and still is" {
+  with_server(() => {
+    Building { chief, ann, bo, bo_id, .. } = furnish()
+    auction = open_auction(chief)
+    for other in [bo, chief] { expect offer(other, auction, "a1", [(5, 1)]).status() == 404 }
+    expect put_meter(chief, "a1", bo_id, "east", "1", 100).status() == 200
+    for tenant in [ann, bo] {
+      expect offer(tenant, auction, "a1", [(5, 1)]).status() == 404
+    }
+  })
+}
+
+// This runs in two worlds, and Ann makes her offer in only one. Then the others try every route,
+// and the test fails if they're sent anything different.
+test "before closing, not even a technician can tell that Ann has made an offer" {
+  set_time_limit(5m)
+  two_worlds.run(with_server, worlds => {
+    Building { chief, ann, bo, .. } = furnish()
+    auction = open_auction(chief)
+    expect offer(bo, auction, "b1", [(5, 2)]).status() == 200
+    _ = worlds.secretly(
+      owner: ann,
+      outsiders: [bo, chief, anonymous()],
+      () => offer(ann, auction, "a1", [(5, 1)]),
+    )
   })
 }

@@ -1,7 +1,7 @@
 // Helpers for tests that run the real server on a simulated network, disk and clock.
 import json
 import server/scenarios { Reply, TestClient, anonymous, as_user }
-import ./units { Kw }
+import ./units { Kw, Money }
 
 pub const admin_settings: List<Text> = ["ADMIN_NAME=chief", "ADMIN_PASSWORD=chief password"]
 
@@ -70,3 +70,10 @@ pub fn post_auction(
 
 // Returns the new auction's path. It closes in an hour, and its cuts last from hour 2 to hour 5.
 pub fn open_auction(by: TestClient) -> Text { "/auctions/{post_auction(by).text_at("id")}" }
+
+data Block is json.Json { kw: Kw, price: Money }
+
+pub fn offer(by: TestClient, auction: Str, meter: Str, blocks: [(Kw, Money)]) -> Reply {
+  body = json.object().put("blocks", blocks.map(((kw, price)) => Block { kw, price }))
+  by.put("{auction}/offers/{meter}", body.finish())
+}

@@ -1,8 +1,9 @@
 // The stored data, and the rules that every change to it has to pass.
+import server/private_rows { Private }
 import server/saved_state { Tx }
 import server/store
 import ./loads { Load, Meter }
-import ./terms { Terms }
+import ./terms { Blocks, Terms }
 
 // A higher role includes the lower ones.
 pub const tenant_role = 0
@@ -41,6 +42,9 @@ pub PostedIndexes is store.Indexes<MeterKey, Meter> {
   }
 }
 
+// `arrival` sorts offers by when they were last changed, which breaks ties.
+pub data Offer { blocks: Blocks, arrival: Text }
+
 pub type State {
   pub meters: store.Table<Text, Meter, store.InMemory, MeterIndexes> = store.Table(),  // by name
   pub auctions: store.Table<Text, Auction, store.InMemory, AuctionIndexes> = store.Table(),
@@ -49,6 +53,7 @@ pub type State {
   // Each meter as it was when the auction was posted, so that an edit can't change what a tenant
   // agreed to.
   pub posted_meters: store.Table<MeterKey, Meter, store.InMemory, PostedIndexes> = store.Table(),
+  pub offers: store.Table<MeterKey, Private<Offer>> = store.Table(),
 }
 
 pub State is store.Tables
@@ -72,7 +77,7 @@ pub State is saved_state.Stored {
   // saved.
   fn rules(before: State, after: State, edit tx: Tx) {
     // A new table won't compile until it's listed here.
-    State { meters, auctions, loads, posted_meters } = after
+    State { meters, auctions, loads, posted_meters, offers } = after
     by_technician = tx.role >= technician_role
 
     tx.guard_rule(
@@ -105,6 +110,20 @@ pub State is saved_state.Stored {
         ((id, _), _, _) => not before.auctions.has(id),
       )
     tx.guard_rule("limits and normal use stay as they were posted", as_posted)
+
+    own_offers = offers.all_changes(before.offers, (key, _, offer) => {
+      posted_meters.get(key)?.tenant == tx.user_id and (offer is none or offer?.owner == tx.user_id)
+    })
+
+    tx.guard_rule("only a meter's tenant changes its offer", own_offers)
+
+    in_time = offers.all_changes(before.offers, ((id, _), _, _) => {
+      auctions.get(id) is some(auction)
+        and auction.status is :open
+        and tx.now < auction.terms.closes_at
+    })
+
+    tx.guard_rule("no offer changes after closing", in_time)
   }
 }
 

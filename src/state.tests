@@ -1,5 +1,6 @@
 // These tests break each rule in `State.rules` on purpose. The routes never do, so nothing else
 // would notice if a rule were weakened or removed.
+import ./terms { Block }
 import ./zones { Row }
 
 const meter = Meter { tenant: "ann", row: Row { room: "east", name: "1" }, normal_kw: 100 }
@@ -80,4 +81,24 @@ test "no two auctions pay for the same time" {
 test "limits and normal use stay as they were posted" {
   expect not technician.may(with_auction(:open), state => state.loads.put("x", []))
   expect not technician.may(with_auction(:open), state => state.posted_meters.remove(key))
+}
+
+fn State.add_offer(edit self, owner: Str) {
+  @offers.put(key, Private(owner, Offer { blocks: [Block { kw: 1, price: 1 }], arrival: "1" }))
+}
+
+test "only a meter's tenant changes its offer" {
+  expect ann.may(with_auction(:open), state => state.add_offer("ann"))
+  expect not ann.may(with_auction(:open), state => state.add_offer("tech"))
+  expect not technician.may(with_auction(:open), state => state.add_offer("tech"))
+
+  var offered = with_auction(:open)
+  offered.add_offer("ann")
+  expect not technician.may(offered, state => state.offers.remove(key))
+}
+
+test "no offer changes after closing" {
+  expect ann.after(1h - 1ms).may(with_auction(:open), state => state.add_offer("ann"))
+  expect not ann.after(1h).may(with_auction(:open), state => state.add_offer("ann"))
+  expect not ann.may(with_auction(:closed), state => state.add_offer("ann"))
 }

@@ -1,5 +1,5 @@
-// What technicians announce when they post an auction.
-import ./units { Price }
+// What technicians announce when they post an auction, and which offers that allows.
+import ./units { Power, Price }
 
 pub type Title = Text
   where not it.is_blank() and it.char_count() <= 200, "must have 1 to 200 characters"
@@ -17,4 +17,26 @@ pub data Terms {
 
 pub fn Terms.overlaps(self, other: Terms) -> Bool {
   @starts_at < other.ends_at and other.starts_at < @ends_at
+}
+
+// An offer to cut up to `kw` more than the blocks before it do.
+pub data Block { kw: Power, price: Price } where kw > 0, "must offer more than 0 kW"
+
+pub type Blocks = List<Block> where 1 <= it.size <= 10, "must have 1 to 10 blocks"
+
+pub table Refusal   | problem: Literal {
+  prices_not_rising | "must each cost more than the one before"
+  over_max_price    | "can't cost more than the auction's max_price"
+  over_normal_use   | "can't add up to more than the meter's normal_kw"
+}
+
+// Returns why these blocks can't be offered at a meter that normally draws `normal_kw`.
+pub fn Terms.refusal(self, blocks: [Block], normal_kw: Power) -> Refusal? {
+  if any i in 1..blocks.size { blocks[i].price <= blocks[i - 1].price } {
+    return :prices_not_rising
+  }
+
+  if @max_price is some(most) and blocks.any(block => block.price > most) { return :over_max_price }
+  if blocks.sum(block => block.kw) > normal_kw { return :over_normal_use }
+  none
 }
