@@ -4,6 +4,7 @@ import json { Json }
 import server/http { Created, Reply, Request, Response, SignedIn, Staff }
 import server/verbs { Verbs }
 import ./access { Viewer }
+import ./awards { Outcome }
 import ./loads { Load }
 import ./meters { MeterList }
 import ./state { Auction, State, Status, database }
@@ -29,10 +30,23 @@ data AuctionView is Json {
   starts_at: Moment,
   ends_at: Moment,
   max_price: Price?,
-  zones: List<ZoneView>? = none,  // A list of auctions leaves these out.
+
+  // A list of auctions leaves these out.
+  unmet_limits: List<UnmetLimit>? = none,
+  zones: List<ZoneView>? = none,
 }
 
-data ZoneView { zone: Zone, max_kw: Power?, normal_kw: Kw? = none, needed_kw: Kw? = none }
+data ZoneView {
+  zone: Zone,
+  max_kw: Power?,
+  price: Price?,
+  missing_kw: Kw?,
+  normal_kw: Kw? = none,
+  needed_kw: Kw? = none,
+  cut_kw: Kw? = none,
+}
+
+data UnmetLimit { zone: Zone, missing_kw: Kw }
 
 fn summary(id: Str, auction: Auction) -> AuctionView {
   Terms { title, closes_at, starts_at, ends_at, max_price } = auction.terms
@@ -41,14 +55,40 @@ fn summary(id: Str, auction: Auction) -> AuctionView {
 
 fn view(state: State, viewer: Viewer, id: Str) -> AuctionView {
   auction = access.auction(state, viewer, id)
-  zones = state.loads_of(id).map(load => zone_view(viewer, load))
-  AuctionView { ..summary(id, auction), zones }
+  outcomes = state.outcomes.get(id)
+  var zones = List<ZoneView>()
+  for at, load in state.loads_of(id) {
+    zones.push(zone_view(viewer, load, outcomes.map(all => all[at])))
+  }
+
+  AuctionView {
+    ..summary(id, auction),
+    unmet_limits: outcomes.map(all => unmet_limits(all)),
+    zones,
+  }
 }
 
-fn zone_view(viewer: Viewer, load: Load) -> ZoneView {
-  shown = ZoneView { zone: load.zone, max_kw: load.max_kw }
+fn zone_view(viewer: Viewer, load: Load, outcome: Outcome?) -> ZoneView {
+  shown = ZoneView {
+    zone: load.zone,
+    max_kw: load.max_kw,
+    price: outcome?.price,
+    missing_kw: outcome?.missing_kw,
+  }
+
   if not viewer.sees_totals() { return shown }
-  ZoneView { ..shown, normal_kw: load.normal_kw, needed_kw: load.excess_after(0) }
+  ZoneView {
+    ..shown,
+    normal_kw: load.normal_kw,
+    needed_kw: load.excess_after(0),
+    cut_kw: outcome?.cut_kw,
+  }
+}
+
+fn unmet_limits(outcomes: [Outcome]) -> List<UnmetLimit> {
+  outcomes
+    .filter(it => it.missing_kw > 0)
+    .map(it => UnmetLimit { zone: it.zone, missing_kw: it.missing_kw })
 }
 
 fn show(caller: SignedIn<Text>, request: Request, id: Str) -> AuctionView {

@@ -12,19 +12,23 @@ import server/saved_state
 import ./access
 import ./accounts
 import ./auctions
+import ./closing
 import ./meters
 import ./offers
+import ./settling
 import ./state { admin_role, database, technician_role }
 
-// A saved offer can only be read for the tenant who made it. That takes this claim and those in
-// access.stet.
-claim never uses private_rows.read_as except [access.viewer_for, access.writer_for]
+// A saved offer can only be read for the tenant who made it, and to close its auction. That takes
+// this claim and those in access.stet.
+claim never uses private_rows.read_as except [access.viewer_for, access.writer_for, closing.close]
 
 fn add_routes(edit router: http.Router<Text>) {
   accounts.add_routes(edit router)
   meters.add_routes(edit router)
   auctions.add_routes(edit router)
   offers.add_routes(edit router)
+  settling.add_routes(edit router)
+  closing.add_job(edit router)
   router.health("/healthz", () => true)
 }
 

@@ -1,8 +1,10 @@
 // These tests run the real server on a simulated network, disk and clock.
 import tasks
-import server/scenarios { anonymous, wait }
+import server/scenarios { anonymous, kill, start, wait }
 import server/two_worlds
-import ./scenes { Building, furnish, log_in, offer, open_auction, post_auction, put_meter, sign_up }
+import ./scenes {
+  Building, award_lines, furnish, log_in, offer, open_auction, post_auction, put_meter, sign_up,
+}
 
 with scenarios
 
@@ -193,5 +195,109 @@ test "before closing, not even a technician can tell that Ann has made an offer"
       outsiders: [bo, chief, anonymous()],
       () => offer(ann, auction, "a1", [(5, 1)]),
     )
+  })
+}
+
+// ## Closing
+
+const usual_awards: List<Text> = ["a1 10.000 9.00", "b1 5.000 2.00", "b2 15.000 1.00"]
+
+test "closing awards the cheapest cuts that meet the nested limits, and prices each zone" {
+  with_server(() => {
+    site = furnish()
+    auction = site.auction_with_offers()
+    wait(59m)
+    expect award_lines(site.chief, auction).is_empty()
+    wait(1m)
+    expect award_lines(site.chief, auction) == usual_awards
+    expect award_lines(site.ann, auction) == ["a1 10.000 9.00"]
+
+    closed = site.ann.get(auction)
+    expect closed.text_at("status") == "closed" and closed.json_at("unmet_limits") == "[]"
+    expect List.filled_by(6, i => closed.json_at("zones.{i}.price"))
+      == ["1.00", "2.00", "9.00", "2.00", "1.00", "1.00"]
+    expect not closed.contains("cut_kw")
+    expect site.chief.get(auction).json_at("zones.0.cut_kw") == "30.000"
+  })
+}
+
+test "each limit that can't be met is named, with the kilowatts that are missing" {
+  with_server(() => {
+    Building { chief, ann, bo, .. } = furnish()
+    auction = open_auction(chief)
+    expect offer(ann, auction, "a1", [(7.25, 3)]).status() == 200
+    expect offer(bo, auction, "b2", [(100, 1)]).status() == 200
+    wait(1h)
+    expect chief.get(auction).json_at("unmet_limits")
+      == `[{"zone":"building/east","missing_kw":7.750},{"zone":"building/east/1","missing_kw":2.750}]`
+    expect award_lines(chief, auction) == ["a1 7.250 3.00", "b2 22.750 1.00"]
+  })
+}
+
+test "a tie goes to the earlier offer, which keeps its place unless it's changed" {
+  with_server(() => {
+    Building { chief, ann, bo, .. } = furnish()
+    auction = "/auctions/{post_auction(chief, [("building", 290)]).text_at("id")}"
+    is_changed = each(false, true)
+    expect offer(bo, auction, "b1", [(10, 3)]).status() == 200
+    expect offer(ann, auction, "a1", [(10, 3)]).status() == 200
+    expect offer(bo, auction, "b1", [(if is_changed { 11 } else { 10 }, 3)]).status() == 200
+    wait(1h)
+    expect award_lines(chief, auction, ["meter"]) == [if is_changed { "a1" } else { "b1" }]
+  })
+}
+
+test "an offer outlasts an edit to its meter, but lapses if the tenant gives the meter up" {
+  with_server(() => {
+    site = furnish()
+    auction = site.auction_with_offers()
+    expect put_meter(site.chief, "a1", site.ann_id, "east", "1", 3).status() == 200
+    expect site.chief.delete("/meters/b2").status() == 204
+    wait(1h)
+    expect award_lines(site.chief, auction, ["meter", "max_kw"]) == ["a1 90.000", "b1 80.000"]
+  })
+}
+
+test "a canceled auction has no awards, whether or not it had closed" {
+  with_server(() => {
+    site = furnish()
+    auction = site.auction_with_offers()
+    wait(each(30m, 90m))
+    expect site.chief.post("{auction}/cancel", "").status() == 200
+    expect offer(site.ann, auction, "a1", [(5, 1)]).text_at("error") == "not_open"
+    wait(1h)
+    expect site.ann.get("{auction}/awards").body == `{"status":"canceled","awards":[]}`
+  })
+}
+
+test "an auction whose time came while the server was down closes when it starts" {
+  with_server(() => {
+    site = furnish()
+    auction = site.auction_with_offers()
+    kill()
+    wait(90m)
+    start([])
+    expect offer(site.ann, auction, "a1", [(5, 1)]).text_at("error") == "not_open"
+    wait(1s)
+    expect award_lines(site.chief, auction) == usual_awards
+  })
+}
+
+test "an offer that races with closing counts if it was acknowledged, and only then" {
+  with_server(() => {
+    Building { chief, ann, bo, .. } = furnish()
+    now = Clock.now()
+    auction = "/auctions/{post_auction(chief, closes: 1s, now: now).text_at("id")}"
+    wait(now + 1s - each(0ms, 5ms, 10ms, 20ms) - Clock.now())
+    (tenants, names) = ([ann, bo, bo], ["a1", "b1", "b2"])
+    statuses = simulate(only: [], () => {
+      tasks.map_index(3, i => offer(tenants[i], auction, names[i], [(1, 1)]).status())
+    })
+
+    wait(1s)
+    winners = award_lines(chief, auction, ["meter"])
+    for i, name in names {
+      expect statuses[i] == if winners.has(name) { 200 } else { 409 }
+    }
   })
 }

@@ -77,3 +77,24 @@ pub fn offer(by: TestClient, auction: Str, meter: Str, blocks: [(Kw, Money)]) ->
   body = json.object().put("blocks", blocks.map(((kw, price)) => Block { kw, price }))
   by.put("{auction}/offers/{meter}", body.finish())
 }
+
+// At closing, a1 gets 10 kW at 9.00, b1 gets 5 kW at 2.00, and b2 gets 15 kW at 1.00.
+pub fn Building.auction_with_offers(self) -> Text {
+  auction = open_auction(@chief)
+  expect offer(@ann, auction, "a1", [(4, 0.5), (20, 9)]).status() == 200
+  expect offer(@bo, auction, "b1", [(50, 2)]).status() == 200
+  expect offer(@bo, auction, "b2", [(50, 1)]).status() == 200
+  auction
+}
+
+// Returns a line for each award that the client can see, with those of its fields.
+pub fn award_lines(
+  by: TestClient,
+  auction: Str,
+  fields: [Text] = ["meter", "cut_kw", "rate"],
+) -> List<Text> {
+  reply = by.get("{auction}/awards")
+  List.filled_by(reply.int_at("awards.size"), i => {
+    fields.map(field => reply.json_at("awards.{i}.{field}").replace(`"`, "")).join(" ")
+  })
+}

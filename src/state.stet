@@ -2,6 +2,7 @@
 import server/private_rows { Private }
 import server/saved_state { Tx }
 import server/store
+import ./awards { Award, Outcome }
 import ./loads { Load, Meter }
 import ./terms { Blocks, Terms }
 
@@ -23,10 +24,11 @@ pub fn Auction.can_be_canceled(self, now: Moment) -> Bool {
   @status is :open | :closed and now < @terms.starts_at
 }
 
-pub data AuctionIndexes { ends: store.Index<Moment> }
+pub data AuctionIndexes { closes: store.Due, ends: store.Index<Moment> }
 
 pub AuctionIndexes is store.Indexes<Text, Auction> {
   fn add_keys(edit self, _id: Text, auction: Auction) {
+    if auction.status is :open { @closes.add(auction.terms.closes_at) }
     if auction.status is not :canceled { @ends.add(auction.terms.ends_at) }
   }
 }
@@ -54,6 +56,8 @@ pub type State {
   // agreed to.
   pub posted_meters: store.Table<MeterKey, Meter, store.InMemory, PostedIndexes> = store.Table(),
   pub offers: store.Table<MeterKey, Private<Offer>> = store.Table(),
+  pub awards: store.Table<MeterKey, Award> = store.Table(),
+  pub outcomes: store.Table<Text, List<Outcome>> = store.Table(),  // by auction, one for each load
 }
 
 pub State is store.Tables
@@ -62,6 +66,10 @@ pub const database = saved_state.Database<State>.new()
 
 pub fn State.loads_of(self, id: Str) -> List<Load> {
   @loads.get(id) else panic("an auction is posted with its loads")
+}
+
+pub fn State.posted_meter(self, key: MeterKey) -> Meter {
+  @posted_meters.get(key) else panic("only a posted meter has an offer or an award")
 }
 
 // Whether an auction other than `id` pays for any of the same time.
@@ -77,7 +85,7 @@ pub State is saved_state.Stored {
   // saved.
   fn rules(before: State, after: State, edit tx: Tx) {
     // A new table won't compile until it's listed here.
-    State { meters, auctions, loads, posted_meters, offers } = after
+    State { meters, auctions, loads, posted_meters, offers, awards, outcomes } = after
     by_technician = tx.role >= technician_role
 
     tx.guard_rule(
@@ -124,6 +132,12 @@ pub State is saved_state.Stored {
     })
 
     tx.guard_rule("no offer changes after closing", in_time)
+
+    at_closing = outcomes.all_changes(
+      before.outcomes,
+      (id, _, _) => becomes(before, after, id, :closed),
+    ) and awards.all_changes(before.awards, ((id, _), _, _) => becomes(before, after, id, :closed))
+    tx.guard_rule("prices and awards are set once, at closing", at_closing)
   }
 }
 
@@ -136,4 +150,8 @@ fn is_next_step(before: Auction?, after: Auction?, now: Moment, by_technician: B
     :settled => by_technician and was.status is :closed and now >= was.terms.ends_at
     :canceled => by_technician and was.status is :open | :closed and now < was.terms.starts_at
   }
+}
+
+fn becomes(before: State, after: State, id: Str, status: Status) -> Bool {
+  before.auctions.get(id)?.status != status and after.auctions.get(id)?.status == status
 }

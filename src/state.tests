@@ -102,3 +102,17 @@ test "no offer changes after closing" {
   expect not ann.after(1h).may(with_auction(:open), state => state.add_offer("ann"))
   expect not ann.may(with_auction(:closed), state => state.add_offer("ann"))
 }
+
+test "prices and awards are set once, at closing" {
+  (status, sets_award) = (each(Status.open, Status.closed), each(true, false))
+  is_allowed = technician.after(1h).may(with_auction(status), state => {
+    state.set_status(:closed)
+    if sets_award {
+      state.awards.put(key, Award { kw: 1, rate: 1 })
+    } else {
+      state.outcomes.put("x", [])
+    }
+  })
+
+  expect is_allowed == (status is :open)
+}
