@@ -56,6 +56,12 @@ pub fn posted_meters(state: State, viewer: Viewer, id: Str) -> List<(Text, Meter
   rows.map((((_, name), meter)) => (name, meter))
 }
 
+pub fn posted_meter(state: State, viewer: Viewer, key: MeterKey) -> Meter {
+  meter = error.found(state.posted_meters.get(key))
+  if not viewer.is_technician and meter.tenant != viewer.id() { fail error.not_found() }
+  meter
+}
+
 // A tenant who has since given the meter up can no longer cut anything there.
 pub fn meter_to_offer(state: State, viewer: Viewer, id: Str, name: Str) -> Meter {
   posted = error.found(state.posted_meters.get((id, name)))

@@ -30,7 +30,7 @@ fn unseal(state: State, id: Str) -> List<Bid> {
     if not access.holds_meter(state, sealed.owner, meter) { continue }
     reader = private_rows.read_as(sealed.owner)
     offer = sealed.read(reader) else panic("its owner can read it")
-    row = state.posted_meter((id, meter)).row
+    row = state.posted_meters.get((id, meter))?.row else panic("only a posted meter has an offer")
     offers.push(
       (
         offer.arrival,

@@ -3,7 +3,8 @@ import tasks
 import server/scenarios { anonymous, kill, start, wait }
 import server/two_worlds
 import ./scenes {
-  Building, award_lines, furnish, log_in, offer, open_auction, post_auction, put_meter, sign_up,
+  Building, award_lines, furnish, log_in, offer, open_auction, post_auction, put_meter,
+  put_readings, sign_up,
 }
 
 with scenarios
@@ -299,5 +300,65 @@ test "an offer that races with closing counts if it was acknowledged, and only t
     for i, name in names {
       expect statuses[i] == if winners.has(name) { 200 } else { 409 }
     }
+  })
+}
+
+// ## Settling
+
+test "readings are compared with normal use, to give each tenant their payments and shortfalls" {
+  with_server(() => {
+    site = furnish()
+    (chief, auction) = (site.chief, site.auction_with_offers())
+    wait(5h)
+
+    // This comes too late to count.
+    expect put_meter(chief, "a1", site.bo_id, "west", "9", 1).status() == 200
+    expect put_readings(chief, auction, "a1", [90, 80, 96]).status() == 204
+    expect put_readings(chief, auction, "b1", [95]).status() == 204
+    expect put_readings(chief, auction, "b2", [104]).status() == 204
+    expect chief.post("{auction}/settle", "").json_at("total_amount") == "246.00"
+
+    expect award_lines(chief, auction, ["meter", "payment.shortfall_kw", "payment.amount"])
+      == ["a1 2.000 216.00", "b1 0.000 30.00", "b2 15.000 0.00"]
+    expect site.ann.get("{auction}/awards").json_at("total_amount") == "216.00"
+    expect site.bo.get("{auction}/awards").json_at("total_amount") == "30.00"
+    expect site.ann.get("{auction}/readings/a1").json_at("kw") == "[90.000,80.000,96.000]"
+    expect site.bo.get("{auction}/readings/a1").status() == 404
+    expect chief.get("{auction}/offers").int_at("offers.size") == 0
+  })
+}
+
+test "readings wait for the repair to end, and can be corrected until it's settled, once" {
+  with_server(() => {
+    Building { chief, ann, .. } = furnish()
+    auction = open_auction(chief)
+    expect offer(ann, auction, "a1", [(10, 1)]).status() == 200
+    expect put_readings(chief, auction, "a1", [90]).text_at("error") == "open"
+    wait(4h)
+    expect put_readings(chief, auction, "a1", [90]).text_at("error") == "not_ended"
+    wait(1h)
+    expect chief.post("{auction}/settle", "").text_at("error") == "readings_missing"
+    expect put_readings(chief, auction, "b1", [90]).text_at("error") == "no_award"
+    expect put_readings(chief, auction, "a1", []).status() == 400
+    expect put_readings(ann, auction, "a1", [90]).status() == 403
+
+    expect put_readings(chief, auction, "a1", [99]).status() == 204
+    expect award_lines(ann, auction, ["provisional_payment.amount"]) == ["3.00"]
+    expect put_readings(chief, auction, "a1", [90]).status() == 204
+
+    statuses =
+      simulate(only: [], () => tasks.map_index(2, _ => chief.post("{auction}/settle", "").status()))
+    expect statuses.sorted() == [200, 409]
+    expect put_readings(chief, auction, "a1", [99]).text_at("error") == "settled"
+    expect award_lines(ann, auction, ["payment.amount"]) == ["30.00"]
+  })
+}
+
+test "a former tenant can't become a technician and enter their own readings" {
+  with_server(() => {
+    site = furnish()
+    _ = site.auction_with_offers()
+    expect site.chief.delete("/meters/a1").status() == 204
+    expect site.chief.put("/technicians/{site.ann_id}", "").status() == 409
   })
 }

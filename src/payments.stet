@@ -1,4 +1,5 @@
 // Compares a meter's readings with its normal use, to work out its payment and its shortfall.
+import json { Json }
 import ./awards { Award }
 import ./terms { longest_repair }
 import ./units { Kw, Money, Power }
@@ -8,6 +9,7 @@ pub type Readings = List<Power> where 1 <= it.size <= 3_000, "must have 1 to 3,0
 
 // The kilowatts are averages over the repair.
 pub data Payment { delivered_kw: Power, shortfall_kw: Power, amount: Money }
+pub Payment is Json
 
 const watt_micros_per_kwh = 1_000 * 3_600_000_000
 

@@ -98,3 +98,7 @@ pub fn award_lines(
     fields.map(field => reply.json_at("awards.{i}.{field}").replace(`"`, "")).join(" ")
   })
 }
+
+pub fn put_readings(by: TestClient, auction: Str, meter: Str, kw: List<Kw>) -> Reply {
+  by.put("{auction}/readings/{meter}", json.object().put("kw", kw).finish())
+}

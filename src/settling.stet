@@ -1,26 +1,44 @@
 // The routes for what follows closing: awards, readings and payments.
+import error
 import json { Json }
-import server/http { Request, SignedIn }
+import server/http { Request, Response, SignedIn, Staff }
 import server/verbs { Verbs }
 import ./access { Viewer }
-import ./state { State, Status, database }
-import ./units { Kw, Power, Price }
+import ./payments { Payment, Readings }
+import ./state { Auction, State, Status, database }
+import ./units { Kw, Money, Power, Price }
 import ./zones { Zone }
 
 pub fn add_routes(edit router: http.Router<Text>) {
   router.read("GET /auctions/:id/awards", list_awards)
+  router.read("GET /auctions/:id/readings/:meter", show_readings)
+  router.write("PUT /auctions/:id/readings/:meter", put_readings)
+  router.write("POST /auctions/:id/settle", settle)
 }
 
-// `max_kw` is the most that the meter may draw during the repair.
-data AwardView { meter: Text, tenant: Text, zone: Zone, cut_kw: Power, max_kw: Kw, rate: Price }
+// ## Awards
 
-data Statement is Json { status: Status, awards: List<AwardView> }
+data AwardView {
+  meter: Text,
+  tenant: Text,
+  zone: Zone,
+  cut_kw: Power,
+  max_kw: Kw,  // the most that the meter may draw during the repair
+  rate: Price,
+
+  // These are two fields so that a billing system can't pay a figure that may yet be corrected.
+  provisional_payment: Payment?,
+  payment: Payment?,
+}
+
+data Statement is Json { status: Status, awards: List<AwardView>, total_amount: Money? = none }
 
 fn statement(state: State, viewer: Viewer, id: Str) -> Statement {
   status = access.auction(state, viewer, id).status
   if status is :canceled { return Statement { status, awards: [] } }
   awards = access.posted_meters(state, viewer, id).filter_map(((name, meter)) => {
     award = try state.awards.get((id, name))
+    payment = state.payments.get((id, name))
     AwardView {
       meter: name,
       tenant: meter.tenant,
@@ -28,12 +46,80 @@ fn statement(state: State, viewer: Viewer, id: Str) -> Statement {
       cut_kw: award.kw,
       max_kw: meter.normal_kw - award.kw,
       rate: award.rate,
+      provisional_payment: if status is :settled { none } else { payment },
+      payment: if status is :settled { payment } else { none },
     }
   })
 
-  Statement { status, awards }
+  if status is not :settled { return Statement { status, awards } }
+  total_amount =
+    awards.sum(award => award.payment?.amount else panic("settling needs every payment"))
+  Statement { status, awards, total_amount }
 }
 
 fn list_awards(caller: SignedIn<Text>, request: Request, id: Str) -> Statement {
   database.read(request, state => statement(state, access.viewer_for(caller), id))
+}
+
+// ## Readings and settling
+
+data Measured is Json { kw: Readings }
+
+fn show_readings(caller: SignedIn<Text>, request: Request, id: Str, meter: Str) -> Measured {
+  database.read(request, state => {
+    _ = access.posted_meter(state, access.viewer_for(caller), (id, meter))
+    Measured { kw: error.found(state.readings.get((id, meter))) }
+  })
+}
+
+fn put_readings(
+  caller: Staff<Text>,
+  request: Request,
+  id: Str,
+  meter: Str,
+  measured: Measured,
+) -> Response {
+  database.write(request, caller, (state, tx) => {
+    viewer = access.writer_for(tx)
+    auction = access.auction(state, viewer, id)
+    normal_kw = access.posted_meter(state, viewer, (id, meter)).normal_kw
+    check_awaits_settling(auction, tx.now)
+    award = state.awards.get((id, meter)) else fail error.conflict(
+      "This meter has no award, so it needs no readings.",
+      code: "no_award",
+    )
+
+    length = auction.terms.ends_at - auction.terms.starts_at
+    state.readings.put((id, meter), measured.kw)
+    state.payments.put((id, meter), payments.pay(award, normal_kw, measured.kw, length))
+    http.empty(204)
+  })
+}
+
+fn settle(caller: Staff<Text>, request: Request, id: Str) -> Response {
+  database.write(request, caller, (state, tx) => {
+    viewer = access.writer_for(tx)
+    auction = access.auction(state, viewer, id)
+    check_awaits_settling(auction, tx.now)
+    unread = state.awards.count_under(id) - state.payments.count_under(id)
+    if unread > 0 {
+      fail error.conflict(
+        "Readings are missing for {unread} of the awards.",
+        code: "readings_missing",
+      )
+    }
+
+    state.auctions.put(id, Auction { ..auction, status: :settled })
+    http.json_of(200, statement(state, viewer, id))
+  })
+}
+
+fn check_awaits_settling(auction: Auction, now: Moment) {
+  if auction.status is not :closed {
+    fail error.conflict("This auction is {auction.status}.", code: "{auction.status}")
+  }
+
+  if now < auction.terms.ends_at {
+    fail error.conflict("The repair hasn't ended yet.", code: "not_ended")
+  }
 }

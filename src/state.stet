@@ -4,6 +4,7 @@ import server/saved_state { Tx }
 import server/store
 import ./awards { Award, Outcome }
 import ./loads { Load, Meter }
+import ./payments { Payment, Readings }
 import ./terms { Blocks, Terms }
 
 // A higher role includes the lower ones.
@@ -58,6 +59,8 @@ pub type State {
   pub offers: store.Table<MeterKey, Private<Offer>> = store.Table(),
   pub awards: store.Table<MeterKey, Award> = store.Table(),
   pub outcomes: store.Table<Text, List<Outcome>> = store.Table(),  // by auction, one for each load
+  pub readings: store.Table<MeterKey, Readings> = store.Table(),
+  pub payments: store.Table<MeterKey, Payment> = store.Table(),  // provisional until it's settled
 }
 
 pub State is store.Tables
@@ -66,10 +69,6 @@ pub const database = saved_state.Database<State>.new()
 
 pub fn State.loads_of(self, id: Str) -> List<Load> {
   @loads.get(id) else panic("an auction is posted with its loads")
-}
-
-pub fn State.posted_meter(self, key: MeterKey) -> Meter {
-  @posted_meters.get(key) else panic("only a posted meter has an offer or an award")
 }
 
 // Whether an auction other than `id` pays for any of the same time.
@@ -85,7 +84,8 @@ pub State is saved_state.Stored {
   // saved.
   fn rules(before: State, after: State, edit tx: Tx) {
     // A new table won't compile until it's listed here.
-    State { meters, auctions, loads, posted_meters, offers, awards, outcomes } = after
+    State { meters, auctions, loads, posted_meters, offers, awards, outcomes, readings, payments } =
+      after
     by_technician = tx.role >= technician_role
 
     tx.guard_rule(
@@ -138,6 +138,19 @@ pub State is saved_state.Stored {
       (id, _, _) => becomes(before, after, id, :closed),
     ) and awards.all_changes(before.awards, ((id, _), _, _) => becomes(before, after, id, :closed))
     tx.guard_rule("prices and awards are set once, at closing", at_closing)
+
+    until_settled = readings.all_changes(
+      before.readings,
+      (key, _, _) => by_technician and before.takes_readings(key, tx.now),
+    )
+      and payments.all_changes(
+        before.payments,
+        (key, _, _) => by_technician and before.takes_readings(key, tx.now),
+      )
+    tx.guard_rule(
+      "a technician measures an award, after the repair and until it's settled",
+      until_settled,
+    )
   }
 }
 
@@ -154,4 +167,9 @@ fn is_next_step(before: Auction?, after: Auction?, now: Moment, by_technician: B
 
 fn becomes(before: State, after: State, id: Str, status: Status) -> Bool {
   before.auctions.get(id)?.status != status and after.auctions.get(id)?.status == status
+}
+
+fn State.takes_readings(self, key: MeterKey, now: Moment) -> Bool {
+  auction = @auctions.get(key.0) else return false
+  @awards.has(key) and auction.status is :closed and now >= auction.terms.ends_at
 }

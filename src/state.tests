@@ -116,3 +116,16 @@ test "prices and awards are set once, at closing" {
 
   expect is_allowed == (status is :open)
 }
+
+test "a technician measures an award, after the repair and until it's settled" {
+  (actor, status, at) = (each(technician, ann), each(Status.all), each(4h, 5h))
+  (has_award, sets_payment) = (each(true, false), each(true, false))
+  var before = with_auction(status)
+  if has_award { before.awards.put(key, Award { kw: 1, rate: 1 }) }
+  payment = Payment { delivered_kw: 1, shortfall_kw: 0, amount: 3 }
+  is_allowed = actor.after(at).may(before, state => {
+    if sets_payment { state.payments.put(key, payment) } else { state.readings.put(key, [1]) }
+  })
+
+  expect is_allowed == (actor == technician and status is :closed and at == 5h and has_award)
+}
