@@ -1,5 +1,8 @@
 // These tests run the real server on a simulated network, disk and clock.
+import json
 import tasks
+import server/access_test { Customer }
+import server/request_search
 import server/scenarios { anonymous, kill, start, wait }
 import server/two_worlds
 import ./scenes {
@@ -64,6 +67,14 @@ test "a new password ends the old sessions" {
     changed = ann.post("/password", `{"old_password":"ann password","new_password":"a better one"}`)
     expect ann.get("/meters").status() == 401
     expect ann.with_login(changed).get("/meters").status() == 200
+  })
+}
+
+test "logging out ends the session" {
+  with_server(() => {
+    ann = sign_up("ann").client
+    expect ann.post("/logout", "").status() == 204
+    expect ann.get("/meters").status() == 401
   })
 }
 
@@ -196,6 +207,11 @@ test "before closing, not even a technician can tell that Ann has made an offer"
       outsiders: [bo, chief, anonymous()],
       () => offer(ann, auction, "a1", [(5, 1)]),
     )
+
+    for outsider in [bo, chief] {
+      _ = put_readings(outsider, auction, "a1", [90])
+      _ = outsider.post("{auction}/settle", "")
+    }
   })
 }
 
@@ -361,4 +377,78 @@ test "a former tenant can't become a technician and enter their own readings" {
     expect site.chief.delete("/meters/a1").status() == 204
     expect site.chief.put("/technicians/{site.ann_id}", "").status() == 409
   })
+}
+
+// ## Failures and hostile callers
+
+// This runs many times, with a crash, a power loss, a full disk or a failed sync at each write.
+test "whatever fails, an acknowledged offer is kept, and closing awards it once" {
+  set_time_limit(120s)
+  with_server(() => {
+    Building { chief, ann, bo, .. } = furnish()
+    auction = "/auctions/{post_auction(chief, closes: 3s).text_at("id")}"
+    expect offer(bo, auction, "b1", [(50, 2)]).status() == 200
+    reply = simulate(() => {
+      sent = offer(ann, auction, "a1", [(10, 9)])
+      wait(4s)
+      sent
+    })
+
+    wait(2m)
+    was_saved = ann.get("{auction}/offers").int_at("offers.size") == 1
+    if reply.end is :status(200) { expect was_saved }
+    expect award_lines(chief, auction).join(", ")
+      == if was_saved { "a1 10.000 9.00, b1 20.000 2.00" } else { "b1 30.000 2.00" }
+  })
+}
+
+// Makes a tenant with an award and readings in one auction, and an offer in another that's open.
+fn set_up_customer(name: Str) -> Customer {
+  (chief, tenant, technician) = (log_in("chief"), sign_up(name), sign_up("{name}-tech"))
+  expect chief.put("/technicians/{technician.id}", "").status() == 204
+  expect put_meter(chief, name, tenant.id, "east", "1", 10).status() == 200
+
+  ended = "/auctions/{post_auction(chief, [("building", 5)], 2s, 2s, 3s).text_at("id")}"
+  expect offer(tenant.client, ended, name, [(2, 1), (2, 2)]).status() == 200
+  wait(3s)
+  expect put_readings(chief, ended, name, [7]).status() == 204
+
+  day = 24h * chief.get("/auctions").int_at("auctions.size")  // Each customer needs its own.
+  open = "/auctions/{post_auction(chief, [("building", 5)], day, day + 1h, day + 2h).text_at("id")}"
+  expect offer(tenant.client, open, name, [(2, 1)]).status() == 200
+  expect tenant.client.delete("{open}/offers/{name}").status() == 204
+  expect offer(tenant.client, open, name, [(2, 1)]).status() == 200
+
+  password = "{name}-tech password"
+  passwords = json.object().put("old_password", password).put("new_password", password)
+  changed = technician.client.post("/password", passwords.finish())
+  staff = technician.client.with_login(changed)
+  Customer {
+    people: [tenant.client],
+    staff: [chief, staff],
+    staff_only: [
+      "/technicians/*",
+      "PUT DELETE /meters/:meter",
+      "POST /auctions/*",
+      "PUT /auctions/:id/readings/:meter",
+    ],
+    refused: [(staff, "/technicians/*")],
+  }
+}
+
+test "each route keeps tenants apart" {
+  set_time_limit(5m)
+
+  // An auction is common to all the tenants in it, unlike their meters, offers, awards and
+  // readings.
+  access_test.run(with_server, set_up_customer, [
+    :shared_reply("GET /auctions"),
+    :shared_input("/auctions/*", "id"),
+  ])
+}
+
+// This sends thousands of generated requests, and fails if one breaks a rule in state.stet, causes
+// a panic or gets a 500.
+test "no sequence of requests breaks a rule" (seed: request_search.Seed) {
+  request_search.run(with_server, seed, set_up_customer)
 }
