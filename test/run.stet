@@ -1,21 +1,123 @@
-// Tries the built server, for what a simulation can't show: real sockets, files and speed.
+// Takes the largest allowed auction through the built server, with a kill at the end: 2,000 meters
+// in rooms of their own, 20,000 blocks, 1,000 limits and the longest names.
 // It runs in an empty folder, with the program's path in PROGRAM, and its address in URL.
 import exec
+import json { Json }
 import settings
+import tasks
 import web
+
+const meter_count = 2_000
+const limit_count = 1_000
+const password = "a long password"
+
+// This leaves a slow machine time to send the offers.
+const open_for = 15s
+
+data Limit is Json { zone: Text, max_kw: Int }
+data Block is Json { kw: Int, price: Int }
 
 // Starts the server, and waits until it says that it's ready.
 fn start() -> exec.Child {
   program = settings.program("PROGRAM") else panic("PROGRAM isn't set")
-  options = exec.Start { output: :pipe, error: :inherit, overrides: exec.any_environment() }
+  options = exec.Start {
+    output: :pipe,
+    overrides: exec.any_environment(),
+    env: [
+      exec.Variable { name: "ADMIN_NAME", value: "chief" },
+      exec.Variable { name: "ADMIN_PASSWORD", value: password },
+    ],
+  }
+
   :started(server) = exec.start(program, options) else panic("the server didn't start")
   if Exec.stream(server, :output)?.next() is none { panic("the server didn't start") }
   server
 }
 
-fn main() {
+fn enter(path: Url, name: Str) -> (Text, web.Client) {
   url = settings.url("URL") else panic("URL isn't set")
+  guest = web.Client { site: web.site(url) }
+  login = json.object().put("name", name).put("password", password).finish()
+  member = guest.post_json<Member>(path, login)
+  (
+    member.id,
+    web.Client { site: web.site(url), auth: web.bearer_from_secret(copy member.token, url) },
+  )
+}
+
+data Member is Json { id: Text, token: Text }
+data Auction is Json { id: Text, status: Text, unmet_limits: List<json.RawJson> = [] }
+data Statement is Json { awards: List<json.RawJson>, total_amount: F64 }
+
+fn put(client: web.Client, path: Url, body: json.Whole) {
+  _ = client.request(path, web.Request { method: "PUT", body: :json(body) })
+}
+
+fn name_of(i: Int) -> Text { i.zero_pad(40) }
+
+fn post_auction(chief: web.Client, closes_at: Moment) -> Text {
+  var limits = List.filled_by(limit_count - 1, i => {
+    Limit { zone: "building/{name_of(i)}/{name_of(i)}", max_kw: 5 }
+  })
+
+  limits.push(Limit { zone: "building", max_kw: 0 })
+  body = json.object()
+    .put("title", "Every chiller")
+    .put("limits", limits)
+    .put("closes_at", closes_at)
+    .put("starts_at", closes_at)
+    .put("ends_at", closes_at + 900ms)
+  chief.post_json<Auction>("/auctions", body.finish()).id
+}
+
+fn main() {
+  var server = start()
+  (_, chief) = enter("/login", "chief")
+  (tenant_id, tenant) = enter("/join", "ann")
+  _ = tasks.map_index(meter_count, 32, i => {
+    meter = json.object().put("tenant", tenant_id).put("room", name_of(i)).put("row", name_of(i))
+    put(chief, "/meters/{name_of(i)}", meter.put("normal_kw", 100).finish())
+  })
+
+  closes_at = Clock.now() + open_for
+  id = post_auction(chief, closes_at)
+  blocks = List.filled_by(10, i => Block { kw: 10, price: i + 1 })
+  _ = tasks.map_index(meter_count, 32, i => {
+    put(tenant, "/auctions/{id}/offers/{name_of(i)}", json.object().put("blocks", blocks).finish())
+  })
+
+  Log.line("the offers were in with {closes_at - Clock.now()} to spare")
+  while chief.get_json<Auction>("/auctions/{id}").status == "open" {
+    if Clock.now() > closes_at + 20s { panic("the auction didn't close") }
+    _ = Timer.sleep(100ms)
+  }
+
+  Log.line("closing took {Clock.now() - closes_at}")
+  if not chief.get_json<Auction>("/auctions/{id}").unmet_limits.is_empty() {
+    panic("a limit isn't met")
+  }
+
+  _ = tenant.get("/meters")
+  _ = tenant.get("/auctions/{id}/meters")
+  _ = tenant.get("/auctions/{id}/offers")
+
+  _ = Timer.sleep(1s)
+  readings = json.object().put("kw", List.filled(3_000, 0)).finish()
+  _ = tasks.map_index(
+    meter_count,
+    32,
+    i => put(chief, "/auctions/{id}/readings/{name_of(i)}", readings),
+  )
+  _ = chief.post("/auctions/{id}/settle", :empty)
+
+  _ = exec.stop(server, :kill, 0s)
   server = start()
-  _ = web.Client { site: web.site(url) }.get("/healthz")
+
+  // Each meter cut 100 kW for 0.9 s, at 10.00 for a kilowatt-hour.
+  statement = tenant.get_json<Statement>("/auctions/{id}/awards")
+  if statement.awards.size != meter_count or statement.total_amount != 500.0 {
+    panic("the payments are wrong")
+  }
+
   if exec.stop(server, :term, 10s) is not :exited(0) { panic("the server didn't stop cleanly") }
 }
