@@ -10,6 +10,10 @@
   the short zone is accepted. Technicians can still cancel, until the cuts start.
 - **May two repairs overlap?** Here their auctions can't, since both would pay for the same
   kilowatt. Post one auction with the limits that both repairs need.
+- **What if a tenant moves load to another of their meters?** Here each meter is judged alone, so
+  they're paid for the cut even if the building is no cooler.
+- **Does "cheapest" go by the prices asked, or by what's paid?** Here it's the prices asked. What's
+  paid can be more, since a whole row earns one price.
 
 ## What must always hold
 1. The accepted cuts satisfy every limit, or we're told the zone and the exact kilowatts missing.
@@ -19,3 +23,25 @@
 5. I'm paid for what I really cut, up to what was accepted, and the rest is my shortfall.
 6. Nobody else can see or change my offer, and nobody at all can change it after closing.
 7. Prices, awards and payments don't change once they're announced.
+
+## Other rules
+- Limits apply to metered load, so technicians subtract any other heat before they post one.
+- Anyone may sign up, but sees nothing until a technician gives them a meter.
+- A technician can't hold a meter. Nobody who holds one, or had one in an auction, can become one.
+- An auction ignores meters that are added or edited after it's posted. To count them, cancel it and
+  post it again.
+- An offer is left out at closing if its tenant no longer holds the meter.
+- An offer's prices have to rise strictly, and its blocks can't add up to more than normal use.
+- A tie goes to the earlier offer. Changing an offer loses its place, but sending it again doesn't.
+- Offers stay sealed after closing too, though a zone's price is that of someone's block.
+- Tenants see each zone's limit, price and missing kilowatts, but not its normal use, need or cut.
+- Missing kilowatts are given for each zone by itself, so a row's may be part of its room's too.
+- Nobody can close an auction early. If the server is down at closing, it closes when the server is
+  back, and its awards still cover the whole repair.
+- A canceled auction has no awards, and pays nothing.
+- Settling needs readings for every award, so technicians enter an estimate for a broken meter.
+- A delivered cut is rounded down to a watt, and a payment is rounded up to a cent.
+- Names of rooms, rows and meters have 1 to 40 lower-case letters, digits, hyphens or underscores.
+- A kilowatt figure is at most 5,000,000, a price is 0 to 10,000, a repair lasts at most 31 days,
+  and a meter has at most 3,000 readings for it.
+- Accounts and auctions are never deleted.

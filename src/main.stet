@@ -1,4 +1,9 @@
 // Buys power cuts from a data center's tenants, so that cooling can be taken down for repair.
+//
+// The calculations use no storage: loads.stet finds what each zone has to cut, clearing.stet
+// chooses the bids, awards.stet totals them by meter, and payments.stet works out what each earned.
+// state.stet has the stored data and its rules, access.stet says who may see what, and the modules
+// that `add_routes` names serve it all.
 
 import cores
 import settings
