@@ -95,9 +95,6 @@ proof fn misses_least(load: Load, bids: [Bid], cleared: Clearing, needs: [Need])
     == watts_over(load, watts_offered(bids, load.zone))
 
   prove watts_offered(bids, load.zone) == watts_offered(cleared.bids, load.zone)
-  prove 0
-    <= watts_cut(cleared.bids, cleared.accepted, load.zone)
-    <= watts_offered(cleared.bids, load.zone)
 }
 
 fn award(cleared: Clearing) -> Awards {

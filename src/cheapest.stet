@@ -23,6 +23,7 @@ spec fn cents_from(margins: [Margin], first: Int, zone: Zone) -> Int {
   if margin.zone.encloses(zone) { max(margin.price.units, outer) } else { outer }
 }
 
+// The plan's first `count` bids, valued at the prices that the margins from `first` on give them.
 spec fn worth(bids: [Bid], plan: [Power], margins: [Margin], first: Int, count: Int) -> Int {
   bid = bids.get(count - 1) else return 0
   worth(bids, plan, margins, first, count - 1)
@@ -42,20 +43,12 @@ spec fn has_premium(margins: [Margin], k: Int) -> Bool {
   }
 }
 
-proof fn zones_nest(outer: Zone, inner: Zone, row: Row) {
-  require outer.depth() <= inner.depth(), inner.has(row)
-  claim outer.has(row) == outer.encloses(inner)
-}
-
 proof fn rows_share_outer_price(margins: [Margin], k: Int, first: Int, row: Row) {
   require is_inner_first(margins), 0 <= k < first <= margins.size, margins[k].zone.has(row)
   decreases margins.size - first
   claim cents_from(margins, first, :row(row)) == cents_from(margins, first, margins[k].zone)
 
-  if first < margins.size {
-    zones_nest(margins[first].zone, margins[k].zone, row)
-    rows_share_outer_price(margins, k, first + 1, row)
-  }
+  if first < margins.size { rows_share_outer_price(margins, k, first + 1, row) }
 }
 
 proof fn premium_adds_worth(
@@ -103,16 +96,7 @@ proof fn is_worth_least(bids: [Bid], plan: [Power], other: [Power], margins: [Ma
     premium = max(margins[first].price.units - cents_from(margins, first + 1, zone), 0)
     premium_adds_worth(bids, plan, margins, first, premium, bids.size)
     premium_adds_worth(bids, other, margins, first, premium, bids.size)
-    prove if premium > 0 { has_premium(margins, first) }
-    prove premium * watts_cut(bids, plan, zone) <= premium * watts_cut(bids, other, zone)
-  } else {
-    is_worthless(bids, plan, margins, bids.size)
-    is_worthless(bids, other, margins, bids.size)
   }
-}
-
-proof fn is_worthless(bids: [Bid], plan: [Power], margins: [Margin], count: Int) {
-  claim worth(bids, plan, margins, margins.size, count) == 0
 }
 
 // The plan buys every bid below its row's price, and none above it.
@@ -141,8 +125,6 @@ proof fn cost_follows_worth(
     last = count - 1
     cost_follows_worth(bids, plan, other, margins, last)
     loss = bids[last].price.units - cents_from(margins, 0, :row(bids[last].row))
-    prove if loss > 0 { watts_at(plan, last) <= watts_at(other, last) }
-    prove if loss < 0 { watts_at(plan, last) >= watts_at(other, last) }
     prove loss * watts_at(plan, last) <= loss * watts_at(other, last)
   }
 }
@@ -167,23 +149,8 @@ proof fn is_no_dearer(
   require is_offered(bids, other), every need in needs { serves(bids, other, need) }
   claim cost(bids, plan) <= cost(bids, other)
 
-  prove every k, margin in margins {
-    if has_premium(margins, k) {
-      watts_cut(bids, plan, margin.zone) <= watts_cut(bids, other, margin.zone)
-    }
-  } by {
-    cuts_no_more(bids, plan, other, needs[k])
-  }
-
   is_worth_least(bids, plan, other, margins, 0)
   cost_follows_worth(bids, plan, other, margins, bids.size)
-}
-
-proof fn cuts_no_more(bids: [Bid], plan: [Power], other: [Power], need: Need) {
-  require is_offered(bids, plan),
-    watts_cut(bids, plan, need.zone) <= need.kw.units,
-    serves(bids, other, need)
-  claim watts_cut(bids, plan, need.zone) <= watts_cut(bids, other, need.zone)
 }
 
 // An outer zone that pays less than an inner one finds nothing to buy there.
@@ -207,10 +174,4 @@ proof fn leaves_dear_zone_alone(
   }
 
   claim watts_cut(bids, more, inner.zone) == watts_cut(bids, plan, inner.zone)
-
-  prove every i, bid in bids {
-    if inner.zone.has(bid.row) { more[i] == plan[i] }
-  } by {
-    zones_nest(outer.zone, inner.zone, bid.row)
-  }
 }

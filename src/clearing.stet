@@ -80,21 +80,11 @@ pub fn clear(needs: [Need], bids: [Bid]) -> Clearing {
     invariant margins.size == done
       and every k, margin in margins { margin.zone == inner_first[k].zone }
     invariant is_tight(by_price, accepted, inner_first, margins)
-    invariant every k in 0..done { serves(by_price, accepted, inner_first[k]) }
-    invariant every i, bid in by_price {
-      if accepted[i] > 0 {
-        any margin in margins { margin.zone.has(bid.row) and bid.price <= margin.price }
-      }
-    }
 
-    invariant every margin in margins {
-      every i, bid in by_price {
-        if margin.zone.has(bid.row) and bid.price < margin.price { accepted[i] == bid.kw }
-      }
-    }
+    // An outer zone only buys more, so it never undoes an inner one's work.
+    invariant every k in 0..done { serves(by_price, accepted, inner_first[k]) }
 
     spec earlier = accepted
-    spec earlier_margins = margins
     price = buy_for(need, by_price, edit accepted)
     margins.push(Margin { zone: need.zone, price })
     prove every k in 0..done { serves(by_price, accepted, inner_first[k]) } by {
@@ -106,7 +96,6 @@ pub fn clear(needs: [Need], bids: [Bid]) -> Clearing {
         watts_cut(by_price, accepted, inner_first[k].zone) <= inner_first[k].kw.units
       }
     } by {
-      prove has_premium(earlier_margins, k)
       leaves_dear_zone_alone(by_price, earlier, accepted, margins[k], margins[done])
     }
   }

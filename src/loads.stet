@@ -33,7 +33,6 @@ pub fn survey(meters: [Meter], limits: Map<Zone, Power>) -> List<Load> {
   }
 
   by_name = known.keys().sorted_by(zone => "{zone}")
-  prove every zone, _ in limits { by_name.has(zone) }
   by_name.map(zone => Load { zone, normal_kw: normal_in(meters, zone), max_kw: limits.get(zone) })
 }
 
