@@ -99,7 +99,7 @@ auctions. That trusts the library's sign-in and store.
 and only before closing. Terms, limits, prices, awards and settled payments never change. No two
 auctions pay for the same time.
 
-**Only tested:** that the routes and the closing job give those calculations the right data, and
-save and show their answers; that a zone's need and price are no higher than described; ties; which
-offers are refused; who sees meters, awards and readings; that no reply hints at an offer before
-closing; and surviving crashes and races.
+**Only tested:** that each of those calculations is given the right data, and that its answer is
+passed on, saved and shown; that a zone's need and announced price are just as described; ties;
+which offers are refused; who sees meters, awards and readings; that no reply hints at an offer
+before closing; and surviving crashes and races.

@@ -126,6 +126,18 @@ test "auctions may follow one another but not overlap, and are listed newest fir
   })
 }
 
+test "an auction thousands of years away survives a restart" {
+  with_server(() => {
+    chief = furnish().chief
+    body = `{"title":"Later","closes_at":"9999-12-31T00:00:00Z","starts_at":"9999-12-31T00:00:00Z",`
+      + `"ends_at":"9999-12-31T23:59:59-23:00","limits":[{"zone":"building","max_kw":0}]}`
+    expect chief.post("/auctions", body).status() == 201
+    kill()
+    start([])
+    expect chief.get("/auctions").text_at("auctions.0.status") == "open"
+  })
+}
+
 test "when two technicians post for the same time, only one succeeds" {
   with_server(() => {
     chief = furnish().chief
