@@ -62,14 +62,16 @@ pub fn posted_meter(state: State, viewer: Viewer, key: MeterKey) -> Meter {
   meter
 }
 
+pub fn own_posted_meter(state: State, viewer: Viewer, key: MeterKey) -> Meter {
+  meter = error.found(state.posted_meters.get(key))
+  if meter.tenant != viewer.id() { fail error.not_found() }
+  meter
+}
+
 // A tenant who has since given the meter up can no longer cut anything there.
 pub fn meter_to_offer(state: State, viewer: Viewer, id: Str, name: Str) -> Meter {
-  posted = error.found(state.posted_meters.get((id, name)))
-  if posted.tenant != viewer.id() or not holds_meter(state, viewer.id(), name) {
-    fail error.not_found()
-  }
-
-  posted
+  if not holds_meter(state, viewer.id(), name) { fail error.not_found() }
+  own_posted_meter(state, viewer, (id, name))
 }
 
 pub fn holds_meter(state: State, member_id: Str, name: Str) -> Bool {

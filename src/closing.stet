@@ -15,6 +15,10 @@ pub fn add_job(edit router: http.Router<Text>) {
 }
 
 fn close(edit state: State, edit tx: Tx, id: Str) {
+  require state.auctions.get(id) is some(due)
+    and due.status is :open
+    and tx.now >= due.terms.closes_at
+
   tx.allow_when_full()  // The repair goes ahead on time, so tenants have to learn what to cut.
   decision = awards.decide(state.loads_of(id), unseal(state, id))
   for (meter, _), award in decision.awards { state.awards.insert((id, meter), award) }

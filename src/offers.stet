@@ -49,6 +49,7 @@ fn put(caller: SignedIn<Text>, request: Request, id: Str, meter: Str, new: NewOf
 fn withdraw(caller: SignedIn<Text>, request: Request, id: Str, meter: Str) -> Response {
   database.write(request, caller, (state, tx) => {
     viewer = access.writer_for(tx)
+    _ = access.own_posted_meter(state, viewer, (id, meter))
     _ = error.found(access.own_offer(state, viewer, (id, meter)))
     check_takes_offers(access.auction(state, viewer, id), tx.now)
     state.offers.remove((id, meter))

@@ -73,6 +73,14 @@ pub fn State.loads_of(self, id: Str) -> List<Load> {
 
 // Whether an auction other than `id` pays for any of the same time.
 pub fn State.has_overlap(self, id: Str, terms: Terms) -> Bool {
+  // Posting and its rule both call this, so only this claim would notice a mistake in it.
+  claim result == any other_id: Text {
+    other_id != id
+      and @auctions.row(other_id) is some(other)
+      and other.status is not :canceled
+      and max(other.terms.starts_at, terms.starts_at) < min(other.terms.ends_at, terms.ends_at)
+  }
+
   ending_later = @auctions.all_by(it => it.ends).after(terms.starts_at).to_list()
   ending_later.any(((other_id, other)) => other_id != id and other.terms.overlaps(terms))
 }
@@ -81,17 +89,16 @@ pub State is saved_state.Stored {
   keeps_members = true
 
   // This runs after every change, whichever route or job made it. If a rule is broken, nothing is
-  // saved.
+  // saved. Each `proved require` also has the prover show that no route or job can break its rule.
   fn rules(before: State, after: State, edit tx: Tx) {
     // A new table won't compile until it's listed here.
     State { meters, auctions, loads, posted_meters, offers, awards, outcomes, readings, payments } =
       after
     by_technician = tx.role >= technician_role
 
-    tx.guard_rule(
-      "only a technician changes a meter",
-      meters.all_changes(before.meters, (_, _, _) => by_technician),
-    )
+    staff_only = meters.all_changes(before.meters, (_, _, _) => by_technician)
+    kept_staff_only = tx.keeps_rule("only a technician changes a meter", staff_only)
+    proved require kept_staff_only
 
     // This bounds the work of closing an auction, which other writers have to wait for.
     tx.guard_rule(
@@ -104,26 +111,31 @@ pub State is saved_state.Stored {
       is_next_step(was, auction, tx.now, by_technician)
     })
 
-    tx.guard_rule("an auction keeps its terms, and takes each step in its time", moves_forward)
+    kept_moves_forward =
+      tx.keeps_rule("an auction keeps its terms, and takes each step in its time", moves_forward)
+    proved require kept_moves_forward
 
     stays_apart = auctions.all_changes(before.auctions, (id, was, auction) => {
       was is not none or (auction is some(posted) and not after.has_overlap(id, posted.terms))
     })
 
-    tx.guard_rule("no two auctions pay for the same time", stays_apart)
+    kept_stays_apart = tx.keeps_rule("no two auctions pay for the same time", stays_apart)
+    proved require kept_stays_apart
 
     as_posted = loads.all_changes(before.loads, (id, _, _) => not before.auctions.has(id))
       and posted_meters.all_changes(
         before.posted_meters,
         ((id, _), _, _) => not before.auctions.has(id),
       )
-    tx.guard_rule("limits and normal use stay as they were posted", as_posted)
+    kept_as_posted = tx.keeps_rule("limits and normal use stay as they were posted", as_posted)
+    proved require kept_as_posted
 
     own_offers = offers.all_changes(before.offers, (key, _, offer) => {
       posted_meters.get(key)?.tenant == tx.user_id and (offer is none or offer?.owner == tx.user_id)
     })
 
-    tx.guard_rule("only a meter's tenant changes its offer", own_offers)
+    kept_own_offers = tx.keeps_rule("only a meter's tenant changes its offer", own_offers)
+    proved require kept_own_offers
 
     in_time = offers.all_changes(before.offers, ((id, _), _, _) => {
       auctions.get(id) is some(auction)
@@ -131,13 +143,15 @@ pub State is saved_state.Stored {
         and tx.now < auction.terms.closes_at
     })
 
-    tx.guard_rule("no offer changes after closing", in_time)
+    kept_in_time = tx.keeps_rule("no offer changes after closing", in_time)
+    proved require kept_in_time
 
     at_closing = outcomes.all_changes(
       before.outcomes,
       (id, _, _) => becomes(before, after, id, :closed),
     ) and awards.all_changes(before.awards, ((id, _), _, _) => becomes(before, after, id, :closed))
-    tx.guard_rule("prices and awards are set once, at closing", at_closing)
+    kept_at_closing = tx.keeps_rule("prices and awards are set once, at closing", at_closing)
+    proved require kept_at_closing
 
     until_settled = readings.all_changes(
       before.readings,
@@ -147,10 +161,11 @@ pub State is saved_state.Stored {
         before.payments,
         (key, _, _) => by_technician and before.takes_readings(key, tx.now),
       )
-    tx.guard_rule(
+    kept_until_settled = tx.keeps_rule(
       "a technician measures an award, after the repair and until it's settled",
       until_settled,
     )
+    proved require kept_until_settled
   }
 }
 
