@@ -2,6 +2,7 @@
 import server/private_rows { Private }
 import server/saved_state { Tx }
 import server/store
+import ./access
 import ./awards { Award, Outcome }
 import ./loads { Load, Meter }
 import ./payments { Payment, Readings }
@@ -146,6 +147,14 @@ pub State is saved_state.Stored {
     kept_in_time = tx.keeps_rule("no offer changes after closing", in_time)
     proved require kept_in_time
 
+    valid_offers = offers.all_changes(before.offers, (key, _, offer) => {
+      offer is none or after.has_valid_offer(access.writer_for(tx), key)
+    })
+
+    kept_valid_offers =
+      tx.keeps_rule("an offer fits its auction's terms and its meter", valid_offers)
+    proved require kept_valid_offers
+
     at_closing = outcomes.all_changes(
       before.outcomes,
       (id, _, _) => becomes(before, after, id, :closed),
@@ -178,6 +187,14 @@ fn is_next_step(before: Auction?, after: Auction?, now: Moment, by_technician: B
     :settled => by_technician and was.status is :closed and now >= was.terms.ends_at
     :canceled => by_technician and was.status is :open | :closed and now < was.terms.starts_at
   }
+}
+
+fn State.has_valid_offer(self, tenant: access.Viewer, key: MeterKey) -> Bool {
+  offer = access.own_offer(self, tenant, key) else return false
+  auction = @auctions.get(key.0) else return false
+  meter = @posted_meters.get(key) else return false
+  @meters.get(key.1)?.tenant == meter.tenant
+    and auction.terms.refusal(offer.blocks, meter.normal_kw) is none
 }
 
 fn becomes(before: State, after: State, id: Str, status: Status) -> Bool {

@@ -1,6 +1,7 @@
 // These tests break each rule in `State.rules` on purpose. The routes never do, so nothing else
 // would notice if a rule were weakened or removed.
 import ./terms { Block }
+import ./units { Power, Price }
 import ./zones { Row }
 
 const meter = Meter { tenant: "ann", row: Row { room: "east", name: "1" }, normal_kw: 100 }
@@ -33,7 +34,7 @@ const standard_terms = Terms {
   closes_at: Moment.epoch() + 1h,
   starts_at: Moment.epoch() + 2h,
   ends_at: Moment.epoch() + 5h,
-  max_price: none,
+  max_price: 50,
 }
 
 const key: MeterKey = ("x", "m")
@@ -46,6 +47,7 @@ fn State.set_status(edit self, status: Status) {
 fn with_auction(status: Status) -> State {
   var state = State {}
   state.set_status(status)
+  state.meters.put("m", meter)
   state.posted_meters.put(key, meter)
   state
 }
@@ -83,8 +85,9 @@ test "limits and normal use stay as they were posted" {
   expect not technician.may(with_auction(:open), state => state.posted_meters.remove(key))
 }
 
-fn State.add_offer(edit self, owner: Str) {
-  @offers.put(key, Private(owner, Offer { blocks: [Block { kw: 1, price: 1 }], arrival: "1" }))
+fn State.add_offer(edit self, owner: Str, kw_and_prices: [(Power, Price)] = [(1, 1)]) {
+  blocks = kw_and_prices.map(((kw, price)) => Block { kw, price })
+  @offers.put(key, Private(owner, Offer { blocks, arrival: "1" }))
 }
 
 test "only a meter's tenant changes its offer" {
@@ -101,6 +104,17 @@ test "no offer changes after closing" {
   expect ann.after(1h - 1ms).may(with_auction(:open), state => state.add_offer("ann"))
   expect not ann.after(1h).may(with_auction(:open), state => state.add_offer("ann"))
   expect not ann.may(with_auction(:closed), state => state.add_offer("ann"))
+}
+
+test "an offer fits its auction's terms and its meter" {
+  var open = with_auction(:open)
+  expect ann.may(open, state => state.add_offer("ann", [(60, 0), (40, 50)]))
+  expect not ann.may(open, state => state.add_offer("ann", [(1, 1), (1, 2), (1, 2)]))
+  expect not ann.may(open, state => state.add_offer("ann", [(1, 1), (1, 50.01)]))
+  expect not ann.may(open, state => state.add_offer("ann", [(60, 1), (40.001, 2)]))
+
+  open.meters.put("m", Meter { ..meter, tenant: "bo" })
+  expect not ann.may(open, state => state.add_offer("ann"))
 }
 
 test "prices and awards are set once, at closing" {

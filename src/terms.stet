@@ -32,6 +32,27 @@ pub table Refusal   | problem: Literal {
 
 // Returns why these blocks can't be offered at a meter that normally draws `normal_kw`.
 pub fn Terms.refusal(self, blocks: [Block], normal_kw: Power) -> Refusal? {
+  spec rises = every j in 0..blocks.size {
+    every i in 0..j { blocks[i].price < blocks[j].price }
+  }
+
+  spec is_within_cap = every block in blocks {
+    if @max_price is some(most) { block.price <= most }
+  }
+
+  spec can_be_cut = blocks.sum(block => block.kw.units) <= normal_kw.units
+
+  // Every valid offer is taken, and no other.
+  claim (result is none) == (rises and is_within_cap and can_be_cut)
+
+  // The reason that's given is true.
+  claim match result {
+    some(:prices_not_rising) => not rises
+    some(:over_max_price) => not is_within_cap
+    some(:over_normal_use) => not can_be_cut
+    none => true
+  }
+
   if any i in 1..blocks.size { blocks[i].price <= blocks[i - 1].price } {
     return :prices_not_rising
   }
