@@ -100,8 +100,7 @@ pub fn check_may_hold_meter(tx: Tx, member_id: Str) {
 }
 
 pub fn check_may_be_technician(state: State, member_id: Str) {
-  posted = state.posted_meters.all_by(it => it.tenant_and_auction).under(member_id).limit(1)
-  if state.meters.count_by(it => it.tenant, member_id) > 0 or posted.count() > 0 {
+  if state.has_tenant(member_id) {
     fail error.conflict("A tenant can't be a technician.", code: "conflict_of_interest")
   }
 }

@@ -72,6 +72,12 @@ pub fn State.loads_of(self, id: Str) -> List<Load> {
   @loads.get(id) else panic("an auction is posted with its loads")
 }
 
+// Whether the member holds a meter, or had one in any auction.
+pub fn State.has_tenant(self, member_id: Str) -> Bool {
+  posted = @posted_meters.all_by(it => it.tenant_and_auction).under(member_id).limit(1)
+  @meters.count_by(it => it.tenant, member_id) > 0 or posted.count() > 0
+}
+
 // Whether an auction other than `id` pays for any of the same time.
 pub fn State.has_overlap(self, id: Str, terms: Terms) -> Bool {
   // Posting and its rule both call this, so only this claim would notice a mistake in it.
@@ -100,6 +106,21 @@ pub State is saved_state.Stored {
     staff_only = meters.all_changes(before.meters, (_, _, _) => by_technician)
     kept_staff_only = tx.keeps_rule("only a technician changes a meter", staff_only)
     proved require kept_staff_only
+
+    to_tenants = meters.all_changes(before.meters, (_, _, meter) => {
+      holder = tx.members.get(meter?.tenant else return true) else return true
+      holder.role < technician_role
+    })
+
+    kept_to_tenants = tx.keeps_rule("no technician is given a meter", to_tenants)
+    proved require kept_to_tenants
+
+    // This one is only checked, since a proof can't tell which roles a change has set.
+    appointed = tx.members.new_roles().filter(new => new.role >= technician_role)
+    tx.guard_rule(
+      "no tenant becomes a technician",
+      not appointed.any(new => after.has_tenant(new.id)),
+    )
 
     // This bounds the work of closing an auction, which other writers have to wait for.
     tx.guard_rule(

@@ -1,5 +1,6 @@
 // These tests break each rule in `State.rules` on purpose. The routes never do, so nothing else
 // would notice if a rule were weakened or removed.
+import server/members
 import ./terms { Block }
 import ./units { Power, Price }
 import ./zones { Row }
@@ -53,6 +54,30 @@ fn with_auction(status: Status) -> State {
 }
 
 fn Actor.after(self, at: Duration) -> Actor { Actor { ..self, at } }
+
+type Tenancy = holds_meter | had_meter_in_auction | is_given_meter | has_none
+
+test "no technician is given a meter, and no tenant becomes a technician" {
+  (role, tenancy) = (each(tenant_role, technician_role, admin_role), each(Tenancy.all))
+  var tx = saved_state.fake_tx("chief", Moment.epoch(), admin_role)
+  id = members.add_account(edit tx, "tess", members.no_password(), database).id
+  members.set_role(edit tx, id, role, members.allowed_by_app(), database)
+  theirs = Meter { ..meter, tenant: id }
+
+  var before = with_auction(:open)
+  if tenancy is :holds_meter { before.meters.put("t", theirs) }
+  if tenancy is :had_meter_in_auction { before.posted_meters.put(("x", "t"), theirs) }
+  var after = copy before
+  if tenancy is :is_given_meter { after.meters.put("m", theirs) }
+
+  saved_state.run_rules(before, after, edit tx)
+  expect (tx.broken_rule.map(rule => "{rule.text()}") else "none") == match tenancy {
+    _ if role == tenant_role => "none"
+    :holds_meter | :had_meter_in_auction => "no tenant becomes a technician"
+    :is_given_meter => "no technician is given a meter"
+    :has_none => "none"
+  }
+}
 
 test "an auction takes each step in its time" {
   (from, to, at) = (each(Status.all), each(Status.all), each(0h, 1h, 2h, 5h))
