@@ -101,7 +101,7 @@ fn settle(caller: Staff<Text>, request: Request, id: Str) -> Response {
     viewer = access.writer_for(tx)
     auction = access.auction(state, viewer, id)
     check_awaits_settling(auction, tx.now)
-    unread = state.awards.count_under(id) - state.payments.count_under(id)
+    unread = state.unmeasured_awards(id).size
     if unread > 0 {
       fail error.conflict(
         "Readings are missing for {unread} of the awards.",

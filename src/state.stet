@@ -5,7 +5,7 @@ import server/store
 import ./access
 import ./awards { Award, Outcome }
 import ./loads { Load, Meter }
-import ./payments { Payment, Readings }
+import ./payments { Payment, Readings, pay }
 import ./terms { Blocks, Terms }
 
 // A higher role includes the lower ones.
@@ -70,6 +70,17 @@ pub const database = saved_state.Database<State>.new()
 
 pub fn State.loads_of(self, id: Str) -> List<Load> {
   @loads.get(id) else panic("an auction is posted with its loads")
+}
+
+// The auction's awards that have no payment yet.
+pub fn State.unmeasured_awards(self, id: Str) -> List<MeterKey> {
+  // Settling and its rule both call this, so only these claims would notice a mistake in it.
+  claim every key in result { key.0 == id and @awards.has(key) and not @payments.has(key) }
+  claim every name: Text {
+    if @awards.has((id, name)) { @payments.has((id, name)) or result.has((id, name)) }
+  }
+
+  @awards.all().under(id).keys().filter(key => not @payments.has(key))
 }
 
 // Whether the member holds a meter, or had one in any auction.
@@ -196,6 +207,20 @@ pub State is saved_state.Stored {
       until_settled,
     )
     proved require kept_until_settled
+
+    as_measured = readings.all_changes(before.readings, (key, _, _) => after.pays_as_measured(key))
+      and payments.all_changes(before.payments, (key, _, _) => after.pays_as_measured(key))
+    kept_as_measured =
+      tx.keeps_rule("a payment is what its award and readings come to", as_measured)
+    proved require kept_as_measured
+
+    pays_everyone = auctions.all_changes(before.auctions, (id, _, auction) => {
+      auction?.status != :settled or after.unmeasured_awards(id).is_empty()
+    })
+
+    kept_pays_everyone =
+      tx.keeps_rule("a settled auction has a payment for every award", pays_everyone)
+    proved require kept_pays_everyone
   }
 }
 
@@ -225,4 +250,13 @@ fn becomes(before: State, after: State, id: Str, status: Status) -> Bool {
 fn State.takes_readings(self, key: MeterKey, now: Moment) -> Bool {
   auction = @auctions.get(key.0) else return false
   @awards.has(key) and auction.status is :closed and now >= auction.terms.ends_at
+}
+
+// There's no payment without readings, and readings always come with their payment.
+fn State.pays_as_measured(self, key: MeterKey) -> Bool {
+  readings = @readings.get(key) else return not @payments.has(key)
+  award = @awards.get(key) else return false
+  meter = @posted_meters.get(key) else return false
+  terms = @auctions.get(key.0)?.terms else return false
+  @payments.get(key) == pay(award, meter.normal_kw, readings, terms.ends_at - terms.starts_at)
 }

@@ -156,15 +156,59 @@ test "prices and awards are set once, at closing" {
   expect is_allowed == (status is :open)
 }
 
+// Ann has to cut 10 kW for three hours, at 2.00.
+fn with_award(status: Status) -> State {
+  var state = with_auction(status)
+  state.awards.put(key, Award { kw: 10, rate: 2 })
+  state
+}
+
+const payment_at_96_kw = Payment { delivered_kw: 4, shortfall_kw: 6, amount: 24 }
+
+fn State.measure(edit self) {
+  @readings.put(key, [96])
+  @payments.put(key, payment_at_96_kw)
+}
+
 test "a technician measures an award, after the repair and until it's settled" {
   (actor, status, at) = (each(technician, ann), each(Status.all), each(4h, 5h))
   (has_award, sets_payment) = (each(true, false), each(true, false))
-  var before = with_auction(status)
-  if has_award { before.awards.put(key, Award { kw: 1, rate: 1 }) }
-  payment = Payment { delivered_kw: 1, shortfall_kw: 0, amount: 3 }
-  is_allowed = actor.after(at).may(before, state => {
-    if sets_payment { state.payments.put(key, payment) } else { state.readings.put(key, [1]) }
-  })
+  var before = if has_award { with_award(status) } else { with_auction(status) }
 
+  // The other row is already there, so that each table is tried by itself.
+  before.measure()
+  if sets_payment { before.payments.remove(key) } else { before.readings.remove(key) }
+  is_allowed = actor.after(at).may(before, state => state.measure())
   expect is_allowed == (actor == technician and status is :closed and at == 5h and has_award)
+}
+
+test "a payment is what its award and readings come to" {
+  (tess, awarded) = (technician.after(5h), with_award(:closed))
+  expect tess.may(awarded, state => state.measure())
+  expect not tess.may(awarded, state => state.readings.put(key, [96]))
+  expect not tess.may(awarded, state => state.payments.put(key, payment_at_96_kw))
+
+  var measured = copy awarded
+  measured.measure()
+  wrong = each(
+    Payment { ..payment_at_96_kw, amount: 24.01 },
+    Payment { ..payment_at_96_kw, shortfall_kw: 0 },
+  )
+  expect not tess.may(measured, state => state.payments.put(key, wrong))
+  expect not tess.may(measured, state => state.readings.put(key, [90]))
+  expect not tess.may(measured, state => state.readings.remove(key))
+  expect not tess.may(measured, state => state.payments.remove(key))
+}
+
+test "a settled auction has a payment for every award" {
+  tess = technician.after(5h)
+  var closed = with_award(:closed)
+  expect not tess.may(closed, state => state.set_status(:settled))
+
+  closed.measure()
+  closed.awards.put(("x2", "m"), Award { kw: 1, rate: 1 })  // This is another auction's.
+  expect tess.may(closed, state => state.set_status(:settled))
+
+  closed.awards.put(("x", "n"), Award { kw: 1, rate: 1 })
+  expect not tess.may(closed, state => state.set_status(:settled))
 }
