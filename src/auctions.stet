@@ -142,6 +142,19 @@ fn NewAuction.terms(self, now: Moment) -> Terms {
 }
 
 fn NewAuction.loads(self, state: State) -> List<Load> {
+  // Each zone has the limit that was sent for it, and no other zone has one.
+  claim if succeeds {
+    every limit in @limits {
+      result.any(load => load.zone == limit.zone and load.max_kw == limit.max_kw)
+    }
+  }
+
+  claim if succeeds {
+    every load in result {
+      if load.max_kw is some(max_kw) { @limits.has(Limit { zone: load.zone, max_kw }) }
+    }
+  }
+
   by_zone = Map.of(@limits, limit => (limit.zone, limit.max_kw))
   if by_zone.size < @limits.size { fail bad_field("limits", "can't name a zone twice") }
   loads.survey(state.meters.all().values(), by_zone) catch unknown {

@@ -23,9 +23,7 @@ pub fn survey(meters: [Meter], limits: Map<Zone, Power>) -> List<Load> {
     every load in result { load.max_kw == limits.get(load.zone) }
   }
 
-  claim if succeeds {
-    every load in result { load.normal_kw.units == normal_watts(meters, load.zone) }
-  }
+  claim if succeeds { is_survey_of(result, meters) }
 
   known = zones_of(meters)
   for zone, _ in limits {
@@ -34,6 +32,14 @@ pub fn survey(meters: [Meter], limits: Map<Zone, Power>) -> List<Load> {
 
   by_name = known.keys().sorted_by(zone => "{zone}")
   by_name.map(zone => Load { zone, normal_kw: normal_in(meters, zone), max_kw: limits.get(zone) })
+}
+
+// Every zone that has a meter has a load, and each load's normal use is that of its meters.
+pub spec fn is_survey_of(loads: [Load], meters: [Meter]) -> Bool {
+  (every load in loads { load.normal_kw.units == normal_watts(meters, load.zone) })
+    and every zone: Zone {
+      if meters.any(meter => zone.has(meter.row)) { loads.any(load => load.zone == zone) }
+    }
 }
 
 fn zones_of(meters: [Meter]) -> Set<Zone> {

@@ -1,10 +1,12 @@
 // The stored data, and the rules that every change to it has to pass.
+part announced
+
 import server/private_rows { Private }
 import server/saved_state { Tx }
 import server/store
 import ./access
 import ./awards { Award, Outcome }
-import ./loads { Load, Meter }
+import ./loads { Load, Meter, is_survey_of }
 import ./payments { Payment, Readings, pay }
 import ./terms { Blocks, Terms }
 
@@ -155,13 +157,18 @@ pub State is saved_state.Stored {
     kept_stays_apart = tx.keeps_rule("no two auctions pay for the same time", stays_apart)
     proved require kept_stays_apart
 
-    as_posted = loads.all_changes(before.loads, (id, _, _) => not before.auctions.has(id))
-      and posted_meters.all_changes(
-        before.posted_meters,
-        ((id, _), _, _) => not before.auctions.has(id),
-      )
+    as_posted = loads.all_changes(before.loads, (id, _, _) => is_new(before, after, id))
+      and posted_meters.all_changes(before.posted_meters, ((id, name), _, meter) => {
+        is_new(before, after, id) and meter == meters.get(name)
+      })
+
     kept_as_posted = tx.keeps_rule("limits and normal use stay as they were posted", as_posted)
     proved require kept_as_posted
+
+    // Checking this would do the work of posting again, so it's proved and never runs.
+    proved require tx.skips_proof or every id: Text {
+      if is_new(before, after, id) { after.counts_every_meter(id) }
+    }
 
     own_offers = offers.all_changes(before.offers, (key, _, offer) => {
       posted_meters.get(key)?.tenant == tx.user_id and (offer is none or offer?.owner == tx.user_id)
@@ -241,6 +248,10 @@ fn State.has_valid_offer(self, tenant: access.Viewer, key: MeterKey) -> Bool {
   meter = @posted_meters.get(key) else return false
   @meters.get(key.1)?.tenant == meter.tenant
     and auction.terms.refusal(offer.blocks, meter.normal_kw) is none
+}
+
+fn is_new(before: State, after: State, id: Str) -> Bool {
+  not before.auctions.has(id) and after.auctions.has(id)
 }
 
 fn becomes(before: State, after: State, id: Str, status: Status) -> Bool {

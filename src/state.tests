@@ -110,6 +110,18 @@ test "limits and normal use stay as they were posted" {
   expect not technician.may(with_auction(:open), state => state.posted_meters.remove(key))
 }
 
+test "a meter is posted as it is today, and only along with its auction" {
+  var before = State {}
+  before.meters.put("m", meter)
+  (has_auction, normal_kw) = (each(true, false), each(100, 101))
+  is_allowed = technician.may(before, state => {
+    if has_auction { state.set_status(:open) }
+    state.posted_meters.put(key, Meter { ..meter, normal_kw: Power(normal_kw) })
+  })
+
+  expect is_allowed == (has_auction and normal_kw == 100)
+}
+
 fn State.add_offer(edit self, owner: Str, kw_and_prices: [(Power, Price)] = [(1, 1)]) {
   blocks = kw_and_prices.map(((kw, price)) => Block { kw, price })
   @offers.put(key, Private(owner, Offer { blocks, arrival: "1" }))
