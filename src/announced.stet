@@ -9,3 +9,13 @@ spec fn State.counts_every_meter(self, id: Str) -> Bool {
       if @meters.has(name) { @posted_meters.row((id, name)) == @meters.row(name) }
     }
 }
+
+// The change saves the decision's outcomes and each of its awards, and no other award.
+spec fn saves_decision(before: State, after: State, id: Str, decision: Decision) -> Bool {
+  after.outcomes.row(id) == decision.outcomes
+    and (every key, won in decision.awards { after.awards.row((id, key.0)) == won })
+    and every name: Text {
+      after.awards.row((id, name)) == before.awards.row((id, name))
+        or any key, _ in decision.awards { key.0 == name }
+    }
+}

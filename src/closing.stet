@@ -26,23 +26,65 @@ fn close(edit state: State, edit tx: Tx, id: Str) {
   _ = state.auctions.update(id, auction => { auction.status = :closed })
 }
 
-// Returns the blocks of every offer, earliest offer first. An offer has lapsed if its tenant no
-// longer holds the meter.
-fn unseal(state: State, id: Str) -> List<Bid> {
+// How many blocks like this one are on offer. An offer has lapsed if its tenant no longer holds the
+// meter.
+spec fn times_offered(state: State, id: Str, bid: Bid) -> Int {
+  sealed = state.offers.row((id, bid.meter)) else return 0
+  offer = sealed.read(private_rows.read_as(sealed.owner)) else return 0
+  if state.meters.row(bid.meter)?.tenant != sealed.owner { return 0 }
+  if state.posted_meters.row((id, bid.meter))?.row != bid.row { return 0 }
+  offer.blocks.count(block => block.kw == bid.kw and block.price == bid.price)
+}
+
+// Returns the blocks of every offer, earliest offer first.
+pub fn unseal(state: State, id: Str) -> List<Bid> {
+  // No block is lost, changed, repeated or made up.
+  claim every bid: Bid { result.count_of(bid) == times_offered(state, id, bid) }
+
+  sealed_offers = state.offers.all().under(id).to_list()
   var offers = List<(Text, List<Bid>)>()
-  for ((_, meter), sealed) in state.offers.all().under(id).to_list() {
+  for done, ((_, meter), sealed) in sealed_offers {
+    invariant every bid: Bid {
+      offers.sum(((_, bids)) => bids.count_of(bid))
+        == if any i in 0..done { sealed_offers[i].0.1 == bid.meter } {
+          times_offered(state, id, bid)
+        } else {
+          0
+        }
+    }
+
+    prove every i in 0..done { sealed_offers[i].0.1 != meter }
+    prove identical(state.offers.row((id, meter)), some(sealed))
     if not access.holds_meter(state, sealed.owner, meter) { continue }
     reader = private_rows.read_as(sealed.owner)
     offer = sealed.read(reader) else panic("its owner can read it")
     row = state.posted_meters.get((id, meter))?.row else panic("only a posted meter has an offer")
-    offers.push(
-      (
-        offer.arrival,
-        offer.blocks.map(block => Bid { meter, row, kw: block.kw, price: block.price }),
-      )
-    )
+    blocks = offer.blocks.map(block => Bid { meter, row, kw: block.kw, price: block.price })
+    prove every bid: Bid {
+      blocks.count_of(bid) == if bid.meter == meter { times_offered(state, id, bid) } else { 0 }
+    }
+
+    offers.push((offer.arrival, blocks))
+  }
+
+  prove every bid: Bid {
+    offers.sum(((_, bids)) => bids.count_of(bid)) == times_offered(state, id, bid)
   }
 
   offers.sort_by(((arrival, _)) => arrival[..])
-  offers.flat_map(((_, bids)) => bids)
+  joined = offers.flat_map(((_, bids)) => bids)
+  prove every bid: Bid {
+    joined.count_of(bid) == offers.sum(((_, bids)) => bids.count_of(bid))
+  } by {
+    counts_add_up(offers, bid)
+  }
+
+  joined
+}
+
+proof fn counts_add_up(offers: [(Text, List<Bid>)], bid: Bid) {
+  claim offers.flat_map(((_, bids)) => bids).count_of(bid)
+    == offers.sum(((_, bids)) => bids.count_of(bid))
+
+  if offers.size > 0 { counts_add_up(offers[..offers.size - 1], bid) }
 }

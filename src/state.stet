@@ -5,7 +5,8 @@ import server/private_rows { Private }
 import server/saved_state { Tx }
 import server/store
 import ./access
-import ./awards { Award, Outcome }
+import ./awards { Award, Decision, Outcome, decide }
+import ./closing
 import ./loads { Load, Meter, is_survey_of }
 import ./payments { Payment, Readings, pay }
 import ./terms { Blocks, Terms }
@@ -200,6 +201,13 @@ pub State is saved_state.Stored {
     ) and awards.all_changes(before.awards, ((id, _), _, _) => becomes(before, after, id, :closed))
     kept_at_closing = tx.keeps_rule("prices and awards are set once, at closing", at_closing)
     proved require kept_at_closing
+
+    // Checking this would double the time that closing takes, so it's proved and never runs.
+    proved require tx.skips_proof or every id: Text {
+      if becomes(before, after, id, :closed) {
+        saves_decision(before, after, id, decide(before.loads_of(id), closing.unseal(before, id)))
+      }
+    }
 
     until_settled = readings.all_changes(
       before.readings,
