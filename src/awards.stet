@@ -1,5 +1,5 @@
 // What's announced at closing: an award for each meter that has to cut, and each zone's outcome.
-import ./clearing { Bid, Clearing, Need, price_in, watts_at, watts_cut }
+import ./clearing { Bid, Clearing, Need, cost, is_offered, price_in, serves, watts_at, watts_cut }
 import ./loads { Load }
 import ./units { Kw, Power, Price }
 import ./zones { Row, Zone }
@@ -12,8 +12,9 @@ pub type Awards = Map<(Text, Row), Award>
 
 pub data Outcome { zone: Zone, cut_kw: Kw, missing_kw: Kw, price: Price }
 
-// `outcomes` has one for each load, in the same order.
-pub data Decision { awards: Awards, outcomes: List<Outcome> }
+// `outcomes` has one for each load, in the same order. `chosen` says which blocks the awards are
+// made of, which only claims need to know.
+pub data Decision { awards: Awards, outcomes: List<Outcome>, chosen: ProofOnly<Clearing> }
 
 pub spec fn watts_awarded(awards: Awards, zone: Zone) -> Int {
   awards.entry_list().sum(entry => if zone.has(entry.key.1) { entry.value.kw.units } else { 0 })
@@ -28,8 +29,45 @@ pub spec fn watts_willing(bids: [Bid], key: (Text, Row), rate: Price) -> Int {
   bids.sum(bid => if (bid.meter, bid.row) == key and bid.price <= rate { bid.kw.units } else { 0 })
 }
 
+// Each meter's award is the total of what was accepted from its bids among the first `count`.
+pub spec fn adds_up(awards: Awards, cleared: Clearing, count: Int) -> Bool {
+  every key: (Text, Row) {
+    (awards.get(key)?.kw.units else 0) == range_list(0, count).sum(i => {
+      if cleared.bids.get(i) is some(bid) and (bid.meter, bid.row) == key {
+        watts_at(cleared.accepted, i)
+      } else {
+        0
+      }
+    })
+  }
+}
+
+// The plan leaves no zone further over its limit than the awards do.
+pub spec fn does_as_well(bids: [Bid], plan: [Power], awards: Awards, loads: [Load]) -> Bool {
+  is_offered(bids, plan) and every load in loads {
+    watts_over(load, watts_cut(bids, plan, load.zone))
+      <= watts_over(load, watts_awarded(awards, load.zone))
+  }
+}
+
 pub fn decide(loads: [Load], bids: [Bid]) -> Decision {
+  // The awards are made of blocks that were offered, and have each of their kilowatts just once.
+  claim is_permutation(result.chosen.bids, bids)
+    and is_offered(result.chosen.bids, result.chosen.accepted)
+  claim adds_up(result.awards, result.chosen, bids.size)
+
+  // No other choice of blocks that does as well for every limit costs less.
+  claim every other: List<Power> {
+    if does_as_well(result.chosen.bids, other, result.awards, loads) {
+      cost(result.chosen.bids, result.chosen.accepted) <= cost(result.chosen.bids, other)
+    }
+  }
+
+  // A zone's cut is the total of the awards in it.
   claim result.outcomes.size == loads.size
+  claim every outcome in result.outcomes {
+    outcome.cut_kw.units == watts_awarded(result.awards, outcome.zone)
+  }
 
   // With the awarded cuts, each zone is within its limit, or is over by just what's reported.
   claim every i, load in loads {
@@ -77,7 +115,21 @@ pub fn decide(loads: [Load], bids: [Bid]) -> Decision {
     misses_least(load, bids, cleared, needs)
   }
 
-  Decision { awards, outcomes }
+  prove every need in needs {
+    any load in loads {
+      need.zone == load.zone and need.kw > 0 and need.kw.units == watts_over(load, 0)
+    }
+  }
+
+  prove every other: List<Power> {
+    if does_as_well(cleared.bids, other, awards, loads) {
+      every need in needs { serves(cleared.bids, other, need) }
+    }
+  } by {
+    serves_as_well(cleared, other, awards, loads, needs)
+  }
+
+  Decision { awards, outcomes, chosen: proof_only(cleared) }
 }
 
 pub spec fn watts_over(load: Load, cut: Int) -> Int {
@@ -85,8 +137,8 @@ pub spec fn watts_over(load: Load, cut: Int) -> Int {
 }
 
 proof fn misses_least(load: Load, bids: [Bid], cleared: Clearing, needs: [Need]) {
-  require is_permutation(cleared.bids, bids), clearing.is_offered(cleared.bids, cleared.accepted)
-  require every need in needs { clearing.serves(cleared.bids, cleared.accepted, need) }
+  require is_permutation(cleared.bids, bids), is_offered(cleared.bids, cleared.accepted)
+  require every need in needs { serves(cleared.bids, cleared.accepted, need) }
   require watts_over(load, 0) == 0 or any need in needs {
     need.zone == load.zone and need.kw.units == watts_over(load, 0)
   }
@@ -95,6 +147,36 @@ proof fn misses_least(load: Load, bids: [Bid], cleared: Clearing, needs: [Need])
     == watts_over(load, watts_offered(bids, load.zone))
 
   prove watts_offered(bids, load.zone) == watts_offered(cleared.bids, load.zone)
+}
+
+proof fn serves_as_well(
+  cleared: Clearing,
+  other: [Power],
+  awards: Awards,
+  loads: [Load],
+  needs: [Need],
+) {
+  require does_as_well(cleared.bids, other, awards, loads)
+  require every load in loads {
+    watts_awarded(awards, load.zone) == watts_cut(cleared.bids, cleared.accepted, load.zone)
+  }
+
+  require every need in needs { serves(cleared.bids, cleared.accepted, need) }
+  require every need in needs {
+    any load in loads {
+      need.zone == load.zone and need.kw > 0 and need.kw.units == watts_over(load, 0)
+    }
+  }
+
+  claim every need in needs { serves(cleared.bids, other, need) } by {
+    cuts_as_much(cleared.bids, cleared.accepted, other, need)
+  }
+}
+
+proof fn cuts_as_much(bids: [Bid], plan: [Power], other: [Power], need: Need) {
+  require is_offered(bids, other), serves(bids, plan, need)
+  require watts_cut(bids, other, need.zone) >= min(need.kw.units, watts_cut(bids, plan, need.zone))
+  claim serves(bids, other, need)
 }
 
 fn award(cleared: Clearing) -> Awards {
@@ -109,6 +191,7 @@ fn award(cleared: Clearing) -> Awards {
   }
 
   // Each accepted bid goes to its own meter, at its row's price.
+  claim adds_up(result, cleared, cleared.bids.size)
   claim every i, bid in cleared.bids {
     if cleared.accepted[i] > 0 {
       result.get((bid.meter, bid.row)) is some(won) and won.kw >= cleared.accepted[i]
@@ -125,6 +208,7 @@ fn award(cleared: Clearing) -> Awards {
         and won.kw.units <= watts_willing(cleared.bids[..at], key, won.rate)
     }
 
+    invariant adds_up(awards, cleared, at)
     invariant every zone: Zone {
       watts_awarded(awards, zone) == range_list(0, at)
         .sum(i => if zone.has(cleared.bids[i].row) { watts_at(cleared.accepted, i) } else { 0 })
