@@ -50,6 +50,11 @@ pub spec fn does_as_well(bids: [Bid], plan: [Power], awards: Awards, loads: [Loa
   }
 }
 
+// With one watt less cut in this row, the zone would be over its limit.
+pub spec fn depends_on(load: Load, awards: Awards, row: Row) -> Bool {
+  load.zone.has(row) and watts_over(load, watts_awarded(awards, load.zone) - 1) > 0
+}
+
 pub fn decide(loads: [Load], bids: [Bid]) -> Decision {
   // The awards are made of blocks that were offered, and have each of their kilowatts just once.
   claim is_permutation(result.chosen.bids, bids)
@@ -61,6 +66,11 @@ pub fn decide(loads: [Load], bids: [Bid]) -> Decision {
     if does_as_well(result.chosen.bids, other, result.awards, loads) {
       cost(result.chosen.bids, result.chosen.accepted) <= cost(result.chosen.bids, other)
     }
+  }
+
+  // Not one watt is bought that no limit needs, even if it's free.
+  claim every key, won in result.awards {
+    won.kw > 0 and any load in loads { depends_on(load, result.awards, key.1) }
   }
 
   // A zone's cut is the total of the awards in it.
@@ -198,6 +208,10 @@ fn award(cleared: Clearing) -> Awards {
     }
   }
 
+  claim every key, won in result {
+    won.kw > 0 and any i, bid in cleared.bids { bid.row == key.1 and cleared.accepted[i] > 0 }
+  }
+
   claim every key, won in result { won.rate == price_in(cleared.margins, :row(key.1)) }
   claim every key, won in result { won.kw.units <= watts_willing(cleared.bids, key, won.rate) }
 
@@ -206,6 +220,11 @@ fn award(cleared: Clearing) -> Awards {
     invariant every key, won in awards {
       won.rate == price_in(cleared.margins, :row(key.1))
         and won.kw.units <= watts_willing(cleared.bids[..at], key, won.rate)
+    }
+
+    invariant every key, won in awards {
+      won.kw > 0
+        and any i, earlier in cleared.bids { earlier.row == key.1 and cleared.accepted[i] > 0 }
     }
 
     invariant adds_up(awards, cleared, at)

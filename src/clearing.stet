@@ -3,7 +3,7 @@
 // Each row buys the cheapest blocks that it needs. Then each room counts what its rows have bought,
 // and buys the cheapest of what's left, and then the building does the same. Since zones nest, and
 // part of a block can be bought, no other choice costs less.
-part cheapest
+part cheapest, needed
 
 import ./units { Kw, Power, Price }
 import ./zones { Row, Zone }
@@ -45,6 +45,11 @@ pub spec fn cost(bids: [Bid], plan: [Power]) -> Int {
   range_list(0, bids.size).sum(i => bids[i].price.units * watts_at(plan, i))
 }
 
+// With one watt less from this row, the plan would fall short of the need.
+pub spec fn relies_on(bids: [Bid], plan: [Power], need: Need, row: Row) -> Bool {
+  need.zone.has(row) and watts_cut(bids, plan, need.zone) <= need.kw.units
+}
+
 // ## Clearing
 
 // Of two bids at the same price, the one that's earlier in `bids` is bought first.
@@ -72,6 +77,16 @@ pub fn clear(needs: [Need], bids: [Bid]) -> Clearing {
     if bid.price < price_in(result.margins, :row(bid.row)) { result.accepted[i] == bid.kw }
   }
 
+  // Whatever is bought is needed by some zone, whose price covers it.
+  claim every i, bid in result.bids {
+    if result.accepted[i] > 0 {
+      any need in needs {
+        relies_on(result.bids, result.accepted, need, bid.row)
+          and bid.price <= price_in(result.margins, need.zone)
+      }
+    }
+  }
+
   by_price = bids.sorted_by(bid => bid.price)
   inner_first = needs.sorted_by(need => -need.zone.depth())
   var accepted = List<Power>.filled(bids.size, 0), margins = List<Margin>()
@@ -80,12 +95,15 @@ pub fn clear(needs: [Need], bids: [Bid]) -> Clearing {
     invariant margins.size == done
       and every k, margin in margins { margin.zone == inner_first[k].zone }
     invariant is_tight(by_price, accepted, inner_first, margins)
+    invariant is_all_needed(by_price, accepted, inner_first, margins)
 
     // An outer zone only buys more, so it never undoes an inner one's work.
     invariant every k in 0..done { serves(by_price, accepted, inner_first[k]) }
 
     spec earlier = accepted
     price = buy_for(need, by_price, edit accepted)
+    prove is_turn(by_price, earlier, accepted, inner_first, margins, price)
+    proof stays_all_needed(by_price, earlier, accepted, inner_first, margins, price)
     margins.push(Margin { zone: need.zone, price })
     prove every k in 0..done { serves(by_price, accepted, inner_first[k]) } by {
       more_still_serves(by_price, earlier, accepted, inner_first[k])
@@ -135,13 +153,15 @@ fn buy_for(need: Need, by_price: [Bid], edit accepted: [Power]) -> Price {
     if need.zone.has(bid.row) and bid.price < result { accepted[i] == bid.kw }
   }
 
-  claim if result > 0 { watts_cut(by_price, accepted, need.zone) <= need.kw.units }
+  claim if result > 0 or accepted != old accepted {
+    watts_cut(by_price, accepted, need.zone) <= need.kw.units
+  }
 
   var lacking = need.kw - cut_in(by_price, accepted, need.zone), price: Price = 0
   for at, bid in by_price {
     invariant lacking.units == need.kw.units - watts_cut(by_price, accepted, need.zone)
     invariant is_offered(by_price, accepted)
-    invariant if price > 0 { lacking >= 0 }
+    invariant if price > 0 or accepted != old accepted { lacking >= 0 }
     invariant every i in at..by_price.size { price <= by_price[i].price }
     invariant every i in 0..at {
       if need.zone.has(by_price[i].row) and (lacking > 0 or by_price[i].price < price) {
