@@ -1,5 +1,10 @@
 // What's announced at closing: an award for each meter that has to cut, and each zone's outcome.
-import ./clearing { Bid, Clearing, Need, cost, is_offered, price_in, serves, watts_at, watts_cut }
+part limit_lemmas
+
+import ./clearing {
+  Bid, Clearing, Need, cost, had_to_pay, is_offered, price_in, relies_on, serves, watts_at,
+  watts_cut,
+}
 import ./loads { Load }
 import ./units { Kw, Power, Price }
 import ./zones { Row, Zone }
@@ -55,6 +60,29 @@ pub spec fn depends_on(load: Load, awards: Awards, row: Row) -> Bool {
   load.zone.has(row) and watts_over(load, watts_awarded(awards, load.zone) - 1) > 0
 }
 
+// No limit needs a cut in this row, other than that of `zone` or of a zone around it.
+pub spec fn is_cut_for(zone: Zone, row: Row, awards: Awards, loads: [Load]) -> Bool {
+  every load in loads {
+    if depends_on(load, awards, row) { load.zone.encloses(zone) }
+  }
+}
+
+// `price` is that of the dearest block that was bought for `zone`, or 0 if there's none.
+pub spec fn is_price_of(
+  zone: Zone,
+  price: Price,
+  chosen: Clearing,
+  awards: Awards,
+  loads: [Load],
+) -> Bool {
+  (every i, bid in chosen.bids {
+    if chosen.accepted[i] > 0 and is_cut_for(zone, bid.row, awards, loads) { bid.price <= price }
+  })
+    and (price == 0 or any i, bid in chosen.bids {
+      chosen.accepted[i] > 0 and is_cut_for(zone, bid.row, awards, loads) and bid.price == price
+    })
+}
+
 pub fn decide(loads: [Load], bids: [Bid]) -> Decision {
   // The awards are made of blocks that were offered, and have each of their kilowatts just once.
   claim is_permutation(result.chosen.bids, bids)
@@ -99,6 +127,24 @@ pub fn decide(loads: [Load], bids: [Bid]) -> Decision {
     }
   }
 
+  // A zone's price is that of the dearest block that it, or a zone around it, had to buy.
+  claim every outcome in result.outcomes {
+    is_price_of(outcome.zone, outcome.price, result.chosen, result.awards, loads)
+  }
+
+  // Nobody is paid more than anyone asked.
+  claim every _, won in result.awards { won.rate == 0 or bids.any(bid => bid.price == won.rate) }
+
+  // A block is accepted in full if it's cheaper than its row's price, and not at all if it's
+  // dearer.
+  claim every i, bid in result.chosen.bids {
+    every outcome in result.outcomes {
+      if outcome.zone == :row(bid.row) and bid.price != outcome.price {
+        result.chosen.accepted[i] == if bid.price < outcome.price { bid.kw } else { 0 }
+      }
+    }
+  }
+
   var needs = List<Need>()
   for load in loads {
     kw = load.excess_after(0)
@@ -125,12 +171,7 @@ pub fn decide(loads: [Load], bids: [Bid]) -> Decision {
     misses_least(load, bids, cleared, needs)
   }
 
-  prove every need in needs {
-    any load in loads {
-      need.zone == load.zone and need.kw > 0 and need.kw.units == watts_over(load, 0)
-    }
-  }
-
+  prove are_needs_of(needs, loads)
   prove every other: List<Power> {
     if does_as_well(cleared.bids, other, awards, loads) {
       every need in needs { serves(cleared.bids, other, need) }
@@ -139,54 +180,17 @@ pub fn decide(loads: [Load], bids: [Bid]) -> Decision {
     serves_as_well(cleared, other, awards, loads, needs)
   }
 
+  prove every load in loads {
+    is_price_of(load.zone, price_in(cleared.margins, load.zone), cleared, awards, loads)
+  } by {
+    prices_zone(load.zone, cleared, awards, loads, needs)
+  }
+
   Decision { awards, outcomes, chosen: proof_only(cleared) }
 }
 
 pub spec fn watts_over(load: Load, cut: Int) -> Int {
   if load.max_kw is some(limit) { max(load.normal_kw.units - cut - limit.units, 0) } else { 0 }
-}
-
-proof fn misses_least(load: Load, bids: [Bid], cleared: Clearing, needs: [Need]) {
-  require is_permutation(cleared.bids, bids), is_offered(cleared.bids, cleared.accepted)
-  require every need in needs { serves(cleared.bids, cleared.accepted, need) }
-  require watts_over(load, 0) == 0 or any need in needs {
-    need.zone == load.zone and need.kw.units == watts_over(load, 0)
-  }
-
-  claim watts_over(load, watts_cut(cleared.bids, cleared.accepted, load.zone))
-    == watts_over(load, watts_offered(bids, load.zone))
-
-  prove watts_offered(bids, load.zone) == watts_offered(cleared.bids, load.zone)
-}
-
-proof fn serves_as_well(
-  cleared: Clearing,
-  other: [Power],
-  awards: Awards,
-  loads: [Load],
-  needs: [Need],
-) {
-  require does_as_well(cleared.bids, other, awards, loads)
-  require every load in loads {
-    watts_awarded(awards, load.zone) == watts_cut(cleared.bids, cleared.accepted, load.zone)
-  }
-
-  require every need in needs { serves(cleared.bids, cleared.accepted, need) }
-  require every need in needs {
-    any load in loads {
-      need.zone == load.zone and need.kw > 0 and need.kw.units == watts_over(load, 0)
-    }
-  }
-
-  claim every need in needs { serves(cleared.bids, other, need) } by {
-    cuts_as_much(cleared.bids, cleared.accepted, other, need)
-  }
-}
-
-proof fn cuts_as_much(bids: [Bid], plan: [Power], other: [Power], need: Need) {
-  require is_offered(bids, other), serves(bids, plan, need)
-  require watts_cut(bids, other, need.zone) >= min(need.kw.units, watts_cut(bids, plan, need.zone))
-  claim serves(bids, other, need)
 }
 
 fn award(cleared: Clearing) -> Awards {

@@ -50,6 +50,21 @@ pub spec fn relies_on(bids: [Bid], plan: [Power], need: Need, row: Row) -> Bool 
   need.zone.has(row) and watts_cut(bids, plan, need.zone) <= need.kw.units
 }
 
+// The plan buys a bid at this price that no need relies on, but the zone's and those around it.
+pub spec fn had_to_pay(
+  bids: [Bid],
+  plan: [Power],
+  needs: [Need],
+  zone: Zone,
+  price: Price,
+) -> Bool {
+  any i, bid in bids {
+    watts_at(plan, i) > 0 and bid.price == price and every need in needs {
+      if relies_on(bids, plan, need, bid.row) { need.zone.encloses(zone) }
+    }
+  }
+}
+
 // ## Clearing
 
 // Of two bids at the same price, the one that's earlier in `bids` is bought first.
@@ -87,6 +102,11 @@ pub fn clear(needs: [Need], bids: [Bid]) -> Clearing {
     }
   }
 
+  // No price is made up.
+  claim every margin in result.margins {
+    margin.price == 0 or had_to_pay(result.bids, result.accepted, needs, margin.zone, margin.price)
+  }
+
   by_price = bids.sorted_by(bid => bid.price)
   inner_first = needs.sorted_by(need => -need.zone.depth())
   var accepted = List<Power>.filled(bids.size, 0), margins = List<Margin>()
@@ -96,6 +116,7 @@ pub fn clear(needs: [Need], bids: [Bid]) -> Clearing {
       and every k, margin in margins { margin.zone == inner_first[k].zone }
     invariant is_tight(by_price, accepted, inner_first, margins)
     invariant is_all_needed(by_price, accepted, inner_first, margins)
+    invariant are_all_paid(by_price, accepted, inner_first, margins)
 
     // An outer zone only buys more, so it never undoes an inner one's work.
     invariant every k in 0..done { serves(by_price, accepted, inner_first[k]) }
@@ -104,6 +125,7 @@ pub fn clear(needs: [Need], bids: [Bid]) -> Clearing {
     price = buy_for(need, by_price, edit accepted)
     prove is_turn(by_price, earlier, accepted, inner_first, margins, price)
     proof stays_all_needed(by_price, earlier, accepted, inner_first, margins, price)
+    proof stay_all_paid(by_price, earlier, accepted, inner_first, margins, price)
     margins.push(Margin { zone: need.zone, price })
     prove every k in 0..done { serves(by_price, accepted, inner_first[k]) } by {
       more_still_serves(by_price, earlier, accepted, inner_first[k])
@@ -125,6 +147,14 @@ pub fn clear(needs: [Need], bids: [Bid]) -> Clearing {
     }
   } by {
     is_no_dearer(by_price, accepted, other, inner_first, margins)
+  }
+
+  prove every k, margin in margins {
+    if margin.price > 0 {
+      had_to_pay(by_price, accepted, inner_first, margin.zone, margin.price)
+    }
+  } by {
+    paid_for_itself(by_price, accepted, inner_first, margins, k)
   }
 
   Clearing { bids: by_price, accepted, margins }
@@ -157,6 +187,9 @@ fn buy_for(need: Need, by_price: [Bid], edit accepted: [Power]) -> Price {
     watts_cut(by_price, accepted, need.zone) <= need.kw.units
   }
 
+  claim result == 0
+    or any i, bid in by_price { accepted[i] > (old accepted)[i] and bid.price == result }
+
   var lacking = need.kw - cut_in(by_price, accepted, need.zone), price: Price = 0
   for at, bid in by_price {
     invariant lacking.units == need.kw.units - watts_cut(by_price, accepted, need.zone)
@@ -173,6 +206,9 @@ fn buy_for(need: Need, by_price: [Bid], edit accepted: [Power]) -> Price {
     invariant every i, other in by_price {
       if accepted[i] != (old accepted)[i] { need.zone.has(other.row) and other.price <= price }
     }
+
+    invariant price == 0
+      or any i, other in by_price { accepted[i] > (old accepted)[i] and other.price == price }
 
     if lacking <= 0 { break }
     if not need.zone.has(bid.row) or accepted[at] == bid.kw { continue }
