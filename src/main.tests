@@ -3,10 +3,10 @@ import json
 import tasks
 import server/access_test { Customer }
 import server/request_search
-import server/scenarios { anonymous, kill, start, wait }
+import server/scenarios { TestClient, anonymous, kill, start, wait }
 import server/two_worlds
 import ./scenes {
-  Building, award_lines, furnish, log_in, offer, open_auction, post_auction, put_meter,
+  Building, Stage, award_lines, furnish, log_in, offer, open_auction, post_auction, put_meter,
   put_readings, sign_up,
 }
 
@@ -224,6 +224,9 @@ test "before closing, not even a technician can tell that Ann has made an offer"
       _ = put_readings(outsider, auction, "a1", [90])
       _ = outsider.post("{auction}/settle", "")
     }
+
+    // A new id mustn't count the offers that came before it.
+    expect post_auction(chief, starts: 5h, ends: 6h).status() == 201
   })
 }
 
@@ -388,6 +391,113 @@ test "a former tenant can't become a technician and enter their own readings" {
     _ = site.auction_with_offers()
     expect site.chief.delete("/meters/a1").status() == 204
     expect site.chief.put("/technicians/{site.ann_id}", "").status() == 409
+  })
+}
+
+// ## Secrets after closing, and secrets between neighbors
+
+// Sends each write that names the auction, since `two_worlds` can't make up those that are refused.
+fn pry(outsiders: [TestClient], auction: Str, meter: Str) {
+  for outsider in outsiders {
+    _ = offer(outsider, auction, meter, [(104, 1)])
+    _ = outsider.delete("{auction}/offers/{meter}")
+    _ = put_readings(outsider, auction, meter, [90])
+    _ = outsider.post("{auction}/settle", "")
+    _ = outsider.post("{auction}/cancel", "")
+  }
+}
+
+// Ann's offers differ in a block that's accepted and in one that isn't. Both come to the same award
+// and the same prices, which are announced.
+test "an offer stays sealed after closing, even from a technician" {
+  set_time_limit(5m)
+  stage = each(Stage.closed, Stage.canceled, Stage.settled)
+  two_worlds.run(with_server, worlds => {
+    site = furnish()
+    auction = site.auction_with_offers()
+    _ = worlds.secretly_either(
+      owner: site.ann,
+      outsiders: [site.bo, site.chief, anonymous()],
+      () => offer(site.ann, auction, "a1", [(3, 0.25), (7, 9)]),
+      () => offer(site.ann, auction, "a1", [(6, 1.5), (30, 9), (40, 31)]),
+    )
+
+    site.advance(auction, stage)
+    pry([site.bo, site.chief], auction, "a1")
+  })
+}
+
+test "nobody else can tell that a losing offer was ever made" {
+  set_time_limit(5m)
+  two_worlds.run(with_server, worlds => {
+    site = furnish()
+    expect put_meter(site.chief, "a2", site.ann_id, "west", "1", 0.5).status() == 200
+    auction = site.auction_with_offers()
+    _ = worlds.secretly(
+      owner: site.ann,
+      outsiders: [site.bo, site.chief, anonymous()],
+      () => offer(site.ann, auction, "a2", [(0.5, 1.01)]),
+    )
+
+    site.advance(auction, :settled)
+    pry([site.bo, site.chief], auction, "a2")
+  })
+}
+
+// Bo shares the row. Ann's offer covers the limit in both worlds, so his award is the same.
+test "a tenant can't see a neighbor's normal use, award or payment" {
+  set_time_limit(5m)
+  stage = each(Stage.open, Stage.closed, Stage.settled)
+  two_worlds.run(with_server, worlds => {
+    site = furnish()
+    _ = worlds.secretly_either(
+      owner: site.ann,
+      outsiders: [site.bo, anonymous()],
+      () => put_meter(site.chief, "a1", site.ann_id, "east", "2", 100),
+      () => put_meter(site.chief, "a1", site.ann_id, "east", "2", 107),
+    )
+
+    auction = "/auctions/{post_auction(site.chief, [("building", 270)]).text_at("id")}"
+    expect offer(site.ann, auction, "a1", [(50, 9)]).status() == 200
+    for meter in ["b1", "b2"] {
+      expect offer(site.bo, auction, meter, [(5, 1)]).status() == 200
+    }
+
+    site.advance(auction, stage)
+    pry([site.bo], auction, "a1")
+  })
+}
+
+test "a tenant can't see a neighbor's readings or shortfall" {
+  set_time_limit(5m)
+  is_settled = each(false, true)
+  two_worlds.run(with_server, worlds => {
+    site = furnish()
+    auction = site.auction_with_offers()
+    site.advance(auction, :measured)
+    _ = worlds.secretly_either(
+      owner: site.ann,
+      outsiders: [site.bo, anonymous()],
+      () => put_readings(site.chief, auction, "a1", [90]),
+      () => put_readings(site.chief, auction, "a1", [97, 120]),
+    )
+
+    if is_settled {
+      expect site.chief.post("{auction}/settle", "").status() == 200
+    }
+
+    pry([site.bo], auction, "a1")
+  })
+}
+
+test "someone with no meter can't tell that there's an auction" {
+  set_time_limit(5m)
+  two_worlds.run(with_server, worlds => {
+    (chief, stranger) = (furnish().chief, sign_up("cy").client)
+    posted =
+      worlds.secretly(owner: chief, outsiders: [stranger, anonymous()], () => post_auction(chief))
+    pry([stranger], "/auctions/{posted.text_at("id")}", "a1")
+    worlds.also_get(["/auctions?limit=1"])
   })
 }
 

@@ -1,6 +1,6 @@
 // Helpers for tests that run the real server on a simulated network, disk and clock.
 import json
-import server/scenarios { Reply, TestClient, anonymous, as_user }
+import server/scenarios { Reply, TestClient, anonymous, as_user, wait }
 import ./units { Kw, Money }
 
 pub const admin_settings: List<Text> = ["ADMIN_NAME=chief", "ADMIN_PASSWORD=chief password"]
@@ -101,4 +101,23 @@ pub fn award_lines(
 
 pub fn put_readings(by: TestClient, auction: Str, meter: Str, kw: List<Kw>) -> Reply {
   by.put("{auction}/readings/{meter}", json.object().put("kw", kw).finish())
+}
+
+pub type Stage = open | closed | canceled | measured | settled
+
+// Takes an open auction to that stage. Each of `furnish`'s meters has to win an award.
+pub fn Building.advance(self, auction: Str, stage: Stage) {
+  if stage is :open { return }
+  wait(1h)
+  expect award_lines(@chief, auction, ["meter"]) == ["a1", "b1", "b2"]
+  if stage is :canceled { expect @chief.post("{auction}/cancel", "").status() == 200 }
+  wait(1h)  // The cuts start, so nobody can cancel it now.
+  if stage is :closed | :canceled { return }
+
+  wait(3h)
+  for meter in ["a1", "b1", "b2"] {
+    expect put_readings(@chief, auction, meter, [80]).status() == 204
+  }
+
+  if stage is :settled { expect @chief.post("{auction}/settle", "").status() == 200 }
 }
