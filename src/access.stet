@@ -4,6 +4,7 @@ import server/http
 import server/private_rows { Reader }
 import server/saved_state { Tx }
 import ./loads { Meter }
+import ./payments { Readings }
 import ./state { Auction, MeterKey, Offer, State, technician_role, tenant_role }
 
 // Who is asking.
@@ -46,6 +47,12 @@ pub fn meters(state: State, viewer: Viewer) -> List<(Text, Meter)> {
 
 // The same, of the meters that an auction was posted with.
 pub fn posted_meters(state: State, viewer: Viewer, id: Str) -> List<(Text, Meter)> {
+  claim if succeeds and not viewer.is_technician {
+    every (name, _) in result {
+      state.posted_meters.row((id, name))?.tenant == viewer.reader.owner
+    }
+  }
+
   _ = auction(state, viewer, id)
   rows = if viewer.is_technician {
     state.posted_meters.all().under(id).to_list()
@@ -60,6 +67,11 @@ pub fn posted_meter(state: State, viewer: Viewer, key: MeterKey) -> Meter {
   meter = error.found(state.posted_meters.get(key))
   if not viewer.is_technician and meter.tenant != viewer.id() { fail error.not_found() }
   meter
+}
+
+pub fn readings(state: State, viewer: Viewer, key: MeterKey) -> Readings {
+  _ = posted_meter(state, viewer, key)
+  error.found(state.readings.get(key))
 }
 
 pub fn own_posted_meter(state: State, viewer: Viewer, key: MeterKey) -> Meter {
@@ -87,8 +99,9 @@ pub fn own_offer(state: State, viewer: Viewer, key: MeterKey) -> Offer? {
 }
 
 pub fn own_offers(state: State, viewer: Viewer, id: Str) -> List<(Text, Offer)> {
-  posted_meters(state, viewer, id)
-    .filter_map(((name, _)) => { some((name, try own_offer(state, viewer, (id, name)))) })
+  offers = posted_meters(state, viewer, id)
+    .map(((name, _)) => (name, own_offer(state, viewer, (id, name))))
+  offers.filter_map(((name, offer)) => { some((name, try offer)) })
 }
 
 // Technicians enter normal use and readings, so one who held a meter could set their own pay.

@@ -22,7 +22,7 @@ pub fn add_routes(edit router: http.Router<Text>) {
 
 // ## Showing
 
-data AuctionView is Json {
+pub data AuctionView is Json {
   id: Text,
   title: Text,
   status: Status,
@@ -36,7 +36,7 @@ data AuctionView is Json {
   zones: List<ZoneView>? = none,
 }
 
-data ZoneView {
+pub data ZoneView {
   zone: Zone,
   max_kw: Power?,
   price: Price?,
@@ -46,14 +46,14 @@ data ZoneView {
   cut_kw: Kw? = none,
 }
 
-data UnmetLimit { zone: Zone, missing_kw: Kw }
+pub data UnmetLimit { zone: Zone, missing_kw: Kw }
 
 fn summary(id: Str, auction: Auction) -> AuctionView {
   Terms { title, closes_at, starts_at, ends_at, max_price } = auction.terms
   AuctionView { id, title, status: auction.status, closes_at, starts_at, ends_at, max_price }
 }
 
-fn view(state: State, viewer: Viewer, id: Str) -> AuctionView {
+pub fn view(state: State, viewer: Viewer, id: Str) -> AuctionView {
   auction = access.auction(state, viewer, id)
   outcomes = state.outcomes.get(id)
   var zones = List<ZoneView>()

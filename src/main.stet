@@ -20,6 +20,7 @@ import ./auctions
 import ./closing
 import ./meters
 import ./offers
+import ./privacy
 import ./settling
 import ./state { admin_role, database, technician_role }
 

@@ -18,7 +18,7 @@ pub fn add_routes(edit router: http.Router<Text>) {
 
 // ## Awards
 
-data AwardView {
+pub data AwardView {
   meter: Text,
   tenant: Text,
   zone: Zone,
@@ -31,14 +31,17 @@ data AwardView {
   payment: Payment?,
 }
 
-data Statement is Json { status: Status, awards: List<AwardView>, total_amount: Money? = none }
+pub data Statement is Json { status: Status, awards: List<AwardView>, total_amount: Money? = none }
 
-fn statement(state: State, viewer: Viewer, id: Str) -> Statement {
+pub fn statement(state: State, viewer: Viewer, id: Str) -> Statement {
   status = access.auction(state, viewer, id).status
   if status is :canceled { return Statement { status, awards: [] } }
-  awards = access.posted_meters(state, viewer, id).filter_map(((name, meter)) => {
-    award = try state.awards.get((id, name))
-    payment = state.payments.get((id, name))
+  rows = access.posted_meters(state, viewer, id).map(((name, meter)) => {
+    (name, meter, state.awards.get((id, name)), state.payments.get((id, name)))
+  })
+
+  awards = rows.filter_map(((name, meter, won, payment)) => {
+    award = try won
     AwardView {
       meter: name,
       tenant: meter.tenant,
@@ -67,8 +70,7 @@ data Measured is Json { kw: Readings }
 
 fn show_readings(caller: SignedIn<Text>, request: Request, id: Str, meter: Str) -> Measured {
   database.read(request, state => {
-    _ = access.posted_meter(state, access.viewer_for(caller), (id, meter))
-    Measured { kw: error.found(state.readings.get((id, meter))) }
+    Measured { kw: access.readings(state, access.viewer_for(caller), (id, meter)) }
   })
 }
 
