@@ -45,13 +45,25 @@ pub fn meters(state: State, viewer: Viewer) -> List<(Text, Meter)> {
   state.meters.all_with_key(it => it.tenant, viewer.id()).to_list()
 }
 
-// The same, of the meters that an auction was posted with.
+pub spec fn Viewer.sees_posted(self, state: State, key: MeterKey) -> Bool {
+  state.posted_meters.row(key) is some(meter) and (@is_technician or meter.tenant == @reader.owner)
+}
+
+// Like `meters`, of those that an auction was posted with.
 pub fn posted_meters(state: State, viewer: Viewer, id: Str) -> List<(Text, Meter)> {
-  claim if succeeds and not viewer.is_technician {
-    every (name, _) in result {
-      state.posted_meters.row((id, name))?.tenant == viewer.reader.owner
+  claim if succeeds {
+    every (name, meter) in result {
+      viewer.sees_posted(state, (id, name)) and state.posted_meters.row((id, name)) == meter
     }
   }
+
+  claim if succeeds {
+    every name: Text {
+      if viewer.sees_posted(state, (id, name)) { result.any(row => row.0 == name) }
+    }
+  }
+
+  claim if succeeds { result.all_distinct(((name, _)) => name) }
 
   _ = auction(state, viewer, id)
   rows = if viewer.is_technician {
@@ -60,6 +72,12 @@ pub fn posted_meters(state: State, viewer: Viewer, id: Str) -> List<(Text, Meter
     state.posted_meters.all_with_key(it => it.tenant_and_auction, (viewer.id(), id)).to_list()
   }
 
+  prove every (key, meter) in rows { key.0 == id and state.posted_meters.row(key) == meter }
+  prove every name: Text {
+    if viewer.sees_posted(state, (id, name)) { rows.any(row => row.0 == (id, name)) }
+  }
+
+  prove rows.all_distinct(row => row.0)
   rows.map((((_, name), meter)) => (name, meter))
 }
 

@@ -54,6 +54,26 @@ fn summary(id: Str, auction: Auction) -> AuctionView {
 }
 
 pub fn view(state: State, viewer: Viewer, id: Str) -> AuctionView {
+  // Every limit that was missed is named, with its missing kilowatts, and no other is.
+  claim if succeeds and state.outcomes.row(id) is some(saved) {
+    result.unmet_limits is some(unmet)
+      and (every outcome in saved {
+        if outcome.missing_kw > 0 {
+          unmet.any(it => it.zone == outcome.zone and it.missing_kw == outcome.missing_kw)
+        }
+      })
+      and unmet.size == saved.count(outcome => outcome.missing_kw > 0)
+  }
+
+  // Each zone is shown with the price that was saved for it.
+  claim if succeeds
+      and state.outcomes.row(id) is some(saved)
+      and state.loads.row(id) is some(posted) {
+    result.zones is some(shown) and every i, load in posted {
+      shown.get(i) is some(zone) and zone.zone == load.zone and zone.price == saved.get(i)?.price
+    }
+  }
+
   auction = access.auction(state, viewer, id)
   outcomes = state.outcomes.get(id)
   var zones = List<ZoneView>()

@@ -8,6 +8,7 @@ import ./payments { Payment, Readings }
 import ./state { Auction, State, Status, database }
 import ./units { Kw, Money, Power, Price }
 import ./zones { Zone }
+import ./awards { Award }
 
 pub fn add_routes(edit router: http.Router<Text>) {
   router.read("GET /auctions/:id/awards", list_awards)
@@ -34,6 +35,37 @@ pub data AwardView {
 pub data Statement is Json { status: Status, awards: List<AwardView>, total_amount: Money? = none }
 
 pub fn statement(state: State, viewer: Viewer, id: Str) -> Statement {
+  // Each award is shown as it was saved, and has a `payment` only once that's final.
+  claim if succeeds {
+    every shown in result.awards {
+      state.awards.row((id, shown.meter)) == Award { kw: shown.cut_kw, rate: shown.rate }
+        and state.posted_meters.row((id, shown.meter))?.tenant == shown.tenant
+        and shown.payment
+          == if state.auctions.row(id)?.status == :settled {
+            state.payments.row((id, shown.meter))
+          } else {
+            none
+          }
+    }
+  }
+
+  // None of the viewer's is left out.
+  claim if succeeds and state.auctions.row(id)?.status != :canceled {
+    every name: Text {
+      if state.awards.has((id, name)) and viewer.sees_posted(state, (id, name)) {
+        result.awards.any(shown => shown.meter == name)
+      }
+    }
+  }
+
+  // None is listed twice, so none is paid twice.
+  claim if succeeds { result.awards.all_distinct(shown => shown.meter) }
+
+  // A canceled auction pays nothing.
+  claim if succeeds and state.auctions.row(id)?.status == :canceled {
+    result.awards.is_empty() and result.total_amount is none
+  }
+
   status = access.auction(state, viewer, id).status
   if status is :canceled { return Statement { status, awards: [] } }
   rows = access.posted_meters(state, viewer, id).map(((name, meter)) => {
