@@ -96,6 +96,17 @@ test "tenants see the limits, technicians see the loads too, and strangers see n
   })
 }
 
+test "an auction has the terms that it was posted with" {
+  with_server(() => {
+    Building { chief, ann, .. } = furnish()
+    terms = `"closes_at":"2030-01-01T01:00:00.000Z","starts_at":"2030-01-01T02:00:00.000Z",`
+      + `"ends_at":"2030-01-01T03:00:00.000Z","max_price":7.50`
+    body = `{"title":"Pump",` + terms + `,"limits":[{"zone":"building","max_kw":0}]}`
+    shown = ann.get("/auctions/{chief.post("/auctions", body).text_at("id")}")
+    expect shown.text_at("title") == "Pump" and shown.body.contains(terms)
+  })
+}
+
 test "an auction with bad times or limits is refused, and the field is named" {
   with_server(() => {
     chief = furnish().chief
@@ -290,6 +301,34 @@ test "an offer outlasts an edit to its meter, but lapses if the tenant gives the
   })
 }
 
+test "an auction ignores meters that are moved or added, and offers to other auctions" {
+  with_server(() => {
+    site = furnish()
+    auction = site.auction_with_offers()
+    expect put_meter(site.chief, "a1", site.ann_id, "west", "1", 100).status() == 200
+    expect put_meter(site.chief, "a2", site.ann_id, "east", "1", 100).status() == 200
+    expect offer(site.ann, auction, "a2", [(50, 0)]).status() == 404
+
+    later = "/auctions/{post_auction(site.chief, starts: 5h, ends: 6h).text_at("id")}"
+    expect offer(site.ann, later, "a2", [(50, 0)]).status() == 200
+    wait(1h)
+    expect award_lines(site.chief, auction) == usual_awards
+    expect award_lines(site.chief, later) == ["a2 50.000 0.00"]
+  })
+}
+
+test "a meter's next tenant neither sees nor inherits the last one's offer" {
+  with_server(() => {
+    site = furnish()
+    auction = site.auction_with_offers()
+    expect put_meter(site.chief, "a1", site.bo_id, "east", "1", 100).status() == 200
+    expect site.bo.get("{auction}/offers").int_at("offers.size") == 2
+    expect site.bo.delete("{auction}/offers/a1").status() == 404
+    wait(1h)
+    expect award_lines(site.chief, auction) == ["b1 15.000 2.00", "b2 15.000 1.00"]
+  })
+}
+
 test "a canceled auction has no awards, whether or not it had closed" {
   with_server(() => {
     site = furnish()
@@ -382,6 +421,27 @@ test "readings wait for the repair to end, and can be corrected until it's settl
     expect statuses.sorted() == [200, 409]
     expect put_readings(chief, auction, "a1", [99]).text_at("error") == "settled"
     expect award_lines(ann, auction, ["payment.amount"]) == ["30.00"]
+  })
+}
+
+test "a correction that races with settling is paid if it was acknowledged, and only then" {
+  with_server(() => {
+    site = furnish()
+    (chief, auction) = (site.chief, site.auction_with_offers())
+    site.advance(auction, :measured)
+    corrector = each(0, 1)
+    replies = simulate(only: [], () => tasks.map_index(2, i => {
+      if i == corrector {
+        put_readings(chief, auction, "a1", [96])
+      } else {
+        chief.post("{auction}/settle", "")
+      }
+    }))
+
+    (correction, settled) = (replies[corrector], replies[1 - corrector])
+    amount = settled.json_at("awards.0.payment.amount")
+    expect "{correction.status()} {amount}" is "204 108.00" | "409 270.00"
+    expect award_lines(site.ann, auction, ["payment.amount"]) == [amount]
   })
 }
 
@@ -521,6 +581,26 @@ test "whatever fails, an acknowledged offer is kept, and closing awards it once"
     if reply.end is :status(200) { expect was_saved }
     expect award_lines(chief, auction).join(", ")
       == if was_saved { "a1 10.000 9.00, b1 20.000 2.00" } else { "b1 30.000 2.00" }
+  })
+}
+
+test "whatever fails, an acknowledged correction is kept, and the payment fits the readings" {
+  set_time_limit(120s)
+  with_server(() => {
+    site = furnish()
+    (chief, auction) = (site.chief, site.auction_with_offers())
+    site.advance(auction, :measured)
+    (correction, settling) = simulate(() => {
+      (put_readings(chief, auction, "a1", [96]), chief.post("{auction}/settle", ""))
+    })
+
+    wait(2m)
+    again = chief.post("{auction}/settle", "")
+    if settling.end is :status(200) { expect again.text_at("error") == "settled" }
+    was_saved = site.ann.get("{auction}/readings/a1").json_at("kw") == "[96.000]"
+    if correction.end is :status(204) { expect was_saved }
+    expect award_lines(site.ann, auction, ["payment.amount"])
+      == [if was_saved { "108.00" } else { "270.00" }]
   })
 }
 
