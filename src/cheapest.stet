@@ -152,26 +152,3 @@ proof fn is_no_dearer(
   is_worth_least(bids, plan, other, margins, 0)
   cost_follows_worth(bids, plan, other, margins, bids.size)
 }
-
-// An outer zone that pays less than an inner one finds nothing to buy there.
-proof fn leaves_dear_zone_alone(
-  bids: [Bid],
-  plan: [Power],
-  more: [Power],
-  inner: Margin,
-  outer: Margin,
-) {
-  require is_offered(bids, plan), is_offered(bids, more), outer.zone.depth() <= inner.zone.depth()
-  require if outer.zone.encloses(inner.zone) { outer.price < inner.price }
-  require every i, bid in bids {
-    if inner.zone.has(bid.row) and bid.price < inner.price { plan[i] == bid.kw }
-  }
-
-  require every i, bid in bids {
-    if more[i] != plan[i] {
-      plan[i] < more[i] and outer.zone.has(bid.row) and bid.price <= outer.price
-    }
-  }
-
-  claim watts_cut(bids, more, inner.zone) == watts_cut(bids, plan, inner.zone)
-}

@@ -111,11 +111,12 @@ pub fn clear(needs: [Need], bids: [Bid]) -> Clearing {
   inner_first = needs.sorted_by(need => -need.zone.depth())
   var accepted = List<Power>.filled(bids.size, 0), margins = List<Margin>()
   for done, need in inner_first {
-    invariant is_offered(by_price, accepted)
     invariant margins.size == done
       and every k, margin in margins { margin.zone == inner_first[k].zone }
     invariant is_tight(by_price, accepted, inner_first, margins)
     invariant is_all_needed(by_price, accepted, inner_first, margins)
+
+    // Each margin so far is a price that its zone had to pay.
     invariant are_all_paid(by_price, accepted, inner_first, margins)
 
     // An outer zone only buys more, so it never undoes an inner one's work.
@@ -123,21 +124,9 @@ pub fn clear(needs: [Need], bids: [Bid]) -> Clearing {
 
     spec earlier = accepted
     price = buy_for(need, by_price, edit accepted)
-    prove is_turn(by_price, earlier, accepted, inner_first, margins, price)
     proof stays_all_needed(by_price, earlier, accepted, inner_first, margins, price)
     proof stay_all_paid(by_price, earlier, accepted, inner_first, margins, price)
     margins.push(Margin { zone: need.zone, price })
-    prove every k in 0..done { serves(by_price, accepted, inner_first[k]) } by {
-      more_still_serves(by_price, earlier, accepted, inner_first[k])
-    }
-
-    prove every k in 0..done {
-      if has_premium(margins, k) {
-        watts_cut(by_price, accepted, inner_first[k].zone) <= inner_first[k].kw.units
-      }
-    } by {
-      leaves_dear_zone_alone(by_price, earlier, accepted, margins[k], margins[done])
-    }
   }
 
   prove is_inner_first(margins) and follows_prices(by_price, accepted, margins)
@@ -158,12 +147,6 @@ pub fn clear(needs: [Need], bids: [Bid]) -> Clearing {
   }
 
   Clearing { bids: by_price, accepted, margins }
-}
-
-proof fn more_still_serves(bids: [Bid], plan: [Power], more: [Power], need: Need) {
-  require is_offered(bids, plan), is_offered(bids, more), serves(bids, plan, need)
-  require every i in 0..bids.size { plan[i] <= more[i] }
-  claim serves(bids, more, need)
 }
 
 // Buys what the zone still lacks, and returns the last price that it paid.
@@ -213,12 +196,23 @@ fn buy_for(need: Need, by_price: [Bid], edit accepted: [Power]) -> Price {
     if lacking <= 0 { break }
     if not need.zone.has(bid.row) or accepted[at] == bid.kw { continue }
     bought = min(lacking, bid.kw - accepted[at])
+    spec earlier = accepted
     accepted[at] += bought
+
+    // The proof takes a long search without this step.
+    proof one_bid_adds_to_cut(by_price, earlier, accepted, need.zone, at)
     lacking -= bought
     price = bid.price
   }
 
   price
+}
+
+proof fn one_bid_adds_to_cut(bids: [Bid], plan: [Power], more: [Power], zone: Zone, at: Int) {
+  require 0 <= at < bids.size, zone.has(bids[at].row)
+  require every i in 0..bids.size { i == at or watts_at(more, i) == watts_at(plan, i) }
+  claim watts_cut(bids, more, zone) - watts_cut(bids, plan, zone)
+    == watts_at(more, at) - watts_at(plan, at)
 }
 
 pub fn cut_in(bids: [Bid], accepted: [Power], zone: Zone) -> Kw {

@@ -81,18 +81,4 @@ proof fn prices_zone(zone: Zone, cleared: Clearing, awards: Awards, loads: [Load
       if plan[i] > 0 and load.zone.has(bid.row) { watts_cut(bids, plan, load.zone) > 0 }
     }
   }
-
-  prove every i, bid in bids {
-    if plan[i] > 0 {
-      is_cut_for(zone, bid.row, awards, loads) == every need in needs {
-        if relies_on(bids, plan, need, bid.row) { need.zone.encloses(zone) }
-      }
-    }
-  }
-
-  prove every need in needs {
-    if need.zone.encloses(zone) {
-      price_in(cleared.margins, need.zone) <= price_in(cleared.margins, zone)
-    }
-  }
 }

@@ -65,16 +65,9 @@ proof fn stays_all_needed(
   } by {
     prove next[margins.size].price == price
     if more[i] == plan[i] {
-      prove is_needed(bids, plan, needs, margins, bid)
       prove every k, margin in margins {
         if relies_on(bids, plan, needs[k], bid.row) and bid.price <= margin.price {
           is_needed(bids, more, needs, next, bid)
-        }
-      } by {
-        prove next[k] == margin
-        if more != plan
-            and (not needs[margins.size].zone.encloses(margin.zone) or price < margin.price) {
-          leaves_dear_zone_alone(bids, plan, more, margin, next[margins.size])
         }
       }
     }
@@ -129,10 +122,6 @@ proof fn stay_all_paid(
     watts_cut(bids, plan, need.zone) <= watts_cut(bids, more, need.zone)
   }
 
-  prove every k, margin in margins {
-    margin.price == 0 or is_paid(bids, more, needs, k, margin.price)
-  }
-
   prove every i, bid in bids {
     if plan[i] < more[i] { is_only_for(bids, more, needs, margins.size, bid.row) }
   } by {
@@ -140,8 +129,6 @@ proof fn stay_all_paid(
       more_is_spare(bids, plan, more, needs[j], i)
     }
   }
-
-  prove price == 0 or is_paid(bids, more, needs, margins.size, price)
 }
 
 // The needs that come later are no deeper, so any that has the bid is around the zone.

@@ -50,6 +50,8 @@ pub fn hides_offer(
   before = reply_to(state, viewer, get)
   state.offers.put(key, other)
   after = reply_to(state, viewer, get)
+
+  // There's a step for each route, so that a failed proof says which one may leak.
   prove if get is :readings(_) { identical(before, after) }
   prove if get is :auction(_) { identical(before, after) }
   prove if get is :awards(_) { identical(before, after) }
@@ -80,6 +82,8 @@ pub fn hides_neighbor(
   state.readings.put(key, readings)
   state.payments.put(key, payment)
   after = reply_to(state, viewer, get)
+
+  // There's a step for each route, so that a failed proof says which one may leak.
   prove if get is :readings(_) { identical(before, after) }
   prove if get is :auction(_) { identical(before, after) }
   prove if get is :awards(_) { identical(before, after) }
