@@ -132,7 +132,7 @@ pub fn decide(loads: [Load], bids: [Bid]) -> Decision {
     is_price_of(outcome.zone, outcome.price, result.chosen, result.awards, loads)
   }
 
-  // Nobody is paid more than anyone asked.
+  // No rate is above every offer.
   claim every _, won in result.awards { won.rate == 0 or bids.any(bid => bid.price == won.rate) }
 
   // A block is accepted in full if it's cheaper than its row's price, and not at all if it's

@@ -57,6 +57,10 @@ pub table Zone.depth(self) -> Int {
 
 // Whether `inner` is this zone, or lies within it.
 pub fn Zone.encloses(self, inner: Zone) -> Bool {
+  // Prices and their claims both call this, so only this claim would notice a mistake in it.
+  claim result
+    == (self == inner or self == :building or (inner is :row(row) and self == :room(row.room)))
+
   match inner {
     :row(row) => @has(row)
     :room(_) | :building => self is :building or self == inner
