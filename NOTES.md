@@ -1,6 +1,10 @@
 # Notes
 
 ## Open questions about the spec
+- **May a tenant work out a neighbor's normal use from the results?** Here they can. It's never
+  shown, but if a zone gets no offers, its limit plus its missing kilowatts is its normal use, and
+  one of two tenants there can subtract their own. Hiding missing kilowatts from tenants wouldn't
+  stop it, since a lone bidder's award tells them as much.
 - **May part of a block be accepted?** Here it may. If a block had to be all or nothing, the
   cheapest choice could skip a cheap block for a dearer one, and no zone price would explain it.
 - **Is a shortfall fined?** Here it's reported and goes unpaid, and nobody ever owes money.
@@ -23,15 +27,17 @@
 5. I'm paid for what I really cut, up to what was accepted, and the rest is my shortfall.
 6. Nobody else can see or change my offer, and nobody at all can change it after closing.
 7. Prices, awards and payments don't change once they're announced.
+8. Nothing is bought that no limit needs, and a price is that of a block that had to be bought.
+9. An offer's prices rise strictly, within `max_price`, and its blocks stay within normal use.
+10. A technician can't hold a meter. Nobody who holds one, or had one in an auction, can become one.
+11. No other tenant is shown my normal use, awards, readings or payments.
 
 ## Other rules
 - Limits apply to metered load, so technicians subtract any other heat before they post one.
 - Anyone may sign up, but sees nothing until a technician gives them a meter.
-- A technician can't hold a meter. Nobody who holds one, or had one in an auction, can become one.
 - An auction ignores meters that are added or edited after it's posted. To count them, cancel it and
   post it again.
 - An offer is left out at closing if its tenant no longer holds the meter.
-- An offer's prices have to rise strictly, and its blocks can't add up to more than normal use.
 - A tie goes to the earlier offer. Changing an offer loses its place, but sending it again doesn't.
 - Offers stay sealed after closing too, though a zone's price is that of someone's block.
 - Tenants see each zone's limit, price and missing kilowatts, but not its normal use, need or cut.

@@ -82,24 +82,54 @@ second. NOTES.md has the finer rules, and the open questions.
 
 ## What's proved, and what isn't
 
-**Proved** of the calculations, for every input:
+The proofs trust the library's sign-in, roles and store, and the machine's clock. They're about
+work that finishes, and don't show that it does. A request that panics saves nothing.
+
+**Proved of the calculations,** for every input (src/awards.stet, payments.stet and terms.stet):
 - With the awarded cuts, each zone is within its limit, or is over by exactly what's reported as
   missing. It would be over by as much if every offer were accepted.
-- No other choice of blocks that does as well for each zone's need costs less, at the prices asked.
-- No meter has to cut more than it offered at or below its rate, which is its row's announced
-  price. Every block that's cheaper than its row's price is accepted in full.
-- In each zone, the awards add up to just the kilowatts that were accepted, so none is there twice.
+- No other choice of blocks that does as well for every limit costs less, at the prices asked.
+- Nothing extra is bought. With a watt less in any award, a zone would be over its limit, or further
+  over it.
+- A zone's price is that of the dearest block that it, or a zone around it, had to buy, or else 0.
+  No rate is above every offer.
+- No meter has to cut more than it offered at or below its rate, which is its row's price. A block
+  that's cheaper than that price is accepted in full, and one that's dearer isn't accepted.
+- Each accepted kilowatt is in just one award, and a zone's cut is the total of the awards in it.
 - A payment follows the formula above, and what's delivered and what's short add up to the award.
   A tenant who kept their promise isn't short, and one who cut nothing isn't paid.
+- An offer's blocks pass just when their prices rise, none is over `max_price`, and they add up to
+  no more than normal use.
 
-It's also proved that a stored offer can only be opened for its tenant, or by the job that closes
-auctions. That trusts the library's sign-in and store.
+**Proved of what's saved,** by any route or job (`State.rules` in src/state.stet):
+- An auction is posted with every meter as it then is, and its zones' normal use adds up from them.
+  Its terms, limits and meters never change, and no two auctions pay for the same time.
+- Only a meter's tenant changes its offer, only before closing, and only to blocks that pass.
+- Closing saves just the awards, prices and missing kilowatts that the calculation gives for the
+  posted limits and the standing offers, with each block counted once. They never change.
+- A payment is what its award, its readings and the posted normal use come to. A settled auction has
+  one for every award, and they never change.
+- Nothing closes or settles early, or is canceled once its cuts have started. Only technicians post,
+  cancel, settle, enter readings and change meters, and none is given a meter.
 
-**Checked on every change,** which isn't saved otherwise: only a meter's tenant changes its offer,
-and only before closing. Terms, limits, prices, awards and settled payments never change. No two
-auctions pay for the same time.
+**Proved of what's shown,** as far as the record that a route sends (src/auctions.stet,
+settling.stet and privacy.stet):
+- An auction shows the saved prices and every unmet limit. Its list of awards has each of the
+  caller's once, with the saved cut, rate and final payment, and is empty if it was canceled.
+- A stored offer can only be opened for its tenant, or by the job that closes auctions.
+- When you read an auction, or its offers, awards or readings, neither the reply nor a refusal
+  depends on anyone else's stored offer. For a tenant, nor do they depend on a neighbor's stored
+  award, readings or payment. This leaves out what closing announces: prices, missing kilowatts
+  and awards do say something about offers and normal use (see NOTES.md).
 
-**Only tested:** that each of those calculations is given the right data, and that its answer is
-passed on, saved and shown; that a zone's need and announced price are just as described; ties;
-which offers are refused; who sees meters, awards and readings; that no reply hints at an offer
-before closing; and surviving crashes and races.
+**Checked on every change,** which isn't saved otherwise: nobody who holds a meter, or had one in an
+auction, becomes a technician. There are at most 2,000 meters.
+
+**Only tested:**
+- That valid requests are accepted, that what's saved is what was sent, and that closing runs on
+  time.
+- That each route passes on its real caller, and the rest of each reply, such as `total_amount`.
+- Ties, and surviving crashes and races.
+- That no other route, and no write, gives away an offer before or after closing, or a neighbor's
+  award or readings; that no reply shows a tenant a neighbor's normal use; and that someone with no
+  meter can't tell that there's an auction. How long a reply takes isn't tested.

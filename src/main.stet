@@ -2,8 +2,8 @@
 //
 // The calculations use no storage: loads.stet finds what each zone has to cut, clearing.stet
 // chooses the bids, awards.stet totals them by meter, and payments.stet works out what each earned.
-// state.stet has the stored data and its rules, access.stet says who may see what, and the modules
-// that `add_routes` names serve it all.
+// state.stet has the stored data and its rules, access.stet says who may see what, privacy.stet
+// proves what stays hidden, and the modules that `add_routes` names serve it all.
 
 import cores
 import settings
