@@ -329,6 +329,23 @@ test "a meter's next tenant neither sees nor inherits the last one's offer" {
   })
 }
 
+test "a meter with an award can't go to another tenant until the repair ends" {
+  with_server(() => {
+    site = furnish()
+    (chief, auction) = (site.chief, site.auction_with_offers())
+    waited = each(1h, 2h, 299m)
+    wait(waited)
+    if each(false, true) { expect chief.delete("/meters/a1").status() == 204 }
+    refusal = put_meter(chief, "a1", site.bo_id, "east", "1", 100)
+    expect refusal.status() == 409 and refusal.text_at("error") == "has_award"
+    expect put_meter(chief, "a1", site.ann_id, "east", "1", 99).status() == 200
+
+    wait(5h - waited)
+    expect put_meter(chief, "a1", site.bo_id, "east", "1", 100).status() == 200
+    expect award_lines(site.ann, auction) == ["a1 10.000 9.00"]
+  })
+}
+
 test "a canceled auction has no awards, whether or not it had closed" {
   with_server(() => {
     site = furnish()
