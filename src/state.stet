@@ -106,6 +106,23 @@ pub fn State.has_overlap(self, id: Str, terms: Terms) -> Bool {
   ending_later.any(((other_id, other)) => other_id != id and other.terms.overlaps(terms))
 }
 
+// Whether someone other than `tenant` has an award at this meter, for a repair that hasn't ended.
+pub fn State.is_awarded_to_other(self, name: Str, tenant: Str, now: Moment) -> Bool {
+  // Saving a meter and its rule both call this, so only this claim would notice a mistake in it.
+  claim result == any id: Text {
+    @auctions.row(id) is some(auction)
+      and auction.status is not :canceled
+      and now < auction.terms.ends_at
+      and @awards.has((id, name))
+      and @posted_meters.row((id, name))?.tenant != tenant
+  }
+
+  unfinished = @auctions.all_by(it => it.ends).after(now).to_list()
+  unfinished.any(((id, _)) => {
+    @awards.has((id, name)) and @posted_meters.get((id, name))?.tenant != tenant
+  })
+}
+
 pub State is saved_state.Stored {
   keeps_members = true
 
@@ -128,6 +145,15 @@ pub State is saved_state.Stored {
 
     kept_to_tenants = tx.keeps_rule("no technician is given a meter", to_tenants)
     proved require kept_to_tenants
+
+    // A new tenant wouldn't know to cut, and the old one would be shown their use and paid by it.
+    stays_with_award = meters.all_changes(before.meters, (name, _, meter) => {
+      not after.is_awarded_to_other(name, meter?.tenant else return true, tx.now)
+    })
+
+    kept_stays_with_award =
+      tx.keeps_rule("nobody is given a meter where another tenant has to cut", stays_with_award)
+    proved require kept_stays_with_award
 
     // This one is only checked, since a proof can't tell which roles a change has set.
     appointed = tx.members.new_roles().filter(new => new.role >= technician_role)

@@ -175,6 +175,16 @@ fn with_award(status: Status) -> State {
   state
 }
 
+test "nobody is given a meter where another tenant has to cut" {
+  (status, at) = (each(Status.closed, Status.canceled), each(1h, 5h - 1ms, 5h))
+  (has_award, was_deleted, tenant) = (each(true, false), each(true, false), each("ann", "bo"))
+  var before = if has_award { with_award(status) } else { with_auction(status) }
+  if was_deleted { before.meters.remove("m") }
+  given = Meter { ..meter, tenant, normal_kw: 99 }
+  is_allowed = technician.after(at).may(before, state => state.meters.put("m", given))
+  expect is_allowed == (tenant == "ann" or not has_award or status is :canceled or at == 5h)
+}
+
 const payment_at_96_kw = Payment { delivered_kw: 4, shortfall_kw: 6, amount: 24 }
 
 fn State.measure(edit self) {
