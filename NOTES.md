@@ -31,6 +31,7 @@
 9. An offer's prices rise strictly, within `max_price`, and its blocks stay within normal use.
 10. A technician can't hold a meter. Nobody who holds one, or had one in an auction, can become one.
 11. No other tenant is shown my normal use, awards, readings or payments.
+12. Nobody else is given my meter while I have an award there for a repair that hasn't ended.
 
 ## Other rules
 - Limits apply to metered load, so technicians subtract any other heat before they post one.

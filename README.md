@@ -111,6 +111,7 @@ work that finishes, and don't show that it does. A request that panics saves not
   one for every award, and they never change.
 - Nothing closes or settles early, or is canceled once its cuts have started. Only technicians post,
   cancel, settle, enter readings and change meters, and none is given a meter.
+- A meter with an award isn't given to another tenant until its repair ends or is canceled.
 
 **Proved of what's shown,** as far as the record that a route sends (src/auctions.stet,
 settling.stet and privacy.stet):

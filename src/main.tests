@@ -346,6 +346,32 @@ test "a meter with an award can't go to another tenant until the repair ends" {
   })
 }
 
+test "a meter can go to another tenant if it won nothing, or its auction was canceled" {
+  with_server(() => {
+    Building { chief, ann, ann_id, bo_id, .. } = furnish()
+    auction = open_auction(chief)
+    expect offer(ann, auction, "a1", [(10, 1)]).status() == 200
+    wait(1h)
+    expect put_meter(chief, "b1", ann_id, "east", "2", 100).status() == 200
+    expect chief.post("{auction}/cancel", "").status() == 200
+    expect put_meter(chief, "a1", bo_id, "east", "1", 100).status() == 200
+  })
+}
+
+test "when a handover races with closing, either the meter changes hands or it wins" {
+  with_server(() => {
+    Building { chief, ann, bo_id, .. } = furnish()
+    now = Clock.now()
+    auction = "/auctions/{post_auction(chief, closes: 1s, now: now).text_at("id")}"
+    expect offer(ann, auction, "a1", [(10, 1)]).status() == 200
+    wait(now + 1s + each(-10ms, 0ms, 10ms) - Clock.now())
+    status = simulate(only: [], () => put_meter(chief, "a1", bo_id, "east", "1", 100).status())
+
+    wait(1s)
+    expect status == if award_lines(chief, auction).is_empty() { 200 } else { 409 }
+  })
+}
+
 test "a canceled auction has no awards, whether or not it had closed" {
   with_server(() => {
     site = furnish()

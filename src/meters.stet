@@ -42,6 +42,13 @@ fn put(caller: Staff<Text>, request: Request, meter: Str, new: NewMeter) -> Resp
   )
   database.write(request, caller, (state, tx) => {
     access.check_may_hold_meter(tx, new.tenant)
+    if state.is_awarded_to_other(name, new.tenant, tx.now) {
+      fail error.conflict(
+        "Another tenant has to cut power at this meter until a repair ends.",
+        code: "has_award",
+      )
+    }
+
     row = Row { room: new.room, name: new.row }
     saved = Meter { tenant: new.tenant, row, normal_kw: new.normal_kw }
     state.meters.put(name, saved)
