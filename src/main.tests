@@ -384,6 +384,18 @@ test "a canceled auction has no awards, whether or not it had closed" {
   })
 }
 
+test "a canceled auction doesn't say that anything is cut, or that its limits are met" {
+  with_server(() => {
+    site = furnish()
+    auction = site.auction_with_offers()
+    as_posted = site.chief.get(auction).body.replace(`"open"`, `"canceled"`)
+    wait(each(30m, 90m))
+    expect site.chief.post("{auction}/cancel", "").body == as_posted
+    expect site.chief.get(auction).body == as_posted
+    expect not site.ann.get(auction).contains("unmet_limits")
+  })
+}
+
 test "an auction whose time came while the server was down closes when it starts" {
   with_server(() => {
     site = furnish()
