@@ -54,6 +54,14 @@ fn summary(id: Str, auction: Auction) -> AuctionView {
 }
 
 pub fn view(state: State, viewer: Viewer, id: Str) -> AuctionView {
+  // Before closing or after canceling, nobody has to cut, so nothing says that a limit is met.
+  claim if succeeds
+      and (state.auctions.row(id)?.status == :canceled or not state.outcomes.has(id)) {
+    result.unmet_limits is none and result.zones is some(shown) and every zone in shown {
+      zone.cut_kw is none and zone.missing_kw is none and zone.price is none
+    }
+  }
+
   // Every limit that was missed is named, with its missing kilowatts, and no other is.
   claim if succeeds and state.outcomes.row(id) is some(saved) {
     result.unmet_limits is some(unmet)
