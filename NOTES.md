@@ -26,7 +26,7 @@
 4. A kilowatt counts toward its row, room and building, but is paid for only once.
 5. I'm paid for what I really cut, up to what was accepted, and the rest is my shortfall.
 6. Nobody else can see or change my offer, and nobody at all can change it after closing.
-7. Prices, awards and payments don't change once they're announced.
+7. Prices, awards and payments don't change once they're announced, unless it's all canceled.
 8. Nothing is bought that no limit needs, and a price is that of a block that had to be bought.
 9. An offer's prices rise strictly, within `max_price`, and its blocks stay within normal use.
 10. A technician can't hold a meter. Nobody who holds one, or had one in an auction, can become one.
@@ -45,7 +45,7 @@
 - Missing kilowatts are given for each zone by itself, so a row's may be part of its room's too.
 - Nobody can close an auction early. If the server is down at closing, it closes when the server is
   back, and its awards still cover the whole repair.
-- A canceled auction has no awards, and pays nothing.
+- A canceled auction shows no awards, cuts, prices or unmet limits, and pays nothing.
 - Settling needs readings for every award, so technicians enter an estimate for a broken meter.
 - A delivered cut is rounded down to a watt, and a payment is rounded up to a cent.
 - Names of rooms, rows and meters have 1 to 40 lower-case letters, digits, hyphens or underscores.

@@ -116,7 +116,8 @@ work that finishes, and don't show that it does. A request that panics saves not
 **Proved of what's shown,** as far as the record that a route sends (src/auctions.stet,
 settling.stet and privacy.stet):
 - An auction shows the saved prices and every unmet limit. Its list of awards has each of the
-  caller's once, with the saved cut, rate and final payment, and is empty if it was canceled.
+  caller's once, with the saved cut, rate and final payment.
+- A canceled auction shows none of those, and no cuts.
 - A stored offer can only be opened for its tenant, or by the job that closes auctions.
 - When you read an auction, or its offers, awards or readings, neither the reply nor a refusal
   depends on anyone else's stored offer. For a tenant, nor do they depend on a neighbor's stored

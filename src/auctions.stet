@@ -54,16 +54,17 @@ fn summary(id: Str, auction: Auction) -> AuctionView {
 }
 
 pub fn view(state: State, viewer: Viewer, id: Str) -> AuctionView {
+  spec is_canceled = state.auctions.row(id)?.status == :canceled
+
   // Before closing or after canceling, nobody has to cut, so nothing says that a limit is met.
-  claim if succeeds
-      and (state.auctions.row(id)?.status == :canceled or not state.outcomes.has(id)) {
+  claim if succeeds and (is_canceled or not state.outcomes.has(id)) {
     result.unmet_limits is none and result.zones is some(shown) and every zone in shown {
       zone.cut_kw is none and zone.missing_kw is none and zone.price is none
     }
   }
 
   // Every limit that was missed is named, with its missing kilowatts, and no other is.
-  claim if succeeds and state.outcomes.row(id) is some(saved) {
+  claim if succeeds and not is_canceled and state.outcomes.row(id) is some(saved) {
     result.unmet_limits is some(unmet)
       and (every outcome in saved {
         if outcome.missing_kw > 0 {
@@ -75,6 +76,7 @@ pub fn view(state: State, viewer: Viewer, id: Str) -> AuctionView {
 
   // Each zone is shown with the price that was saved for it.
   claim if succeeds
+      and not is_canceled
       and state.outcomes.row(id) is some(saved)
       and state.loads.row(id) is some(posted) {
     result.zones is some(shown) and every i, load in posted {
@@ -83,7 +85,7 @@ pub fn view(state: State, viewer: Viewer, id: Str) -> AuctionView {
   }
 
   auction = access.auction(state, viewer, id)
-  outcomes = state.outcomes.get(id)
+  outcomes = if auction.status is :canceled { none } else { state.outcomes.get(id) }
   var zones = List<ZoneView>()
   for at, load in state.loads_of(id) {
     zones.push(zone_view(viewer, load, outcomes.map(all => all[at])))
