@@ -115,8 +115,9 @@ work that finishes, and don't show that it does. A request that panics saves not
 
 **Proved of what's shown,** as far as the record that a route sends (src/auctions.stet,
 settling.stet and privacy.stet):
-- An auction shows the saved prices and every unmet limit. Its list of awards has each of the
-  caller's once, with the saved cut, rate and final payment.
+- An auction shows the saved prices and missing kilowatts, and every unmet limit. Its list of awards
+  has each of the caller's once, with the saved cut, rate and final payment. An award's `max_kw` is
+  normal use less its cut, and `total_amount` adds up the payments.
 - A canceled auction shows none of those, and no cuts.
 - A stored offer can only be opened for its tenant, or by the job that closes auctions.
 - When you read an auction, or its offers, awards or readings, neither the reply nor a refusal
@@ -130,7 +131,7 @@ auction, becomes a technician. There are at most 2,000 meters.
 **Only tested:**
 - That valid requests are accepted, that what's saved is what was sent, and that closing runs on
   time.
-- That each route passes on its real caller, and the rest of each reply, such as `total_amount`.
+- That each route passes on its real caller, and the rest of each reply, such as a zone's `cut_kw`.
 - Ties, and surviving crashes and races.
 - That no other route, and no write, gives away an offer before or after closing, or a neighbor's
   award or readings; that no reply shows a tenant a neighbor's normal use; and that someone with no

@@ -74,13 +74,17 @@ pub fn view(state: State, viewer: Viewer, id: Str) -> AuctionView {
       and unmet.size == saved.count(outcome => outcome.missing_kw > 0)
   }
 
-  // Each zone is shown with the price that was saved for it.
+  // Each zone is shown with its limit, and the price and missing kilowatts that were saved for it.
   claim if succeeds
       and not is_canceled
       and state.outcomes.row(id) is some(saved)
       and state.loads.row(id) is some(posted) {
     result.zones is some(shown) and every i, load in posted {
-      shown.get(i) is some(zone) and zone.zone == load.zone and zone.price == saved.get(i)?.price
+      shown.get(i) is some(zone)
+        and zone.zone == load.zone
+        and zone.max_kw == load.max_kw
+        and zone.price == saved.get(i)?.price
+        and zone.missing_kw == saved.get(i)?.missing_kw
     }
   }
 

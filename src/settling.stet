@@ -49,6 +49,21 @@ pub fn statement(state: State, viewer: Viewer, id: Str) -> Statement {
     }
   }
 
+  // A tenant who stays within `max_kw` has made just the cut that was awarded.
+  claim if succeeds {
+    every shown in result.awards {
+      state.posted_meters.row((id, shown.meter)) is some(meter)
+        and shown.max_kw.units + shown.cut_kw.units == meter.normal_kw.units
+    }
+  }
+
+  // Once it's settled, no payment is also shown as provisional, and the total has each once.
+  claim if succeeds and state.auctions.row(id)?.status == :settled {
+    result.awards.all(shown => shown.provisional_payment is none)
+      and result.total_amount?.units
+        == result.awards.sum(shown => shown.payment?.amount.units else 0)
+  }
+
   // None of the viewer's is left out.
   claim if succeeds and state.auctions.row(id)?.status != :canceled {
     every name: Text {
