@@ -120,10 +120,12 @@ settling.stet and privacy.stet):
   normal use less its cut, and `total_amount` adds up the payments.
 - A canceled auction shows none of those, and no cuts.
 - A stored offer can only be opened for its tenant, or by the job that closes auctions.
-- When you read an auction, or its offers, awards or readings, neither the reply nor a refusal
-  depends on anyone else's stored offer. For a tenant, nor do they depend on a neighbor's stored
-  award, readings or payment. This leaves out what closing announces: prices, missing kilowatts
-  and awards do say something about offers and normal use (see NOTES.md).
+- A tenant's lists of meters have only their own, and they aren't shown a zone's normal use, need
+  or cut.
+- When you read an auction, or its meters, offers, awards or readings, neither the reply nor a
+  refusal depends on anyone else's stored offer. For a tenant, nor do they depend on a neighbor's
+  stored award, readings or payment. This leaves out what closing announces: prices, missing
+  kilowatts and awards do say something about offers and normal use (see NOTES.md).
 
 **Checked on every change,** which isn't saved otherwise: nobody who holds a meter, or had one in an
 auction, becomes a technician. There are at most 2,000 meters.
@@ -134,5 +136,5 @@ auction, becomes a technician. There are at most 2,000 meters.
 - That each route passes on its real caller, and the rest of each reply, such as a zone's `cut_kw`.
 - Ties, and surviving crashes and races.
 - That no other route, and no write, gives away an offer before or after closing, or a neighbor's
-  award or readings; that no reply shows a tenant a neighbor's normal use; and that someone with no
-  meter can't tell that there's an auction. How long a reply takes isn't tested.
+  award or readings; that no other reply shows a tenant a neighbor's normal use; and that someone
+  with no meter can't tell that there's an auction. How long a reply takes isn't tested.

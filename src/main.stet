@@ -25,8 +25,9 @@ import ./settling
 import ./state { admin_role, database, technician_role }
 
 // A saved offer can only be read for the tenant who made it, and to close its auction. That takes
-// this claim and those in access.stet.
+// these claims and those in access.stet.
 claim never uses private_rows.read_as except [access.viewer_for, access.writer_for, closing.close]
+claim never uses private_rows.Private.read_for_index
 
 fn add_routes(edit router: http.Router<Text>) {
   accounts.add_routes(edit router)

@@ -6,15 +6,17 @@ import server/private_rows { Private }
 import ./access { Viewer }
 import ./auctions { AuctionView }
 import ./awards { Award }
+import ./loads { Meter }
 import ./payments { Payment, Readings }
 import ./settling { Statement }
 import ./state { MeterKey, Offer, State, technician_role }
 
 // Each GET that's about one auction, with its parameters. Add a case for each new one.
-pub type Get = auction(Text) | offers(Text) | awards(Text) | readings(MeterKey)
+pub type Get = auction(Text) | meters(Text) | offers(Text) | awards(Text) | readings(MeterKey)
 
 type Reply =
   | auction(AuctionView)
+  | meters(List<(Text, Meter)>)
   | offers(List<(Text, Offer)>)
   | awards(Statement)
   | readings(Readings)
@@ -23,6 +25,7 @@ type Reply =
 fn reply_to(state: State, viewer: Viewer, get: Get) -> Reply {
   match get {
     :auction(id) => Reply.auction(auctions.view(state, viewer, id))
+    :meters(id) => Reply.meters(access.posted_meters(state, viewer, id))
     :offers(id) => Reply.offers(access.own_offers(state, viewer, id))
     :awards(id) => Reply.awards(settling.statement(state, viewer, id))
     :readings(key) => Reply.readings(access.readings(state, viewer, key))
@@ -54,6 +57,7 @@ pub fn hides_offer(
   // There's a step for each route, so that a failed proof says which one may leak.
   prove if get is :readings(_) { identical(before, after) }
   prove if get is :auction(_) { identical(before, after) }
+  prove if get is :meters(_) { identical(before, after) }
   prove if get is :awards(_) { identical(before, after) }
   prove if get is :offers(_) { identical(before, after) }
   proof_only(identical(before, after))
@@ -86,7 +90,27 @@ pub fn hides_neighbor(
   // There's a step for each route, so that a failed proof says which one may leak.
   prove if get is :readings(_) { identical(before, after) }
   prove if get is :auction(_) { identical(before, after) }
+  prove if get is :meters(_) { identical(before, after) }
   prove if get is :awards(_) { identical(before, after) }
   prove if get is :offers(_) { identical(before, after) }
   proof_only(identical(before, after))
+}
+
+// A tenant is shown only their own meters, and no total that has a neighbor's use in it.
+pub fn hides_normal_use(state: State, caller: SignedIn<Text>, id: Str) -> ProofOnly<Bool>
+    fails nothing {
+  claim result
+
+  if caller.role >= technician_role { return proof_only(true) }
+  viewer = access.viewer_for(caller)
+  today = access.meters(state, viewer)
+  posted = access.posted_meters(state, viewer, id) catch _ { [] }
+  zones = (auctions.view(state, viewer, id).zones else []) catch _ { [] }
+  proof_only(
+    today.all(((_, meter)) => meter.tenant == caller.id)
+      and posted.all(((_, meter)) => meter.tenant == caller.id)
+      and zones.all(
+        zone => zone.normal_kw is none and zone.needed_kw is none and zone.cut_kw is none
+      )
+  )
 }
