@@ -88,8 +88,17 @@ pub fn State.unmeasured_awards(self, id: Str) -> List<MeterKey> {
 
 // Whether the member holds a meter, or had one in any auction.
 pub fn State.has_tenant(self, member_id: Str) -> Bool {
+  // Appointing and its rule both call this, so only these claims would notice a mistake in it.
+  claim every name: Text {
+    if @meters.row(name)?.tenant == member_id { result }
+  }
+
+  claim every key: MeterKey {
+    if @posted_meters.row(key)?.tenant == member_id { result }
+  }
+
   posted = @posted_meters.all_by(it => it.tenant_and_auction).under(member_id).limit(1)
-  @meters.count_by(it => it.tenant, member_id) > 0 or posted.count() > 0
+  @meters.count_by(it => it.tenant, member_id) > 0 or not posted.to_list().is_empty()
 }
 
 // Whether an auction other than `id` pays for any of the same time.
