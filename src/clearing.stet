@@ -175,6 +175,7 @@ fn buy_for(need: Need, by_price: [Bid], edit accepted: [Power]) -> Price {
 
   var lacking = need.kw - cut_in(by_price, accepted, need.zone), price: Price = 0
   for at, bid in by_price {
+    // The prover can find most of these itself, but they show why each claim holds.
     invariant lacking.units == need.kw.units - watts_cut(by_price, accepted, need.zone)
     invariant is_offered(by_price, accepted)
     invariant if price > 0 or accepted != old accepted { lacking >= 0 }
