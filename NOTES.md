@@ -1,6 +1,21 @@
 # Notes
 
 ## Open questions about the spec
+- **Should an auction notice meters that change after it's posted?** Here it ignores any that are
+  added, moved or edited, and still counts the load of one that's deleted. So it can report every
+  limit as met though a new meter overloads its row. Technicians have to cancel it and post it
+  again. It could instead refuse such changes until the repair ends, or name the zones they affect.
+- **Should `max_price` be required?** Here it's optional. Every offer in a short zone is accepted,
+  so one watt offered at 10,000 raises the whole zone's rate to 10,000, even if the rest asked 1.
+- **What if the server is down from closing until after the cuts should start?** Here it closes when
+  it's back, even if the repair is over, and its awards cover the whole repair. Tenants are then
+  short for cuts that they weren't told of, and it's too late to cancel. It could instead cancel
+  such an auction, or count only the time that's left.
+- **Should tenants get notice of a cut?** Here `starts_at` may equal `closes_at`, which leaves them
+  no time to act, and technicians none to cancel.
+- **Should someone approve new tenants?** Here anyone may sign up, so a technician can give a meter
+  to a second account of their own, and then enter its normal use and readings.
+- **How is an account recovered?** Here there's no password reset, and an admin can't be removed.
 - **May a tenant work out a neighbor's normal use from the results?** Here they can. It's never
   shown, but if a zone gets no offers, its limit plus its missing kilowatts is its normal use, and
   one of two tenants there can subtract their own. Hiding missing kilowatts from tenants wouldn't
@@ -36,15 +51,12 @@
 ## Other rules
 - Limits apply to metered load, so technicians subtract any other heat before they post one.
 - Anyone may sign up, but sees nothing until a technician gives them a meter.
-- An auction ignores meters that are added or edited after it's posted. To count them, cancel it and
-  post it again.
 - An offer is left out at closing if its tenant no longer holds the meter.
 - A tie goes to the earlier offer. Changing an offer loses its place, but sending it again doesn't.
 - Offers stay sealed after closing too, though a zone's price is that of someone's block.
 - Tenants see each zone's limit, price and missing kilowatts, but not its normal use, need or cut.
 - Missing kilowatts are given for each zone by itself, so a row's may be part of its room's too.
-- Nobody can close an auction early. If the server is down at closing, it closes when the server is
-  back, and its awards still cover the whole repair.
+- Nobody can close an auction early.
 - A canceled auction shows no awards, cuts, prices or unmet limits, and pays nothing.
 - Settling needs readings for every award, so technicians enter an estimate for a broken meter.
 - A delivered cut is rounded down to a watt, and a payment is rounded up to a cent.

@@ -11,7 +11,8 @@ works out payments and shortfalls from meter readings.
     ADMIN_NAME=chief ADMIN_PASSWORD='a long password' tmp/main
 
 It listens on `HOST` and `PORT` (127.0.0.1:8080), and keeps its data in the folder `DATA` (data/).
-Set `HOSTS` to the names that it's reached by. This takes a ten-second repair from start to finish:
+Set `HOSTS` to the names that it's reached by. Cap the size of its log, since anyone who signs up
+can add to that with writes that are refused. This takes a ten-second repair from start to finish:
 
 ```sh
 call() { curl -s -X "$2" "127.0.0.1:8080$3" -H "Authorization: Bearer $1" ${4:+--json "$4"}; echo; }
@@ -128,7 +129,8 @@ settling.stet and privacy.stet):
   kilowatts and awards do say something about offers and normal use (see NOTES.md).
 
 **Checked on every change,** which isn't saved otherwise: nobody who holds a meter, or had one in an
-auction, becomes a technician. There are at most 2,000 meters.
+auction, becomes a technician. There are at most 2,000 meters. The rules on technicians are about
+accounts, and one person can have several.
 
 **Only tested:**
 - That valid requests are accepted, that what's saved is what was sent, and that closing runs on
