@@ -6,8 +6,8 @@ import server/request_search
 import server/scenarios { TestClient, anonymous, kill, start, wait }
 import server/two_worlds
 import ./scenes {
-  Building, Stage, award_lines, furnish, log_in, offer, open_auction, post_auction, put_meter,
-  put_readings, sign_up,
+  Building, Stage, award_lines, furnish, furnish_for_ann, log_in, offer, open_auction, post_auction,
+  put_meter, put_readings, sign_up,
 }
 
 with scenarios
@@ -425,6 +425,87 @@ test "an offer that races with closing counts if it was acknowledged, and only t
     for i, name in names {
       expect statuses[i] == if winners.has(name) { 200 } else { 409 }
     }
+  })
+}
+
+// ## Closing late
+
+// A scene starts at 09:00, so this closes at 10:00, and its cuts last from 10:30 to 14:30.
+fn morning_auction(site: Building) -> Text {
+  posted = post_auction(site.chief, [("building/east", 70)], starts: 90m, ends: 330m)
+  auction = "/auctions/{posted.text_at("id")}"
+  expect offer(site.ann, auction, "a1", [(40, 4)]).status() == 200
+  auction
+}
+
+// The last second lets the server close what came due.
+fn stay_down_for(outage: Duration) {
+  kill()
+  wait(outage)
+  start([])
+  wait(1s)
+}
+
+test "an auction is missed for good if the server is down until over a minute into the repair" {
+  with_server(() => {
+    site = furnish_for_ann()
+    (chief, auction) = (site.chief, morning_auction(site))
+    as_posted = chief.get(auction).body.replace(`"open"`, `"missed"`)
+    wait(59m)
+
+    // It's first back at 10:32, or after the repair.
+    for outage in [each(33m, 5h), 5h] {
+      stay_down_for(outage)
+      expect site.ann.get("{auction}/awards").body == `{"status":"missed","awards":[]}`
+      expect chief.get(auction).body == as_posted
+      refusals = [
+        chief.post("{auction}/cancel", ""),
+        chief.post("{auction}/settle", ""),
+        put_readings(chief, auction, "a1", [70]),
+      ]
+
+      for refusal in refusals {
+        expect refusal.status() == 409 and refusal.text_at("error") == "missed"
+      }
+    }
+  })
+}
+
+test "a missed auction keeps its offers sealed, and frees its zones and its time" {
+  with_server(() => {
+    site = furnish_for_ann()
+    (chief, auction) = (site.chief, morning_auction(site))
+    wait(59m)
+    stay_down_for(33m)
+    expect site.ann.get("{auction}/offers").int_at("offers.size") == 1
+    expect chief.get("{auction}/offers").body == `{"offers":[]}`
+    expect site.bo.get("{auction}/offers").status() == 404
+    expect offer(site.ann, auction, "a1", [(40, 5)]).text_at("error") == "not_open"
+    expect put_meter(chief, "b1", site.bo_id, "east", "1", 5).status() == 200
+    expect post_auction(chief, [("building/east", 70)], 13m, 28m, 238m).status() == 201
+  })
+}
+
+test "an auction still closes if the server is back within a minute of the repair's start" {
+  with_server(() => {
+    site = furnish_for_ann()
+    auction = morning_auction(site)
+    wait(59m)
+    stay_down_for(31m + 30s)
+    expect site.ann.get(auction).text_at("status") == "closed"
+    expect award_lines(site.ann, auction) == ["a1 30.000 4.00"]
+  })
+}
+
+test "an auction that has closed stands, however long the server is then down" {
+  with_server(() => {
+    site = furnish_for_ann()
+    auction = morning_auction(site)
+    wait(65m)
+    stay_down_for(295m)
+    expect award_lines(site.ann, auction) == ["a1 30.000 4.00"]
+    expect put_readings(site.chief, auction, "a1", [70]).status() == 204
+    expect site.chief.post("{auction}/settle", "").json_at("total_amount") == "480.00"
   })
 }
 

@@ -30,13 +30,19 @@ pub fn put_meter(
 
 pub data Building { chief: TestClient, ann: TestClient, bo: TestClient, ann_id: Text, bo_id: Text }
 
-// Each meter normally draws 100 kW. Ann has a1 in east/1, and Bo has b1 in east/2 and b2 in west/1.
-pub fn furnish() -> Building {
+// Ann has a1 in east/1, which normally draws 100 kW. Bo has only signed up.
+pub fn furnish_for_ann() -> Building {
   (chief, ann, bo) = (log_in("chief"), sign_up("ann"), sign_up("bo"))
   expect put_meter(chief, "a1", ann.id, "east", "1", 100).status() == 200
-  expect put_meter(chief, "b1", bo.id, "east", "2", 100).status() == 200
-  expect put_meter(chief, "b2", bo.id, "west", "1", 100).status() == 200
   Building { chief, ann: ann.client, bo: bo.client, ann_id: ann.id, bo_id: bo.id }
+}
+
+// Each meter normally draws 100 kW. Ann has a1 in east/1, and Bo has b1 in east/2 and b2 in west/1.
+pub fn furnish() -> Building {
+  site = furnish_for_ann()
+  expect put_meter(site.chief, "b1", site.bo_id, "east", "2", 100).status() == 200
+  expect put_meter(site.chief, "b2", site.bo_id, "west", "1", 100).status() == 200
+  site
 }
 
 data Limit is json.Json { zone: Text, max_kw: Int }
