@@ -279,7 +279,7 @@ fn is_next_step(before: Auction?, after: Auction?, now: Moment, by_technician: B
   was = before else return by_technician and auction.status is :open
   auction.terms == was.terms and match auction.status {
     :open => false
-    :closed => was.status is :open and now >= was.terms.closes_at
+    :closed => was.status is :open and was.terms.closes_at <= now <= was.terms.starts_at + 60s
     :settled => by_technician and was.status is :closed and now >= was.terms.ends_at
     :canceled => by_technician and was.status is :open | :closed and now < was.terms.starts_at
   }

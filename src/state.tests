@@ -80,10 +80,11 @@ test "no technician is given a meter, and no tenant becomes a technician" {
 }
 
 test "an auction takes each step in its time" {
-  (from, to, at) = (each(Status.all), each(Status.all), each(0h, 1h, 2h, 5h))
+  (from, to) = (each(Status.all), each(Status.all))
+  at = each(0h, 1h, 2h, 2h + 60s, 2h + 60s + 1us, 5h)
   is_allowed = technician.after(at).may(with_auction(from), state => state.set_status(to))
   expect is_allowed == match (from, to) {
-    (:open, :closed) => at >= 1h
+    (:open, :closed) => 1h <= at <= 2h + 60s
     (:closed, :settled) => at == 5h
     (:open | :closed, :canceled) => at < 2h
     else => from == to
