@@ -7,10 +7,6 @@
   again. It could instead refuse such changes until the repair ends, or name the zones they affect.
 - **Should `max_price` be required?** Here it's optional. Every offer in a short zone is accepted,
   so one watt offered at 10,000 raises the whole zone's rate to 10,000, even if the rest asked 1.
-- **What if the server is down from closing until after the cuts should start?** Here it closes when
-  it's back, even if the repair is over, and its awards cover the whole repair. Tenants are then
-  short for cuts that they weren't told of, and it's too late to cancel. It could instead cancel
-  such an auction, or count only the time that's left.
 - **Should tenants get notice of a cut?** Here `starts_at` may equal `closes_at`, which leaves them
   no time to act, and technicians none to cancel.
 - **Should someone approve new tenants?** Here anyone may sign up, so a technician can give a meter
@@ -47,6 +43,8 @@
 10. A technician can't hold a meter. Nobody who holds one, or had one in an auction, can become one.
 11. No other tenant is shown my normal use, awards, readings or payments.
 12. Nobody else is given my meter while I have an award there for a repair that hasn't ended.
+13. I'm never awarded a cut more than a minute after it was to start, and a missed auction never
+    awards or pays anything.
 
 ## Other rules
 - Limits apply to metered load, so technicians subtract any other heat before they post one.
@@ -57,7 +55,9 @@
 - Tenants see each zone's limit, price and missing kilowatts, but not its normal use, need or cut.
 - Missing kilowatts are given for each zone by itself, so a row's may be part of its room's too.
 - Nobody can close an auction early.
-- A canceled auction shows no awards, cuts, prices or unmet limits, and pays nothing.
+- A canceled or missed auction shows no awards, cuts, prices or unmet limits, pays nothing, keeps
+  its offers sealed, and frees its time for another auction.
+- Canceling a missed auction, settling it or entering its readings gets 409 `missed`.
 - Settling needs readings for every award, so technicians enter an estimate for a broken meter.
 - A delivered cut is rounded down to a watt, and a payment is rounded up to a cent.
 - Names of rooms, rows and meters have 1 to 40 lower-case letters, digits, hyphens or underscores.

@@ -47,6 +47,8 @@ call $chief POST /auctions/$id/settle  # She averaged 24 kW, was 6 kW short, and
   still lacks, and then the building does. Any limit that's still missed is in `unmet_limits`.
 - A zone's price is that of the dearest block that it, or a zone around it, had to buy. All of a
   meter's accepted kilowatts earn one **rate**, which is its row's price.
+- If the service only comes to close an auction more than 60 seconds after its `starts_at`, as after
+  an outage, the auction is **missed** for good, and awards nothing. One that has closed stands.
 - **Readings** are a meter's average kilowatts in equal parts of the repair, such as its quarter
   hours. Each is credited with how far it's below normal use, up to the award. The payment is the
   average credit × the rate × the hours, and the rest of the award is the **shortfall**.
@@ -112,6 +114,8 @@ work that finishes, and don't show that it does. A request that panics saves not
   one for every award, and they never change.
 - Nothing closes or settles early, or is canceled once its cuts have started. Only technicians post,
   cancel, settle, enter readings and change meters, and none is given a meter.
+- Nothing closes or is awarded more than 60 seconds after its cuts were to start. Only an auction
+  that's still open by then is missed, and it stays so, with no awards or payments.
 - A meter with an award isn't given to another tenant until its repair ends or is canceled.
 
 **Proved of what's shown,** as far as the record that a route sends (src/auctions.stet,
@@ -119,7 +123,7 @@ settling.stet and privacy.stet):
 - An auction shows the saved prices and missing kilowatts, and every unmet limit. Its list of awards
   has each of the caller's once, with the saved cut, rate and final payment. An award's `max_kw` is
   normal use less its cut, and `total_amount` adds up the payments.
-- A canceled auction shows none of those, and no cuts.
+- A canceled or missed auction shows none of those, and no cuts.
 - A stored offer can only be opened for its tenant, or by the job that closes auctions.
 - A tenant's lists of meters have only their own, and they aren't shown a zone's normal use, need
   or cut.

@@ -54,17 +54,17 @@ fn summary(id: Str, auction: Auction) -> AuctionView {
 }
 
 pub fn view(state: State, viewer: Viewer, id: Str) -> AuctionView {
-  spec is_canceled = state.auctions.row(id)?.status == :canceled
+  spec is_void = state.auctions.row(id)?.status is some(:canceled | :missed)
 
-  // Before closing or after canceling, nobody has to cut, so nothing says that a limit is met.
-  claim if succeeds and (is_canceled or not state.outcomes.has(id)) {
+  // Before closing, or once it's void, nobody has to cut, so nothing says that a limit is met.
+  claim if succeeds and (is_void or not state.outcomes.has(id)) {
     result.unmet_limits is none and result.zones is some(shown) and every zone in shown {
       zone.cut_kw is none and zone.missing_kw is none and zone.price is none
     }
   }
 
   // Every limit that was missed is named, with its missing kilowatts, and no other is.
-  claim if succeeds and not is_canceled and state.outcomes.row(id) is some(saved) {
+  claim if succeeds and not is_void and state.outcomes.row(id) is some(saved) {
     result.unmet_limits is some(unmet)
       and (every outcome in saved {
         if outcome.missing_kw > 0 {
@@ -76,7 +76,7 @@ pub fn view(state: State, viewer: Viewer, id: Str) -> AuctionView {
 
   // Each zone is shown with its limit, and the price and missing kilowatts that were saved for it.
   claim if succeeds
-      and not is_canceled
+      and not is_void
       and state.outcomes.row(id) is some(saved)
       and state.loads.row(id) is some(posted) {
     result.zones is some(shown) and every i, load in posted {
@@ -89,7 +89,7 @@ pub fn view(state: State, viewer: Viewer, id: Str) -> AuctionView {
   }
 
   auction = access.auction(state, viewer, id)
-  outcomes = if auction.status is :canceled { none } else { state.outcomes.get(id) }
+  outcomes = if auction.status.is_void() { none } else { state.outcomes.get(id) }
   var zones = List<ZoneView>()
   for at, load in state.loads_of(id) {
     zones.push(zone_view(viewer, load, outcomes.map(all => all[at])))
@@ -223,6 +223,10 @@ fn cancel(caller: Staff<Text>, request: Request, id: Str) -> Response {
   database.write(request, caller, (state, tx) => {
     viewer = access.writer_for(tx)
     auction = access.auction(state, viewer, id)
+    if auction.status is :missed {
+      fail error.conflict("This auction is missed.", code: "missed")
+    }
+
     if auction.status is not :canceled and not auction.can_be_canceled(tx.now) {
       fail error.conflict("The cuts have started, so they have to be paid for.", code: "started")
     }

@@ -1,4 +1,5 @@
-// Closes each auction when its time comes, or as soon as the server is running again.
+// Closes each auction when its time comes, or as soon as the server is running again. If that's too
+// late to tell tenants what to cut, the auction is missed.
 import server/http
 import server/jobs
 import server/private_rows
@@ -7,6 +8,9 @@ import ./access
 import ./awards
 import ./clearing { Bid }
 import ./state { State, database }
+
+// How long after `starts_at` an auction may still close.
+const grace_period = 60s
 
 pub fn add_job(edit router: http.Router<Text>) {
   router.background(
@@ -20,6 +24,12 @@ fn close(edit state: State, edit tx: Tx, id: Str) {
     and tx.now >= due.terms.closes_at
 
   tx.allow_when_full()  // The repair goes ahead on time, so tenants have to learn what to cut.
+  terms = state.auctions.get(id)?.terms else panic("an auction that's due is there")
+  if tx.now > terms.starts_at + grace_period {
+    _ = state.auctions.update(id, auction => { auction.status = :missed })
+    return
+  }
+
   decision = awards.decide(state.loads_of(id), unseal(state, id))
   for (meter, _), award in decision.awards { state.awards.insert((id, meter), award) }
   state.outcomes.insert(id, decision.outcomes)

@@ -640,6 +640,23 @@ test "nobody else can tell that a losing offer was ever made" {
   })
 }
 
+test "nobody else can tell that an offer was made in a missed auction" {
+  set_time_limit(5m)
+  two_worlds.run(with_server, worlds => {
+    Building { chief, ann, bo, .. } = furnish()
+    auction = open_auction(chief)
+    _ = worlds.secretly(
+      owner: ann,
+      outsiders: [bo, chief, anonymous()],
+      () => offer(ann, auction, "a1", [(5, 1)]),
+    )
+
+    stay_down_for(3h)
+    expect bo.get(auction).text_at("status") == "missed"
+    pry([bo, chief], auction, "a1")
+  })
+}
+
 // Bo shares the row. Ann's offer covers the limit in both worlds, so his award and the missing
 // kilowatts are the same. NOTES.md has an open question about what those can tell him.
 test "a tenant can't see a neighbor's normal use, award or payment" {

@@ -35,6 +35,8 @@ pub data AwardView {
 pub data Statement is Json { status: Status, awards: List<AwardView>, total_amount: Money? = none }
 
 pub fn statement(state: State, viewer: Viewer, id: Str) -> Statement {
+  spec is_void = state.auctions.row(id)?.status is some(:canceled | :missed)
+
   // Each award is shown as it was saved, and has a `payment` only once that's final.
   claim if succeeds {
     every shown in result.awards {
@@ -65,7 +67,7 @@ pub fn statement(state: State, viewer: Viewer, id: Str) -> Statement {
   }
 
   // None of the viewer's is left out.
-  claim if succeeds and state.auctions.row(id)?.status != :canceled {
+  claim if succeeds and not is_void {
     every name: Text {
       if state.awards.has((id, name)) and viewer.sees_posted(state, (id, name)) {
         result.awards.any(shown => shown.meter == name)
@@ -76,13 +78,11 @@ pub fn statement(state: State, viewer: Viewer, id: Str) -> Statement {
   // None is listed twice, so none is paid twice.
   claim if succeeds { result.awards.all_distinct(shown => shown.meter) }
 
-  // A canceled auction pays nothing.
-  claim if succeeds and state.auctions.row(id)?.status == :canceled {
-    result.awards.is_empty() and result.total_amount is none
-  }
+  // A canceled or missed auction pays nothing.
+  claim if succeeds and is_void { result.awards.is_empty() and result.total_amount is none }
 
   status = access.auction(state, viewer, id).status
-  if status is :canceled { return Statement { status, awards: [] } }
+  if status.is_void() { return Statement { status, awards: [] } }
   rows = access.posted_meters(state, viewer, id).map(((name, meter)) => {
     (name, meter, state.awards.get((id, name)), state.payments.get((id, name)))
   })

@@ -22,7 +22,11 @@ pub MeterIndexes is store.Indexes<Text, Meter> {
   fn add_keys(edit self, _name: Text, meter: Meter) { @tenant.add(meter.tenant) }
 }
 
-pub type Status = open | closed | settled | canceled
+pub type Status = open | closed | settled | canceled | missed
+
+// A void auction shows no results, pays nothing and leaves its time free.
+pub fn Status.is_void(self) -> Bool { self is :canceled | :missed }
+
 pub data Auction { terms: Terms, status: Status }
 
 pub fn Auction.can_be_canceled(self, now: Moment) -> Bool {
@@ -34,7 +38,7 @@ pub data AuctionIndexes { closes: store.Due, ends: store.Index<Moment> }
 pub AuctionIndexes is store.Indexes<Text, Auction> {
   fn add_keys(edit self, _id: Text, auction: Auction) {
     if auction.status is :open { @closes.add(auction.terms.closes_at) }
-    if auction.status is not :canceled { @ends.add(auction.terms.ends_at) }
+    if not auction.status.is_void() { @ends.add(auction.terms.ends_at) }
   }
 }
 
@@ -107,7 +111,7 @@ pub fn State.has_overlap(self, id: Str, terms: Terms) -> Bool {
   claim result == any other_id: Text {
     other_id != id
       and @auctions.row(other_id) is some(other)
-      and other.status is not :canceled
+      and other.status is not :canceled | :missed
       and max(other.terms.starts_at, terms.starts_at) < min(other.terms.ends_at, terms.ends_at)
   }
 
@@ -120,7 +124,7 @@ pub fn State.is_awarded_to_other(self, name: Str, tenant: Str, now: Moment) -> B
   // Saving a meter and its rule both call this, so only this claim would notice a mistake in it.
   claim result == any id: Text {
     @auctions.row(id) is some(auction)
-      and auction.status is not :canceled
+      and auction.status is not :canceled | :missed
       and now < auction.terms.ends_at
       and @awards.has((id, name))
       and @posted_meters.row((id, name))?.tenant != tenant
@@ -280,6 +284,7 @@ fn is_next_step(before: Auction?, after: Auction?, now: Moment, by_technician: B
   auction.terms == was.terms and match auction.status {
     :open => false
     :closed => was.status is :open and was.terms.closes_at <= now <= was.terms.starts_at + 60s
+    :missed => was.status is :open and now > was.terms.starts_at + 60s
     :settled => by_technician and was.status is :closed and now >= was.terms.ends_at
     :canceled => by_technician and was.status is :open | :closed and now < was.terms.starts_at
   }

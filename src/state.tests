@@ -85,6 +85,7 @@ test "an auction takes each step in its time" {
   is_allowed = technician.after(at).may(with_auction(from), state => state.set_status(to))
   expect is_allowed == match (from, to) {
     (:open, :closed) => 1h <= at <= 2h + 60s
+    (:open, :missed) => at > 2h + 60s
     (:closed, :settled) => at == 5h
     (:open | :closed, :canceled) => at < 2h
     else => from == to
@@ -103,7 +104,7 @@ test "no two auctions pay for the same time" {
   status = each(Status.all)
   second = Auction { terms: standard_terms, status: :open }
   expect technician.may(with_auction(status), state => state.auctions.put("y", second))
-    == (status is :canceled)
+    == (status is :canceled | :missed)
 }
 
 test "limits and normal use stay as they were posted" {
@@ -167,6 +168,14 @@ test "prices and awards are set once, at closing" {
   })
 
   expect is_allowed == (status is :open)
+}
+
+test "a missed auction is given no award, then or later" {
+  before = with_auction(each(Status.open, Status.missed))
+  expect not technician.after(3h).may(before, state => {
+    state.set_status(:missed)
+    state.awards.put(key, Award { kw: 1, rate: 1 })
+  })
 }
 
 // Ann has to cut 10 kW for three hours, at 2.00.
