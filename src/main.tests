@@ -3,7 +3,7 @@ import json
 import tasks
 import server/access_test { Customer }
 import server/request_search
-import server/scenarios { TestClient, anonymous, kill, start, wait }
+import server/scenarios { Reply, TestClient, anonymous, kill, start, wait }
 import server/two_worlds
 import ./scenes {
   Building, Stage, award_lines, furnish, furnish_for_ann, log_in, offer, open_auction, post_auction,
@@ -168,6 +168,87 @@ test "canceling frees the time, and is refused once the cuts have started" {
     second = open_auction(chief)
     wait(2h)
     expect chief.post("{second}/cancel", "").text_at("error") == "started"
+  })
+}
+
+// ## Meters under a limit
+
+fn is_under_limit(reply: Reply) -> Bool {
+  reply.status() == 409 and reply.text_at("error") == "under_limit"
+}
+
+test "a meter can't be added or moved to a limited row until the repair ends or is canceled" {
+  with_server(() => {
+    Building { chief, bo_id, .. } = furnish_for_ann()
+    auction = "/auctions/{post_auction(chief, [("building/east/1", 70)]).text_at("id")}"
+    stage = each(Stage.canceled, Stage.closed, Stage.settled)
+
+    // This tries it before closing, after closing and, unless it's canceled, during the repair.
+    for _ in 0..if stage is :canceled { 2 } else { 3 } {
+      wait(50m)
+      expect is_under_limit(put_meter(chief, "b1", bo_id, "east", "1", 500))
+      expect chief.get("/meters").int_at("meters.size") == 1
+    }
+
+    expect put_meter(chief, "b1", bo_id, "east", "2", 500).status() == 200
+    expect is_under_limit(put_meter(chief, "b1", bo_id, "east", "1", 500))
+    if stage is :canceled {
+      expect chief.post("{auction}/cancel", "").status() == 200
+    } else {
+      wait(150m)
+    }
+
+    if stage is :settled { expect chief.post("{auction}/settle", "").status() == 200 }
+    expect put_meter(chief, "b1", bo_id, "east", "1", 500).status() == 200
+  })
+}
+
+test "a meter may draw what was counted for it, whatever room there is under the limit" {
+  with_server(() => {
+    Building { chief, ann_id, bo_id, .. } = furnish_for_ann()
+    expect post_auction(chief, [("building/east", 500)]).status() == 201
+    expect is_under_limit(put_meter(chief, "a1", ann_id, "east", "1", 100.001))
+    expect put_meter(chief, "a1", ann_id, "east", "1", 90).status() == 200
+    expect put_meter(chief, "a1", ann_id, "east", "1", 100).status() == 200
+    expect put_meter(chief, "a1", ann_id, "east", "2", 100).status() == 200
+    expect chief.delete("/meters/a1").status() == 204
+    expect is_under_limit(put_meter(chief, "b1", bo_id, "east", "1", 1))
+    expect put_meter(chief, "b1", bo_id, "east", "1", 0).status() == 200
+    expect put_meter(chief, "a1", ann_id, "east", "1", 100).status() == 200
+  })
+}
+
+test "the refusal names an auction that counted less and its zone, and has_award comes first" {
+  with_server(() => {
+    Building { chief, ann, ann_id, bo_id, .. } = furnish_for_ann()
+    monday = post_auction(chief, [("building", 70)]).text_at("id")
+    expect put_meter(chief, "a1", ann_id, "east", "1", 80).status() == 200
+    tuesday = post_auction(chief, [("building", 70)], 25h, 26h, 29h).text_at("id")
+    refusal = put_meter(chief, "a1", ann_id, "east", "1", 90)
+    expect is_under_limit(refusal)
+    expect refusal.text_at("message")
+      == "Auction {tuesday} limits building and counted less than that for this meter there."
+
+    expect offer(ann, "/auctions/{monday}", "a1", [(40, 4)]).status() == 200
+    wait(1h)
+    expect put_meter(chief, "a1", bo_id, "east", "1", 200).text_at("error") == "has_award"
+  })
+}
+
+test "when a new meter races with posting, it's either counted or refused" {
+  with_server(() => {
+    Building { chief, bo_id, .. } = furnish_for_ann()
+    poster = each(0, 1)
+    replies = simulate(only: [], () => tasks.map_index(2, i => {
+      if i == poster {
+        post_auction(chief, [("building", 70)])
+      } else {
+        put_meter(chief, "b1", bo_id, "east", "1", 500)
+      }
+    }))
+
+    counted = replies[poster].json_at("zones.0.normal_kw")
+    expect "{replies[1 - poster].status()} {counted}" is "200 600.000" | "409 100.000"
   })
 }
 
