@@ -79,3 +79,14 @@ pub fn Load.excess_after(self, cut_kw: Kw) -> Kw {
   max_kw = @max_kw else return 0
   max(@normal_kw - cut_kw - max_kw, 0)
 }
+
+// Finds a limited zone where the meter draws more than it did as `posted`.
+pub fn Meter.grown_under_limit(self, posted: Meter?, loads: [Load]) -> Zone? {
+  loads.first_where(load => {
+    load.max_kw is not none and @use_in(load.zone) > (posted?.use_in(load.zone) else 0)
+  })?.zone
+}
+
+fn Meter.use_in(self, zone: Zone) -> Power {
+  if zone.has(@row) { @normal_kw } else { 0 }
+}

@@ -10,6 +10,7 @@ import ./closing
 import ./loads { Load, Meter, is_survey_of }
 import ./payments { Payment, Readings, pay }
 import ./terms { Blocks, Terms }
+import ./zones { Zone }
 
 // A higher role includes the lower ones.
 pub const tenant_role = 0
@@ -136,6 +137,53 @@ pub fn State.is_awarded_to_other(self, name: Str, tenant: Str, now: Moment) -> B
   })
 }
 
+// The auction's limit on `zone` is in force, and the meter draws more there than it was counted
+// for.
+spec fn State.undercounts(
+  self,
+  id: Text,
+  zone: Zone,
+  name: Str,
+  meter: Meter,
+  now: Moment,
+) -> Bool {
+  @auctions.row(id) is some(auction)
+    and auction.status is not :canceled | :missed
+    and now < auction.terms.ends_at
+    and @loads.row(id) is some(loads)
+    and loads.any(load => load.zone == zone and load.max_kw is not none)
+    and zone.has(meter.row)
+    and meter.normal_kw > 0
+    and if @posted_meters.row((id, name)) is some(posted) and zone.has(posted.row) {
+      meter.normal_kw > posted.normal_kw
+    }
+}
+
+// Finds a limit that this meter would put uncounted load under, as its auction's id and its zone.
+pub fn State.undercounted_limit(self, name: Str, meter: Meter, now: Moment) -> (Text, Zone)? {
+  // Saving a meter and its rule both call this, so only these claims would notice a mistake in it.
+  claim if result is some((id, zone)) { @undercounts(id, zone, name, meter, now) }
+  claim if result is none {
+    every id: Text {
+      every zone: Zone { not @undercounts(id, zone, name, meter, now) }
+    }
+  }
+
+  unfinished = @auctions.all_by(it => it.ends).after(now).keys()
+  for done, id in unfinished {
+    invariant every i in 0..done {
+      every zone: Zone { not @undercounts(unfinished[i], zone, name, meter, now) }
+    }
+
+    posted = @posted_meters.get((id, name))
+    found = @loads.read(id, loads => meter.grown_under_limit(posted, loads))
+      else panic("an auction is posted with its loads")
+    if found is some(zone) { return (id, zone) }
+  }
+
+  none
+}
+
 pub State is saved_state.Stored {
   keeps_members = true
 
@@ -167,6 +215,15 @@ pub State is saved_state.Stored {
     kept_stays_with_award =
       tx.keeps_rule("nobody is given a meter where another tenant has to cut", stays_with_award)
     proved require kept_stays_with_award
+
+    // An auction only buys cuts for the load that it counted, so any more could overload a zone.
+    all_counted = meters.all_changes(before.meters, (name, _, meter) => {
+      after.undercounted_limit(name, meter else return true, tx.now) is none
+    })
+
+    kept_all_counted =
+      tx.keeps_rule("no limited zone is given load that its auction didn't count", all_counted)
+    proved require kept_all_counted
 
     // This one is only checked, since a proof can't tell which roles a change has set.
     appointed = tx.members.new_roles().filter(new => new.role >= technician_role)

@@ -44,12 +44,16 @@ fn State.set_status(edit self, status: Status) {
   @auctions.put("x", Auction { terms: standard_terms, status })
 }
 
-// Returns a State with the auction "x", in which Ann has the meter "m".
+// Returns a State with the auction "x", which limits the east room, where Ann has the meter "m".
 fn with_auction(status: Status) -> State {
   var state = State {}
   state.set_status(status)
   state.meters.put("m", meter)
   state.posted_meters.put(key, meter)
+  state.loads.put("x", [
+    Load { zone: :building, normal_kw: 100, max_kw: none },
+    Load { zone: :room("east"), normal_kw: 100, max_kw: 70 },
+  ])
   state
 }
 
@@ -122,6 +126,17 @@ test "a meter is posted as it is today, and only along with its auction" {
   })
 
   expect is_allowed == (has_auction and normal_kw == 100)
+}
+
+test "no limited zone is given load that its auction didn't count" {
+  (status, at) = (each(Status.all), each(0h, 5h - 1us, 5h))
+  (name, room, normal_kw) = (each("m", "new"), each("east", "west"), each(0, 100, 101))
+  changed = Meter { ..meter, row: Row { room, name: "2" }, normal_kw: Power(normal_kw) }
+  is_allowed =
+    technician.after(at).may(with_auction(status), state => state.meters.put(name, changed))
+  is_in_force = status is :open | :closed | :settled and at < 5h
+  counted_kw = if name == "m" { 100 } else { 0 }
+  expect is_allowed == (not is_in_force or room == "west" or normal_kw <= counted_kw)
 }
 
 fn State.add_offer(edit self, owner: Str, kw_and_prices: [(Power, Price)] = [(1, 1)]) {
