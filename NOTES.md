@@ -1,10 +1,6 @@
 # Notes
 
 ## Open questions about the spec
-- **Should an auction notice meters that change after it's posted?** Here it ignores any that are
-  added, moved or edited, and still counts the load of one that's deleted. So it can report every
-  limit as met though a new meter overloads its row. Technicians have to cancel it and post it
-  again. It could instead refuse such changes until the repair ends, or name the zones they affect.
 - **Should `max_price` be required?** Here it's optional. Every offer in a short zone is accepted,
   so one watt offered at 10,000 raises the whole zone's rate to 10,000, even if the rest asked 1.
 - **Should tenants get notice of a cut?** Here `starts_at` may equal `closes_at`, which leaves them
@@ -45,9 +41,13 @@
 12. Nobody else is given my meter while I have an award there for a repair that hasn't ended.
 13. I'm never awarded a cut more than a minute after it was to start, and a missed auction never
     awards or pays anything.
+14. Until a repair ends, is canceled or is missed, no meter change puts load in one of its limited
+    zones that its auction didn't count there.
 
 ## Other rules
 - Limits apply to metered load, so technicians subtract any other heat before they post one.
+- For `under_limit`, each meter is judged alone, so spare room under a limit, or another meter's
+  removal, makes no difference. Every other refusal comes first, and deleting is always allowed.
 - Anyone may sign up, but sees nothing until a technician gives them a meter.
 - An offer is left out at closing if its tenant no longer holds the meter.
 - A tie goes to the earlier offer. Changing an offer loses its place, but sending it again doesn't.

@@ -41,6 +41,9 @@ call $chief POST /auctions/$id/settle  # She averaged 24 kW, was 6 kW short, and
 
 - A **meter** is what one tenant draws in one row. A **zone** is `building`, `building/ROOM` or
   `building/ROOM/ROW`, and has to cut whatever its meters' normal use is over its limit.
+- From an auction's posting until its `ends_at`, unless it's canceled or missed, no meter can be
+  given more normal use in a zone that it limits than it counted for that meter there, which is 0 if
+  the meter wasn't there. That gets 409 `under_limit`, whose message names the auction and the zone.
 - Kilowatts have up to three decimal places. A **price** has two, and is for one kilowatt cut for
   one hour.
 - Each row buys the cheapest blocks that it needs, or parts of them. Then each room buys what it
@@ -116,6 +119,8 @@ work that finishes, and don't show that it does. A request that panics saves not
   cancel, settle, enter readings and change meters, and none is given a meter.
 - Nothing closes or is awarded more than 60 seconds after its cuts were to start. Only an auction
   that's still open by then is missed, and it stays so, with no awards or payments.
+- Until a repair ends, is canceled or is missed, no change gives a meter more normal use in one of
+  its limited zones than the meter had there at posting.
 - A meter with an award isn't given to another tenant until its repair ends or is canceled.
 
 **Proved of what's shown,** as far as the record that a route sends (src/auctions.stet,

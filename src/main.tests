@@ -9,6 +9,7 @@ import ./scenes {
   Building, Stage, award_lines, furnish, furnish_for_ann, log_in, offer, open_auction, post_auction,
   put_meter, put_readings, sign_up,
 }
+import ./units { Kw }
 
 with scenarios
 
@@ -235,6 +236,68 @@ test "the refusal names an auction that counted less and its zone, and has_award
   })
 }
 
+test "the refusal names a zone in full, however long its names are" {
+  with_server(() => {
+    Building { chief, ann_id, .. } = furnish_for_ann()
+    (room, row) = ("e".repeat(40), "1".repeat(40))
+    expect put_meter(chief, "a1", ann_id, room, row, 100).status() == 200
+    id = post_auction(chief, [("building/{room}/{row}", 70)]).text_at("id")
+    message = put_meter(chief, "a1", ann_id, room, row, 101).text_at("message")
+    expect message.contains(id) and message.contains("building/{room}/{row}")
+  })
+}
+
+test "the 2,001st meter is refused as one too many, even in a limited zone" {
+  set_time_limit(120s)
+  with_server(() => {
+    Building { chief, ann_id, .. } = furnish_for_ann()
+    for i in 2..=2_000 {
+      expect put_meter(chief, "a{i}", ann_id, "east", "1", 1).status() == 200
+    }
+
+    expect post_auction(chief, [("building", 70)]).status() == 201
+    refusal = put_meter(chief, "b1", ann_id, "east", "1", 1)
+    expect refusal.status() == 409
+    expect refusal.body == `{"error":"conflict","message":"There can be at most 2,000 meters."}`
+    expect put_meter(chief, "a1", ann_id, "east", "1", 99).status() == 200
+  })
+}
+
+type Pick = Int where 0 <= it <= 2
+type MeterStep = put(meter: Pick, room: Pick, row: Pick, watts: Pick) | delete(Pick) | limit(Pick)
+
+test "a limited zone's meters never add up to more than its auction counted" (
+  steps: [MeterStep; 12],
+) {
+  set_time_limit(120s)
+  with_server(() => {
+    (chief, ann) = (log_in("chief"), sign_up("ann"))
+    expect put_meter(chief, "m0", ann.id, "0", "0", 0.001).status() == 200
+    var counted = List<(Text, Kw)>()
+    for at, step in steps {
+      match step {
+        :put(meter, room, row, watts) =>
+          _ = put_meter(chief, "m{meter}", ann.id, "{room}", "{row}", Kw.units(watts))
+        :delete(meter) => _ = chief.delete("/meters/m{meter}")
+        :limit(depth) => {
+          (zone, starts) = ("building" + "/0".repeat(depth), 2h * (at + 1))
+          if post_auction(chief, [(zone, 0)], 1h, starts, starts + 1h).status() == 201 {
+            counted.push((zone, normal_use_in(zone, chief)))
+          }
+        }
+      }
+
+      for (zone, kw) in counted { expect normal_use_in(zone, chief) <= kw }
+    }
+  })
+}
+
+fn normal_use_in(zone: Str, chief: TestClient) -> Kw {
+  json.decode<meters.MeterList>(chief.get("/meters").body).meters
+    .filter(it => "building/{it.room}/{it.row}/".starts_with("{zone}/"))
+    .sum(it => it.normal_kw)
+}
+
 test "when a new meter races with posting, it's either counted or refused" {
   with_server(() => {
     Building { chief, bo_id, .. } = furnish_for_ann()
@@ -387,14 +450,14 @@ test "an auction ignores meters that are moved or added, and offers to other auc
     site = furnish()
     auction = site.auction_with_offers()
     expect put_meter(site.chief, "a1", site.ann_id, "west", "1", 100).status() == 200
-    expect put_meter(site.chief, "a2", site.ann_id, "east", "1", 100).status() == 200
+    expect put_meter(site.chief, "a2", site.ann_id, "east", "1", 0).status() == 200
     expect offer(site.ann, auction, "a2", [(50, 0)]).status() == 404
 
     later = "/auctions/{post_auction(site.chief, starts: 5h, ends: 6h).text_at("id")}"
-    expect offer(site.ann, later, "a2", [(50, 0)]).status() == 200
+    expect offer(site.ann, later, "a1", [(50, 0)]).status() == 200
     wait(1h)
     expect award_lines(site.chief, auction) == usual_awards
-    expect award_lines(site.chief, later) == ["a2 50.000 0.00"]
+    expect award_lines(site.chief, later) == ["a1 30.000 0.00"]
   })
 }
 
@@ -843,7 +906,10 @@ test "whatever fails, an acknowledged correction is kept, and the payment fits t
 fn set_up_customer(name: Str) -> Customer {
   (chief, tenant, technician) = (log_in("chief"), sign_up(name), sign_up("{name}-tech"))
   expect chief.put("/technicians/{technician.id}", "").status() == 204
-  expect put_meter(chief, name, tenant.id, "east", "1", 10).status() == 200
+
+  // Each customer needs a new row, since the last one's is still under a limit.
+  row = "{chief.get("/meters").int_at("meters.size") + 1}"
+  expect put_meter(chief, name, tenant.id, "east", row, 10).status() == 200
 
   ended = "/auctions/{post_auction(chief, [("building", 5)], 2s, 2s, 3s).text_at("id")}"
   expect offer(tenant.client, ended, name, [(2, 1), (2, 2)]).status() == 200
@@ -851,7 +917,8 @@ fn set_up_customer(name: Str) -> Customer {
   expect put_readings(chief, ended, name, [7]).status() == 204
 
   day = 24h * chief.get("/auctions").int_at("auctions.size")  // Each customer needs its own.
-  open = "/auctions/{post_auction(chief, [("building", 5)], day, day + 1h, day + 2h).text_at("id")}"
+  posted = post_auction(chief, [("building/east/{row}", 5)], day, day + 1h, day + 2h)
+  open = "/auctions/{posted.text_at("id")}"
   expect offer(tenant.client, open, name, [(2, 1)]).status() == 200
   expect tenant.client.delete("{open}/offers/{name}").status() == 204
   expect offer(tenant.client, open, name, [(2, 1)]).status() == 200

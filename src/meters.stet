@@ -5,7 +5,7 @@ import server/http { Request, Response, SignedIn, Staff }
 import server/verbs { Verbs }
 import ./access
 import ./loads { Meter }
-import ./state { database }
+import ./state { database, max_meters }
 import ./units { Power }
 import ./zones { Name, Row }
 
@@ -49,8 +49,20 @@ fn put(caller: Staff<Text>, request: Request, meter: Str, new: NewMeter) -> Resp
       )
     }
 
+    if not state.meters.has(name) and state.meters.size() >= max_meters {
+      fail error.conflict("There can be at most 2,000 meters.")
+    }
+
     row = Row { room: new.room, name: new.row }
     saved = Meter { tenant: new.tenant, row, normal_kw: new.normal_kw }
+    if state.undercounted_limit(name, saved, tx.now) is some((id, zone)) {
+      // These texts are safe to log, since the server made the id, and a zone has only Names in it.
+      message = error.any_text(
+        "Auction {id} limits {zone} and counted less than that for this meter there."
+      )
+      fail error.conflict(message, code: "under_limit")
+    }
+
     state.meters.put(name, saved)
     http.json_of(200, view(name, saved))
   })

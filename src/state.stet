@@ -17,6 +17,9 @@ pub const tenant_role = 0
 pub const technician_role = 1
 pub const admin_role = 2
 
+// This bounds the work of closing an auction, which other writers have to wait for.
+pub const max_meters = 2_000
+
 pub data MeterIndexes { tenant: store.Index<Text> }
 
 pub MeterIndexes is store.Indexes<Text, Meter> {
@@ -232,12 +235,7 @@ pub State is saved_state.Stored {
       not appointed.any(new => after.has_tenant(new.id)),
     )
 
-    // This bounds the work of closing an auction, which other writers have to wait for.
-    tx.guard_rule(
-      "there are at most 2,000 meters",
-      meters.size() <= 2_000,
-      message: "There can be at most 2,000 meters.",
-    )
+    tx.guard_rule("there are at most 2,000 meters", meters.size() <= max_meters)
 
     moves_forward = auctions.all_changes(before.auctions, (_, was, auction) => {
       is_next_step(was, auction, tx.now, by_technician)

@@ -55,6 +55,13 @@ fn put(client: web.Client, path: Url, body: json.Whole) {
 
 fn name_of(i: Int) -> Text { i.zero_pad(40) }
 
+fn put_meters(chief: web.Client, tenant_id: Str, normal_kw: Int) {
+  _ = tasks.map_index(meter_count, 32, i => {
+    meter = json.object().put("tenant", tenant_id).put("room", name_of(i)).put("row", name_of(i))
+    put(chief, "/meters/{name_of(i)}", meter.put("normal_kw", normal_kw).finish())
+  })
+}
+
 fn post_auction(chief: web.Client, closes_at: Moment) -> Text {
   var limits = List.filled_by(limit_count - 1, i => {
     Limit { zone: "building/{name_of(i)}/{name_of(i)}", max_kw: 5 }
@@ -74,10 +81,7 @@ fn main() {
   var server = start()
   (_, chief) = enter("/login", "chief")
   (tenant_id, tenant) = enter("/join", "ann")
-  _ = tasks.map_index(meter_count, 32, i => {
-    meter = json.object().put("tenant", tenant_id).put("room", name_of(i)).put("row", name_of(i))
-    put(chief, "/meters/{name_of(i)}", meter.put("normal_kw", 100).finish())
-  })
+  put_meters(chief, tenant_id, 100)
 
   closes_at = Clock.now() + open_for
   id = post_auction(chief, closes_at)
@@ -118,6 +122,10 @@ fn main() {
   if statement.awards.size != meter_count or statement.total_amount != 500.0 {
     panic("the payments are wrong")
   }
+
+  // Each of these changes has to be checked against all the limits.
+  _ = post_auction(chief, Clock.now() + 1h)
+  put_meters(chief, tenant_id, 99)
 
   if exec.stop(server, :term, 10s) is not :exited(0) { panic("the server didn't stop cleanly") }
 }
