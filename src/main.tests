@@ -124,6 +124,20 @@ test "an auction with bad times or limits is refused, and the field is named" {
   })
 }
 
+test "a new auction needs a max_price, which may be 0" {
+  with_server(() => {
+    chief = furnish_for_ann().chief
+    rest = `"title":"Pump","closes_at":"2030-01-01T01:00:00Z","starts_at":"2030-01-01T02:00:00Z",`
+      + `"ends_at":"2030-01-01T03:00:00Z","limits":[{"zone":"building","max_kw":70}]}`
+    for body in [`{` + rest, `{"max_price":null,` + rest] {
+      refusal = chief.post("/auctions", body)
+      expect refusal.status() == 400 and refusal.text_at("field") == "max_price"
+    }
+
+    expect chief.post("/auctions", `{"max_price":0,` + rest).status() == 201
+  })
+}
+
 test "auctions may follow one another but not overlap, and are listed newest first" {
   with_server(() => {
     (chief, now) = (furnish().chief, Clock.now())
