@@ -30,7 +30,17 @@ fn close(edit state: State, edit tx: Tx, id: Str) {
     return
   }
 
-  decision = awards.decide(state.loads_of(id), unseal(state, id))
+  bids = unseal(state, id)
+  decision = awards.decide(state.loads_of(id), bids)
+  prove every bid in bids { times_offered(state, id, bid) > 0 }
+  prove if state.has_capped_offers() and terms.max_price is some(most) {
+    every bid in bids { bid.price <= most }
+  }
+
+  prove if state.has_capped_offers() and terms.max_price is some(most) {
+    every _, won in decision.awards { won.rate <= most }
+  }
+
   for (meter, _), award in decision.awards { state.awards.insert((id, meter), award) }
   state.outcomes.insert(id, decision.outcomes)
   _ = state.auctions.update(id, auction => { auction.status = :closed })

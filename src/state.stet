@@ -252,6 +252,13 @@ pub State is saved_state.Stored {
     kept_stays_apart = tx.keeps_rule("no two auctions pay for the same time", stays_apart)
     proved require kept_stays_apart
 
+    has_max_price = auctions.all_changes(before.auctions, (_, was, auction) => {
+      was is not none or auction?.terms.max_price is not none
+    })
+
+    kept_has_max_price = tx.keeps_rule("a new auction has a max_price", has_max_price)
+    proved require kept_has_max_price
+
     as_posted = loads.all_changes(before.loads, (id, _, _) => is_new(before, after, id))
       and posted_meters.all_changes(before.posted_meters, ((id, name), _, meter) => {
         is_new(before, after, id) and meter == meters.get(name)
@@ -303,6 +310,20 @@ pub State is saved_state.Stored {
       }
     }
 
+    within_max_price = awards.all_changes(before.awards, ((id, _), _, award) => {
+      most = auctions.get(id)?.terms.max_price else return true
+      (award?.rate else return true) <= most
+    })
+
+    tx.guard_rule("no rate is above its auction's max_price", within_max_price)
+
+    // A rate comes from an offer that an earlier change saved, so the proof has to carry that
+    // along.
+    if not tx.skips_proof {
+      proved require if before.has_capped_offers() { after.has_capped_offers() }
+      proved require if before.has_capped_offers() { within_max_price }
+    }
+
     until_settled = readings.all_changes(
       before.readings,
       (key, _, _) => by_technician and before.takes_readings(key, tx.now),
@@ -352,6 +373,21 @@ fn State.has_valid_offer(self, tenant: access.Viewer, key: MeterKey) -> Bool {
   @meters.get(key.1)?.tenant == meter.tenant
     and auction.terms.refusal(offer.blocks, meter.normal_kw) is none
 }
+
+// Every saved offer is for a saved auction, and asks no more than its max_price.
+pub spec fn State.has_capped_offers(self) -> Bool {
+  every key: MeterKey {
+    if @offers.row(key) is some(sealed) {
+      @auctions.row(key.0) is some(auction)
+        and if auction.terms.max_price is some(most)
+            and sealed.read(private_rows.read_as(sealed.owner)) is some(offer) {
+              every block in offer.blocks { block.price <= most }
+            }
+    }
+  }
+}
+
+pub proof fn starts_with_capped_offers() { claim State {}.has_capped_offers() }
 
 fn is_new(before: State, after: State, id: Str) -> Bool {
   not before.auctions.has(id) and after.auctions.has(id)

@@ -185,6 +185,23 @@ test "prices and awards are set once, at closing" {
   expect is_allowed == (status is :open)
 }
 
+test "a new auction has a max_price" {
+  max_price: Price? = each(none, some(0), some(50))
+  posted = Auction { terms: Terms { ..standard_terms, max_price }, status: :open }
+  expect technician.may(State {}, state => state.auctions.put("x", posted))
+    == (max_price is not none)
+}
+
+test "no rate is above its auction's max_price" {
+  rate: Price = each(50, 50.01)
+  is_allowed = technician.after(1h).may(with_auction(:open), state => {
+    state.set_status(:closed)
+    state.awards.put(key, Award { kw: 1, rate })
+  })
+
+  expect is_allowed == (rate == 50)
+}
+
 test "a missed auction is given no award, then or later" {
   before = with_auction(each(Status.open, Status.missed))
   expect not technician.after(3h).may(before, state => {
