@@ -1,8 +1,6 @@
 # Notes
 
 ## Open questions about the spec
-- **Should `max_price` be required?** Here it's optional. Every offer in a short zone is accepted,
-  so one watt offered at 10,000 raises the whole zone's rate to 10,000, even if the rest asked 1.
 - **Should tenants get notice of a cut?** Here `starts_at` may equal `closes_at`, which leaves them
   no time to act, and technicians none to cancel.
 - **Should someone approve new tenants?** Here anyone may sign up, so a technician can give a meter
@@ -43,6 +41,7 @@
     awards or pays anything.
 14. Until a repair ends, is canceled or is missed, no meter change puts load in one of its limited
     zones that its auction didn't count there.
+15. Every new auction has a `max_price`, and none of its rates is above it.
 
 ## Other rules
 - Limits apply to metered load, so technicians subtract any other heat before they post one.
@@ -54,6 +53,7 @@
 - Offers stay sealed after closing too, though a zone's price is that of someone's block.
 - Tenants see each zone's limit, price and missing kilowatts, but not its normal use, need or cut.
 - Missing kilowatts are given for each zone by itself, so a row's may be part of its room's too.
+- An auction that an earlier release saved with no `max_price` carries on as posted.
 - Nobody can close an auction early.
 - A canceled or missed auction shows no awards, cuts, prices or unmet limits, pays nothing, keeps
   its offers sealed, and frees its time for another auction.

@@ -68,7 +68,7 @@ Bodies are JSON, and errors look like `{"error": "not_open", "message": "…"}`.
 | `GET /technicians`, `PUT` or `DELETE /technicians/:id` | admin | Lists, appoints or dismisses. The admin is a technician too |
 | `PUT` or `DELETE /meters/:meter` | technician | `tenant` (their id), `room`, `row`, `normal_kw` |
 | `GET /meters` | both\* | Today's meters |
-| `POST /auctions` | technician | `title`, `closes_at`, `starts_at`, `ends_at`, `limits`, and optionally `max_price` |
+| `POST /auctions` | technician | `title`, `closes_at`, `starts_at`, `ends_at`, `max_price`, `limits` |
 | `GET /auctions?limit=&from=` | both\* | Newest first. Pass a page's `next` as `from` |
 | `GET /auctions/:id` | both\* | Its `status` and `zones`, and after closing their prices and `unmet_limits` |
 | `GET /auctions/:id/meters` | both\* | The meters as they were when it was posted |
@@ -110,6 +110,7 @@ work that finishes, and don't show that it does. A request that panics saves not
 **Proved of what's saved,** by any route or job (`State.rules` in src/state.stet):
 - An auction is posted with every meter as it then is, and its zones' normal use adds up from them.
   Its terms, limits and meters never change, and no two auctions pay for the same time.
+- Every new auction has a `max_price`, and no award's rate is above its auction's.
 - Only a meter's tenant changes its offer, only before closing, and only to blocks that pass.
 - Closing saves just the awards, prices and missing kilowatts that the calculation gives for the
   posted limits and the standing offers, with each block counted once. They never change.

@@ -160,7 +160,7 @@ data NewAuction is Json {
   closes_at: Moment,
   starts_at: Moment,
   ends_at: Moment,
-  max_price: Price?,
+  max_price: Price,
   limits: Limits,
 }
 

@@ -5,11 +5,13 @@ import server/access_test { Customer }
 import server/request_search
 import server/scenarios { Reply, TestClient, anonymous, kill, start, wait }
 import server/two_worlds
+import ./old_data
 import ./scenes {
   Building, Stage, award_lines, furnish, furnish_for_ann, log_in, offer, open_auction, post_auction,
   put_meter, put_readings, sign_up,
 }
-import ./units { Kw }
+import ./terms { Terms }
+import ./units { Kw, Power }
 
 with scenarios
 
@@ -156,7 +158,8 @@ test "an auction thousands of years away survives a restart" {
   with_server(() => {
     chief = furnish().chief
     body = `{"title":"Later","closes_at":"9999-12-31T00:00:00Z","starts_at":"9999-12-31T00:00:00Z",`
-      + `"ends_at":"9999-12-31T23:59:59-23:00","limits":[{"zone":"building","max_kw":0}]}`
+      + `"ends_at":"9999-12-31T23:59:59-23:00","max_price":50,`
+      + `"limits":[{"zone":"building","max_kw":0}]}`
     expect chief.post("/auctions", body).status() == 201
     kill()
     start([])
@@ -745,6 +748,42 @@ test "a former tenant can't become a technician and enter their own readings" {
     _ = site.auction_with_offers()
     expect site.chief.delete("/meters/a1").status() == 204
     expect site.chief.put("/technicians/{site.ann_id}", "").status() == 409
+  })
+}
+
+// ## Data from an earlier release
+
+// The saved auction has no max_price. It closes after `closes`, and its cuts then last three hours.
+fn with_old_data(closes: Duration = 1h, normal_kw: Power = 100, scene: fn()) {
+  scenarios.run(main, autostart: false, settings: scenes.admin_settings, () => {
+    at = Clock.now() + closes
+    terms = Terms { title: "Pump", closes_at: at, starts_at: at, ends_at: at + 3h, max_price: none }
+    old_data.save(terms, normal_kw)
+    start([])
+    scene()
+  })
+}
+
+test "an auction that was saved with no max_price takes any price, closes and settles" {
+  with_old_data(() => {
+    (chief, ann, auction) = (log_in("chief"), log_in("ann"), "/auctions/old")
+    expect not ann.get(auction).contains("max_price")
+    expect offer(ann, auction, "a1", [(40, 10_000)]).status() == 200
+    wait(4h)
+    expect award_lines(ann, auction) == ["a1 30.000 10000.00"]
+    expect put_readings(chief, auction, "a1", [70]).status() == 204
+    expect chief.post("{auction}/settle", "").json_at("total_amount") == "900000.00"
+  })
+}
+
+test "uncounted load that was saved earlier stays, but can't be saved again" {
+  with_old_data(normal_kw: 500, () => {
+    chief = log_in("chief")
+    ann_id = chief.get("/meters").text_at("meters.0.tenant")
+    expect put_meter(chief, "a2", ann_id, "west", "1", 5).status() == 200
+    expect chief.get("/meters").json_at("meters.0.normal_kw") == "500.000"
+    expect is_under_limit(put_meter(chief, "a1", ann_id, "east", "1", 400))
+    expect put_meter(chief, "a1", ann_id, "east", "1", 100).status() == 200
   })
 }
 

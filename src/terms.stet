@@ -12,7 +12,7 @@ pub data Terms {
   closes_at: Moment,
   starts_at: Moment,
   ends_at: Moment,
-  max_price: Price?,
+  max_price: Price?,  // Only an auction that an earlier release saved can lack one.
 } where closes_at <= starts_at < ends_at, ends_at - starts_at <= longest_repair
 
 pub fn Terms.overlaps(self, other: Terms) -> Bool {

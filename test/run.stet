@@ -70,6 +70,7 @@ fn post_auction(chief: web.Client, closes_at: Moment) -> Text {
   limits.push(Limit { zone: "building", max_kw: 0 })
   body = json.object()
     .put("title", "Every chiller")
+    .put("max_price", 10)
     .put("limits", limits)
     .put("closes_at", closes_at)
     .put("starts_at", closes_at)
