@@ -8,7 +8,7 @@ import server/two_worlds
 import ./old_data
 import ./scenes {
   Building, Stage, award_lines, furnish, furnish_for_ann, log_in, offer, open_auction, post_auction,
-  put_meter, put_readings, sign_up,
+  post_on_last_day, put_meter, put_readings, sign_up,
 }
 import ./terms { Terms }
 import ./units { Kw, Power }
@@ -151,6 +151,26 @@ test "auctions may follow one another but not overlap, and are listed newest fir
 
     next = chief.get("/auctions?limit=2").text_at("next")
     expect chief.get("/auctions?from={next}").text_at("auctions.0.id") == first
+  })
+}
+
+test "a time past the year 9999 in UTC is refused, and its field is named" {
+  with_server(() => {
+    chief = furnish_for_ann().chief
+    far = each("23:00:00-05:00", "23:59:00-00:01", "23:59:59-23:00")
+    refusals = [
+      ("ends_at", post_on_last_day(chief, "00:00:00Z", "12:00:00Z", far)),
+      ("starts_at", post_on_last_day(chief, "00:00:00Z", far, far)),
+      ("closes_at", post_on_last_day(chief, far, "12:00:00Z", "13:00:00Z")),
+      ("closes_at", post_on_last_day(chief, far, far, far)),
+    ]
+
+    for (field, refusal) in refusals {
+      expect refusal.status() == 400 and refusal.text_at("field") == field
+    }
+
+    last = post_on_last_day(chief, "00:00:00Z", "12:00:00Z", "18:59:59.999999-05:00")
+    expect last.text_at("ends_at") == "9999-12-31T23:59:59.999999Z"
   })
 }
 

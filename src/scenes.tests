@@ -74,6 +74,18 @@ pub fn post_auction(
   by.post("/auctions", body.finish())
 }
 
+// Each time is on the last day of the year 9999, at its own offset from UTC.
+pub fn post_on_last_day(by: TestClient, closes: Str, starts: Str, ends: Str) -> Reply {
+  body = json.object()
+    .put("title", "Later")
+    .put("closes_at", "9999-12-31T{closes}")
+    .put("starts_at", "9999-12-31T{starts}")
+    .put("ends_at", "9999-12-31T{ends}")
+    .put("max_price", 50)
+    .put("limits", [Limit { zone: "building", max_kw: 0 }])
+  by.post("/auctions", body.finish())
+}
+
 // Returns the new auction's path. It closes in an hour, and its cuts last from hour 2 to hour 5.
 pub fn open_auction(by: TestClient) -> Text { "/auctions/{post_auction(by).text_at("id")}" }
 
