@@ -1,6 +1,7 @@
 // The stored data, and the rules that every change to it has to pass.
 part announced
 
+import time
 import server/private_rows { Private }
 import server/saved_state { Tx }
 import server/store
@@ -258,6 +259,15 @@ pub State is saved_state.Stored {
 
     kept_has_max_price = tx.keeps_rule("a new auction has a max_price", has_max_price)
     proved require kept_has_max_price
+
+    // RFC 3339 has no later years.
+    has_readable_times = auctions.all_changes(before.auctions, (_, was, auction) => {
+      was is not none or (auction is some(posted) and posted.terms.ends_at.ms() <= time.max_millis)
+    })
+
+    kept_has_readable_times =
+      tx.keeps_rule("a new auction ends by the year 9999", has_readable_times)
+    proved require kept_has_readable_times
 
     as_posted = loads.all_changes(before.loads, (id, _, _) => is_new(before, after, id))
       and posted_meters.all_changes(before.posted_meters, ((id, name), _, meter) => {

@@ -192,6 +192,17 @@ test "a new auction has a max_price" {
     == (max_price is not none)
 }
 
+test "a new auction ends by the year 9999" {
+  last = time.parse("9999-12-31T23:59:59.999999Z") else panic("it's a valid time")
+  ends_at = last + each(0us, 1us)
+  posted = Auction {
+    terms: Terms { ..standard_terms, starts_at: last - 1h, ends_at },
+    status: :open,
+  }
+
+  expect technician.may(State {}, state => state.auctions.put("x", posted)) == (ends_at == last)
+}
+
 test "no rate is above its auction's max_price" {
   rate: Price = each(50, 50.01)
   is_allowed = technician.after(1h).may(with_auction(:open), state => {
