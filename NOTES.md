@@ -63,4 +63,5 @@
 - Names of rooms, rows and meters have 1 to 40 lower-case letters, digits, hyphens or underscores.
 - A kilowatt figure is at most 5,000,000, a price is 0 to 10,000, a repair lasts at most 31 days,
   and a meter has at most 3,000 readings for it.
+- A new auction's times can't be past the year 9999 in UTC. The 400 names the first field that is.
 - Accounts and auctions are never deleted.

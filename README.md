@@ -111,6 +111,7 @@ work that finishes, and don't show that it does. A request that panics saves not
 - An auction is posted with every meter as it then is, and its zones' normal use adds up from them.
   Its terms, limits and meters never change, and no two auctions pay for the same time.
 - Every new auction has a `max_price`, and no award's rate is above its auction's.
+- No new auction has a time past the year 9999 in UTC.
 - Only a meter's tenant changes its offer, only before closing, and only to blocks that pass.
 - Closing saves just the awards, prices and missing kilowatts that the calculation gives for the
   posted limits and the standing offers, with each block counted once. They never change.

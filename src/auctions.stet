@@ -1,6 +1,7 @@
 // The routes that post, show and cancel auctions. There's one auction for each repair.
 import error
 import json { Json }
+import time
 import server/http { Created, Reply, Request, Response, SignedIn, Staff }
 import server/verbs { Verbs }
 import ./access { Viewer }
@@ -155,11 +156,14 @@ fn list_meters(caller: SignedIn<Text>, request: Request, id: Str) -> MeterList {
 data Limit { zone: Zone, max_kw: Power }
 type Limits = List<Limit> where 1 <= it.size <= 1_000, "must have 1 to 1,000 limits"
 
+// A later time couldn't be sent back as RFC 3339.
+type Time = Moment where it.ms() <= time.max_millis, "can't be past the year 9999 in UTC"
+
 data NewAuction is Json {
   title: Title,
-  closes_at: Moment,
-  starts_at: Moment,
-  ends_at: Moment,
+  closes_at: Time,
+  starts_at: Time,
+  ends_at: Time,
   max_price: Price,
   limits: Limits,
 }

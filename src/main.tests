@@ -177,10 +177,7 @@ test "a time past the year 9999 in UTC is refused, and its field is named" {
 test "an auction thousands of years away survives a restart" {
   with_server(() => {
     chief = furnish().chief
-    body = `{"title":"Later","closes_at":"9999-12-31T00:00:00Z","starts_at":"9999-12-31T00:00:00Z",`
-      + `"ends_at":"9999-12-31T23:59:59-23:00","max_price":50,`
-      + `"limits":[{"zone":"building","max_kw":0}]}`
-    expect chief.post("/auctions", body).status() == 201
+    expect post_on_last_day(chief, "00:00:00Z", "12:00:00Z", "23:59:59Z").status() == 201
     kill()
     start([])
     expect chief.get("/auctions").text_at("auctions.0.status") == "open"
@@ -793,6 +790,14 @@ test "an auction that was saved with no max_price takes any price, closes and se
     expect award_lines(ann, auction) == ["a1 30.000 10000.00"]
     expect put_readings(chief, auction, "a1", [70]).status() == 204
     expect chief.post("{auction}/settle", "").json_at("total_amount") == "900000.00"
+  })
+}
+
+test "an auction that was saved with times past the year 9999 still opens, and can be canceled" {
+  with_old_data(closes: 9_000 * 365 * 24h, () => {
+    chief = log_in("chief")
+    expect chief.get("/auctions").text_at("auctions.0.status") == "open"
+    expect chief.post("/auctions/old/cancel", "").text_at("status") == "canceled"
   })
 }
 
