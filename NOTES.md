@@ -1,28 +1,10 @@
 # Notes
 
 ## Open questions about the spec
-- **Should tenants get notice of a cut?** Here `starts_at` may equal `closes_at`, which leaves them
-  no time to act, and technicians none to cancel.
-- **Should someone approve new tenants?** Here anyone may sign up, so a technician can give a meter
-  to a second account of their own, and then enter its normal use and readings.
-- **How is an account recovered?** Here there's no password reset, and an admin can't be removed.
-- **May a tenant work out a neighbor's normal use from the results?** Here they can. It's never
-  shown, but if a zone gets no offers, its limit plus its missing kilowatts is its normal use, and
-  one of two tenants there can subtract their own. Hiding missing kilowatts from tenants wouldn't
-  stop it, since a lone bidder's award tells them as much.
-- **May part of a block be accepted?** Here it may. If a block had to be all or nothing, the
-  cheapest choice could skip a cheap block for a dearer one, and no zone price would explain it.
-- **Is a shortfall fined?** Here it's reported and goes unpaid, and nobody ever owes money.
-- **Where does normal use come from?** Here technicians enter it for each meter, and an auction
-  keeps the figure that it was posted with.
-- **If a limit can't be met, do the other cuts stand?** Here they do, and all that was offered in
-  the short zone is accepted. Technicians can still cancel, until the cuts start.
-- **May two repairs overlap?** Here their auctions can't, since both would pay for the same
-  kilowatt. Post one auction with the limits that both repairs need.
-- **What if a tenant moves load to another of their meters?** Here each meter is judged alone, so
-  they're paid for the cut even if the building is no cooler.
-- **Does "cheapest" go by the prices asked, or by what's paid?** Here it's the prices asked. What's
-  paid can be more, since a whole row earns one price.
+- **Should a repair of under a minute be missed once it has ended?** Here only the 60 seconds after
+  `starts_at` count, so after an outage such an auction can still award cuts that are already over.
+- **Should a saved time past the year 9999 be changed?** Here an auction that an earlier release
+  saved keeps it, and it's still sent as `+010000-…`, even once the auction is canceled.
 
 ## What must always hold
 1. The accepted cuts satisfy every limit, or we're told the zone and the exact kilowatts missing.
@@ -44,9 +26,19 @@
 15. Every new auction has a `max_price`, and none of its rates is above it.
 
 ## Other rules
+- Part of a block may be accepted.
+- "Cheapest" goes by the prices asked. What's paid can be more, since a whole row earns one price.
+- Awards stand when a limit is unmet, and all that was offered in the short zone is accepted.
+- Technicians enter each meter's normal use, and an auction keeps the figure that it was posted with.
+- Technicians choose how much notice to give, which may be none: `starts_at` may equal `closes_at`.
+- A shortfall isn't fined. It's reported and goes unpaid, and nobody ever owes money.
+- Each meter is paid by its own readings, even if its tenant moved the load to another meter.
+- Auctions can't overlap, so two repairs at once need one auction with the limits of both.
 - Limits apply to metered load, so technicians subtract any other heat before they post one.
 - For `under_limit`, each meter is judged alone, so spare room under a limit, or another meter's
   removal, makes no difference. Every other refusal comes first, and deleting is always allowed.
+- Uncounted load that an earlier release saved stays. A `PUT` that would keep any of it in the
+  limited zone gets `under_limit`.
 - Anyone may sign up, but sees nothing until a technician gives them a meter.
 - An offer is left out at closing if its tenant no longer holds the meter.
 - A tie goes to the earlier offer. Changing an offer loses its place, but sending it again doesn't.

@@ -11,8 +11,7 @@ works out payments and shortfalls from meter readings.
     ADMIN_NAME=chief ADMIN_PASSWORD='a long password' tmp/main
 
 It listens on `HOST` and `PORT` (127.0.0.1:8080), and keeps its data in the folder `DATA` (data/).
-Set `HOSTS` to the names that it's reached by. Cap the size of its log, since anyone who signs up
-can add to that with writes that are refused. This takes a ten-second repair from start to finish:
+Set `HOSTS` to the names that it's reached by. This takes a ten-second repair from start to finish:
 
 ```sh
 call() { curl -s -X "$2" "127.0.0.1:8080$3" -H "Authorization: Bearer $1" ${4:+--json "$4"}; echo; }
@@ -86,10 +85,19 @@ Bodies are JSON, and errors look like `{"error": "not_open", "message": "…"}`.
 The largest auction has 2,000 meters, 10 blocks for each and 1,000 limits, and closes in about a
 second. NOTES.md has the finer rules, and the open questions.
 
+## Limits of the service
+
+- Anyone may sign up, so technicians are trusted not to give meters to their own second accounts.
+- There's no password reset, and an admin can't be removed.
+- The log needs a cap on its size, since anyone who signs up can add to it with refused writes.
+- A tenant may be able to work out a neighbor's normal use, though it's never shown. If a zone gets
+  no offers, say, its limit plus its missing kilowatts is its normal use.
+
 ## What's proved, and what isn't
 
 The proofs trust the library's sign-in, roles and store, and the machine's clock. They're about
-work that finishes, and don't show that it does. A request that panics saves nothing.
+work that finishes, and don't show that it does. A request that panics saves nothing. The rules are
+about new changes, and don't undo a meter change or an award that an earlier release saved.
 
 **Proved of the calculations,** for every input (src/awards.stet, payments.stet and terms.stet):
 - With the awarded cuts, each zone is within its limit, or is over by exactly what's reported as
@@ -137,7 +145,7 @@ settling.stet and privacy.stet):
 - When you read an auction, or its meters, offers, awards or readings, neither the reply nor a
   refusal depends on anyone else's stored offer. For a tenant, nor do they depend on a neighbor's
   stored award, readings or payment. This leaves out what closing announces: prices, missing
-  kilowatts and awards do say something about offers and normal use (see NOTES.md).
+  kilowatts and awards do say something about offers and normal use (see the limits above).
 
 **Checked on every change,** which isn't saved otherwise: nobody who holds a meter, or had one in an
 auction, becomes a technician. There are at most 2,000 meters. The rules on technicians are about
@@ -147,7 +155,8 @@ accounts, and one person can have several.
 - That valid requests are accepted, that what's saved is what was sent, and that closing runs on
   time.
 - That each route passes on its real caller, and the rest of each reply, such as a zone's `cut_kw`.
-- Ties, and surviving crashes and races.
+- Which refusal a request gets, and that a limited zone's meters add up to no more than was counted.
+- Ties, surviving crashes and races, and starting on what an earlier release saved.
 - That no other route, and no write, gives away an offer before or after closing, or a neighbor's
   award or readings; that no other reply shows a tenant a neighbor's normal use; and that someone
   with no meter can't tell that there's an auction. How long a reply takes isn't tested.

@@ -880,7 +880,7 @@ test "nobody else can tell that an offer was made in a missed auction" {
 }
 
 // Bo shares the row. Ann's offer covers the limit in both worlds, so his award and the missing
-// kilowatts are the same. NOTES.md has an open question about what those can tell him.
+// kilowatts are the same. README.md's limits say what those can tell him.
 test "a tenant can't see a neighbor's normal use, award or payment" {
   set_time_limit(5m)
   stage = each(Stage.open, Stage.closed, Stage.settled)
