@@ -29,7 +29,7 @@
 - Part of a block may be accepted.
 - "Cheapest" goes by the prices asked. What's paid can be more, since a whole row earns one price.
 - Awards stand when a limit is unmet, and all that was offered in the short zone is accepted.
-- Technicians enter each meter's normal use, and an auction keeps the figure that it was posted with.
+- Technicians enter each meter's normal use, and an auction keeps the figure from its posting.
 - Technicians choose how much notice to give, which may be none: `starts_at` may equal `closes_at`.
 - A shortfall isn't fined. It's reported and goes unpaid, and nobody ever owes money.
 - Each meter is paid by its own readings, even if its tenant moved the load to another meter.

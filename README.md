@@ -46,7 +46,7 @@ call $chief POST /auctions/$id/settle  # She averaged 24 kW, was 6 kW short, and
 - Kilowatts have up to three decimal places. A **price** has two, and is for one kilowatt cut for
   one hour.
 - Each row buys the cheapest blocks that it needs, or parts of them. Then each room buys what it
-  still lacks, and then the building does. Any limit that's still missed is in `unmet_limits`.
+  still lacks, and then the building does. Any limit that's still unmet is in `unmet_limits`.
 - A zone's price is that of the dearest block that it, or a zone around it, had to buy. All of a
   meter's accepted kilowatts earn one **rate**, which is its row's price.
 - If the service only comes to close an auction more than 60 seconds after its `starts_at`, as after

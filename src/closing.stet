@@ -32,6 +32,8 @@ fn close(edit state: State, edit tx: Tx, id: Str) {
 
   bids = unseal(state, id)
   decision = awards.decide(state.loads_of(id), bids)
+
+  // These are for the rule on max_price: a rate is a bid's price, and each bid is a saved block.
   prove every bid in bids { times_offered(state, id, bid) > 0 }
   prove if state.has_capped_offers() and terms.max_price is some(most) {
     every bid in bids { bid.price <= most }
