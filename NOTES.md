@@ -1,29 +1,31 @@
 # Notes
 
 ## Open questions about the spec
-- **Should a repair of under a minute be missed once it has ended?** Here only the 60 seconds after
-  `starts_at` count, so after an outage such an auction can still award cuts that are already over.
-- **Should a saved time past the year 9999 be changed?** Here an auction that an earlier release
-  saved keeps it, and it's still sent as `+010000-…`, even once the auction is canceled.
+None.
 
 ## What must always hold
-1. The accepted cuts satisfy every limit, or we're told the zone and the exact kilowatts missing.
-2. No cheaper choice of the offers would have done the same job.
-3. Nobody's rate is below their accepted offer.
-4. A kilowatt counts toward its row, room and building, but is paid for only once.
+1. All rounds' cuts together satisfy every limit, or we're told the zone and the exact kilowatts
+   missing.
+2. No cheaper choice of a round's offers would have done the same job, given the earlier rounds.
+3. No rate is below my accepted offer in its round.
+4. A kilowatt counts toward its row, room and building, but is paid for only once over all rounds.
 5. I'm paid for what I really cut, up to what was accepted, and the rest is my shortfall.
-6. Nobody else can see or change my offer, and nobody at all can change it after closing.
-7. Prices, awards and payments don't change once they're announced, unless it's all canceled.
-8. Nothing is bought that no limit needs, and a price is that of a block that had to be bought.
-9. An offer's prices rise strictly, within `max_price`, and its blocks stay within normal use.
+6. Nobody else can see or change my offer, and nobody at all can change it once its round closes.
+7. Prices and payments don't change once they're announced, and a later round never changes a cut or
+   a rate that I've already won, unless it's all canceled.
+8. No round buys what no limit still needs, and a price is that of a block that had to be bought.
+9. An offer's prices rise strictly, within its round's `max_price`, and its blocks stay within
+   normal use less what the meter has already won.
 10. A technician can't hold a meter. Nobody who holds one, or had one in an auction, can become one.
 11. No other tenant is shown my normal use, awards, readings or payments.
 12. Nobody else is given my meter while I have an award there for a repair that hasn't ended.
-13. I'm never awarded a cut more than a minute after it was to start, and a missed auction never
-    awards or pays anything.
+13. I'm never awarded a cut more than a minute after it was to start, and a missed auction or
+    round never awards or pays anything.
 14. Until a repair ends, is canceled or is missed, no meter change puts load in one of its limited
     zones that its auction didn't count there.
-15. Every new auction has a `max_price`, and none of its rates is above it.
+15. Every new auction and round has a `max_price`, and no rate is above its round's.
+16. Over all rounds, I never have to cut more than my normal use.
+17. A limit is never raised, added or removed after posting.
 
 ## Other rules
 - Part of a block may be accepted.
@@ -45,15 +47,24 @@
 - Offers stay sealed after closing too, though a zone's price is that of someone's block.
 - Tenants see each zone's limit, price and missing kilowatts, but not its normal use, need or cut.
 - Missing kilowatts are given for each zone by itself, so a row's may be part of its room's too.
-- An auction that an earlier release saved with no `max_price` carries on as posted.
-- Nobody can close an auction early.
+- An auction that an earlier release saved with no `max_price` carries on as posted, and its round 1
+  shows none either.
+- Nobody can close a round early, or cancel one round by itself.
+- Only the 60 seconds after `starts_at` decide what's missed, even for a repair of under a minute.
+- A round's `max_price` may be above or below an earlier round's.
+- A round's `limits` may be empty, or repeat a limit as it stands. A zone that's named twice gets a
+  400 for the field `limits`, as at posting.
+- A body that can't be read gets its 400 before any 409, when opening a round as elsewhere.
+- A lowered limit stays even if its round buys nothing or is missed.
+- Once a meter has readings, a new round gets `started`, even if the clock has been set back.
 - A canceled or missed auction shows no awards, cuts, prices or unmet limits, pays nothing, keeps
   its offers sealed, and frees its time for another auction.
 - Canceling a missed auction, settling it or entering its readings gets 409 `missed`.
 - Settling needs readings for every award, so technicians enter an estimate for a broken meter.
-- A delivered cut is rounded down to a watt, and a payment is rounded up to a cent.
+- Each part's delivered cut is rounded down to a watt, and its payment is rounded up to a cent.
 - Names of rooms, rows and meters have 1 to 40 lower-case letters, digits, hyphens or underscores.
 - A kilowatt figure is at most 5,000,000, a price is 0 to 10,000, a repair lasts at most 31 days,
   and a meter has at most 3,000 readings for it.
-- A new auction's times can't be past the year 9999 in UTC. The 400 names the first field that is.
+- A new auction's or round's times can't be past the year 9999 in UTC. The 400 names the first field
+  that is. Such a time that an earlier release saved stays, and is sent as `+010000-…`.
 - Accounts and auctions are never deleted.
