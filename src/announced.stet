@@ -13,7 +13,9 @@ spec fn State.counts_every_meter(self, id: Str) -> Bool {
 // The change saves the decision's outcomes and each of its awards, and no other award.
 spec fn saves_decision(before: State, after: State, id: Str, decision: Decision) -> Bool {
   after.outcomes.row(id) == decision.outcomes
-    and (every key, won in decision.awards { after.awards.row((id, key.0)) == won })
+    and (every key, won in decision.awards {
+      after.awards.row((id, key.0))?.parts == [Part { round: 1, kw: won.kw, rate: won.rate }]
+    })
     and every name: Text {
       after.awards.row((id, name)) == before.awards.row((id, name))
         or any key, _ in decision.awards { key.0 == name }

@@ -1,4 +1,4 @@
-// What's announced at closing: an award for each meter that has to cut, and each zone's outcome.
+// What's announced when a round closes: what each meter has to cut, and each zone's outcome.
 part limit_lemmas
 
 import ./clearing {
@@ -9,11 +9,11 @@ import ./loads { Load }
 import ./units { Kw, Power, Price }
 import ./zones { Row, Zone }
 
-// All of a meter's accepted kilowatts earn one rate, which is its row's price.
-pub data Award { kw: Power, rate: Price }
+// All the kilowatts that a round accepts from a meter earn one rate, which is its row's price.
+pub data Cut { kw: Power, rate: Price }
 
 // By the meter's name and its row.
-pub type Awards = Map<(Text, Row), Award>
+pub type Awards = Map<(Text, Row), Cut>
 
 pub data Outcome { zone: Zone, cut_kw: Kw, missing_kw: Kw, price: Price }
 
@@ -239,7 +239,7 @@ fn award(cleared: Clearing) -> Awards {
 
     if cleared.accepted[at] == 0 { continue }
     edit won = awards.get_or_insert_by((bid.meter, bid.row), () => {
-      Award { kw: 0, rate: price_in(cleared.margins, :row(bid.row)) }
+      Cut { kw: 0, rate: price_in(cleared.margins, :row(bid.row)) }
     })
 
     won.kw += cleared.accepted[at]

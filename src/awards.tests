@@ -18,7 +18,7 @@ test "one cut that meets three limits is awarded once" {
     Bid { meter: "a", row: rows[0], kw: 50, price: 3 },
   ]
   decision = decide(loads, bids)
-  expect decision.awards.values() == [Award { kw: 10, rate: 3 }]
+  expect decision.awards.values() == [Cut { kw: 10, rate: 3 }]
   expect decision.outcomes.all(it => it.cut_kw == 10 and it.missing_kw == 0)
   expect decision.outcomes.map(it => it.price) == [0, 0, 3]  // Only the row had to buy.
 }

@@ -7,6 +7,7 @@ import server/saved_state { Tx }
 import ./access
 import ./awards
 import ./clearing { Bid }
+import ./parts { Award, Part }
 import ./state { State, database }
 
 // How long after `starts_at` an auction may still close.
@@ -43,7 +44,12 @@ fn close(edit state: State, edit tx: Tx, id: Str) {
     every _, won in decision.awards { won.rate <= most }
   }
 
-  for (meter, _), award in decision.awards { state.awards.insert((id, meter), award) }
+  for (meter, _), won in decision.awards {
+    state.awards.insert((id, meter), Award {
+      parts: [Part { round: 1, kw: won.kw, rate: won.rate }],
+    })
+  }
+
   state.outcomes.insert(id, decision.outcomes)
   _ = state.auctions.update(id, auction => { auction.status = :closed })
 }

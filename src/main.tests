@@ -432,6 +432,8 @@ test "closing awards the cheapest cuts that meet the nested limits, and prices e
     wait(1m)
     expect award_lines(site.chief, auction) == usual_awards
     expect award_lines(site.ann, auction) == ["a1 10.000 9.00"]
+    expect site.ann.get("{auction}/awards").json_at("awards.0.parts")
+      == `[{"round":1,"cut_kw":10.000,"rate":9.00}]`
 
     closed = site.ann.get(auction)
     expect closed.text_at("status") == "closed" and closed.json_at("unmet_limits") == "[]"

@@ -1,6 +1,13 @@
+// Has a part for each of these kilowatts and rates, from round 1 on.
+fn award_of(cuts: [(Power, Price)]) -> Award {
+  Award {
+    parts: List.filled_by(cuts.size, i => Part { round: i + 1, kw: cuts[i].0, rate: cuts[i].1 }),
+  }
+}
+
 // Pays for a cut from 100 kW to 90 kW, at 2.00 for each kilowatt-hour.
 fn paid_for(readings: Readings, length: Duration = 3h) -> (Power, Power, Money) {
-  payment = pay(Award { kw: 10, rate: 2 }, 100, readings, length)
+  payment = pay(award_of([(10, 2)]), 100, readings, length)
   (payment.delivered_kw, payment.shortfall_kw, payment.amount)
 }
 
@@ -25,6 +32,18 @@ test "the smallest shortfall shows, and part of a cent goes to the tenant" {
 }
 
 test "the largest payments to 2,000 meters can be added up" {
-  payment = pay(Award { kw: 5_000_000, rate: 10_000 }, 5_000_000, [0], longest_repair)
+  payment = pay(award_of([(5_000_000, 10_000)]), 5_000_000, [0], longest_repair)
   expect payment.amount * 2_000 == 74_400_000_000_000_000
+}
+
+test "a reading's credit fills the earliest part first, whichever is dearer" {
+  expect pay(award_of([(30, 4), (5, 15)]), 100, [65, 68, 80, 100], 4h)
+    == Payment { delivered_kw: 21.75, shortfall_kw: 13.25, amount: 425 }
+  expect pay(award_of([(30, 4), (5, 15)]), 100, [95], 1h).amount == 20
+  expect pay(award_of([(5, 15), (30, 4)]), 100, [95], 1h).amount == 75
+}
+
+test "each part is rounded by itself" {
+  expect pay(award_of([(1, 2), (1, 2)]), 100, [98, 98, 100], 1s)
+    == Payment { delivered_kw: 1.332, shortfall_kw: 0.668, amount: 0.02 }
 }

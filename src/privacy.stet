@@ -5,8 +5,8 @@ import server/http { SignedIn }
 import server/private_rows { Private }
 import ./access { Viewer }
 import ./auctions { AuctionView }
-import ./awards { Award }
 import ./loads { Meter }
+import ./parts { Award }
 import ./payments { Payment, Readings }
 import ./settling { Statement }
 import ./state { MeterKey, Offer, State, technician_role }

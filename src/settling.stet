@@ -4,11 +4,11 @@ import json { Json }
 import server/http { Request, Response, SignedIn, Staff }
 import server/verbs { Verbs }
 import ./access { Viewer }
+import ./parts { Award, watts_in }
 import ./payments { Payment, Readings }
 import ./state { Auction, State, Status, database }
 import ./units { Kw, Money, Power, Price }
 import ./zones { Zone }
-import ./awards { Award }
 
 pub fn add_routes(edit router: http.Router<Text>) {
   router.read("GET /auctions/:id/awards", list_awards)
@@ -23,16 +23,28 @@ pub data AwardView {
   meter: Text,
   tenant: Text,
   zone: Zone,
-  cut_kw: Power,
-  max_kw: Kw,  // the most that the meter may draw during the repair
-  rate: Price,
+  cut_kw: Kw,
+  max_kw: Kw,     // the most that the meter may draw during the repair
+  rate: Price??,  // null if the parts' rates differ
+  parts: List<PartView>,
 
   // These are two fields so that a billing system can't pay a figure that may yet be corrected.
   provisional_payment: Payment?,
   payment: Payment?,
 }
 
+pub data PartView { round: Int, cut_kw: Power, rate: Price }
+
 pub data Statement is Json { status: Status, awards: List<AwardView>, total_amount: Money? = none }
+
+spec fn shows(shown: AwardView, saved: Award) -> Bool {
+  shown.cut_kw.units == watts_in(saved.parts)
+    and shown.rate == some(saved.rate())
+    and shown.parts.size == saved.parts.size
+    and every i, won in saved.parts {
+      shown.parts[i] == PartView { round: won.round, cut_kw: won.kw, rate: won.rate }
+    }
+}
 
 pub fn statement(state: State, viewer: Viewer, id: Str) -> Statement {
   spec is_void = state.auctions.row(id)?.status is some(:canceled | :missed)
@@ -40,7 +52,8 @@ pub fn statement(state: State, viewer: Viewer, id: Str) -> Statement {
   // Each award is shown as it was saved, and has a `payment` only once that's final.
   claim if succeeds {
     every shown in result.awards {
-      state.awards.row((id, shown.meter)) == Award { kw: shown.cut_kw, rate: shown.rate }
+      state.awards.row((id, shown.meter)) is some(saved)
+        and shows(shown, saved)
         and state.posted_meters.row((id, shown.meter))?.tenant == shown.tenant
         and shown.payment
           == if state.auctions.row(id)?.status == :settled {
@@ -93,9 +106,10 @@ pub fn statement(state: State, viewer: Viewer, id: Str) -> Statement {
       meter: name,
       tenant: meter.tenant,
       zone: :row(meter.row),
-      cut_kw: award.kw,
-      max_kw: meter.normal_kw - award.kw,
-      rate: award.rate,
+      cut_kw: award.kw(),
+      max_kw: meter.normal_kw - award.kw(),
+      rate: some(award.rate()),
+      parts: award.parts.map(it => PartView { round: it.round, cut_kw: it.kw, rate: it.rate }),
       provisional_payment: if status is :settled { none } else { payment },
       payment: if status is :settled { payment } else { none },
     }

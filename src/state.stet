@@ -6,9 +6,10 @@ import server/private_rows { Private }
 import server/saved_state { Tx }
 import server/store
 import ./access
-import ./awards { Award, Decision, Outcome, decide }
+import ./awards { Decision, Outcome, decide }
 import ./closing
 import ./loads { Load, Meter, is_survey_of }
+import ./parts { Award, Part }
 import ./payments { Payment, Readings, pay }
 import ./terms { Blocks, Terms }
 import ./zones { Zone }
@@ -322,7 +323,7 @@ pub State is saved_state.Stored {
 
     within_max_price = awards.all_changes(before.awards, ((id, _), _, award) => {
       most = auctions.get(id)?.terms.max_price else return true
-      (award?.rate else return true) <= most
+      (award?.parts else return true).all(won => won.rate <= most)
     })
 
     tx.guard_rule("no rate is above its auction's max_price", within_max_price)

@@ -171,15 +171,13 @@ test "an offer fits its auction's terms and its meter" {
   expect not ann.may(open, state => state.add_offer("ann"))
 }
 
+fn first_award(kw: Power, rate: Price) -> Award { Award { parts: [Part { round: 1, kw, rate }] } }
+
 test "prices and awards are set once, at closing" {
   (status, sets_award) = (each(Status.open, Status.closed), each(true, false))
   is_allowed = technician.after(1h).may(with_auction(status), state => {
     state.set_status(:closed)
-    if sets_award {
-      state.awards.put(key, Award { kw: 1, rate: 1 })
-    } else {
-      state.outcomes.put("x", [])
-    }
+    if sets_award { state.awards.put(key, first_award(1, 1)) } else { state.outcomes.put("x", []) }
   })
 
   expect is_allowed == (status is :open)
@@ -207,7 +205,7 @@ test "no rate is above its auction's max_price" {
   rate: Price = each(50, 50.01)
   is_allowed = technician.after(1h).may(with_auction(:open), state => {
     state.set_status(:closed)
-    state.awards.put(key, Award { kw: 1, rate })
+    state.awards.put(key, first_award(1, rate))
   })
 
   expect is_allowed == (rate == 50)
@@ -217,14 +215,14 @@ test "a missed auction is given no award, then or later" {
   before = with_auction(each(Status.open, Status.missed))
   expect not technician.after(3h).may(before, state => {
     state.set_status(:missed)
-    state.awards.put(key, Award { kw: 1, rate: 1 })
+    state.awards.put(key, first_award(1, 1))
   })
 }
 
 // Ann has to cut 10 kW for three hours, at 2.00.
 fn with_award(status: Status) -> State {
   var state = with_auction(status)
-  state.awards.put(key, Award { kw: 10, rate: 2 })
+  state.awards.put(key, first_award(10, 2))
   state
 }
 
@@ -281,9 +279,9 @@ test "a settled auction has a payment for every award" {
   expect not tess.may(closed, state => state.set_status(:settled))
 
   closed.measure()
-  closed.awards.put(("x2", "m"), Award { kw: 1, rate: 1 })  // This is another auction's.
+  closed.awards.put(("x2", "m"), first_award(1, 1))  // This is another auction's.
   expect tess.may(closed, state => state.set_status(:settled))
 
-  closed.awards.put(("x", "n"), Award { kw: 1, rate: 1 })
+  closed.awards.put(("x", "n"), first_award(1, 1))
   expect not tess.may(closed, state => state.set_status(:settled))
 }
