@@ -5,7 +5,7 @@ import server/private_rows { Reader }
 import server/saved_state { Tx }
 import ./loads { Meter }
 import ./payments { Readings }
-import ./state { Auction, MeterKey, Offer, State, technician_role, tenant_role }
+import ./state { Auction, MeterKey, Offer, OfferKey, State, technician_role, tenant_role }
 
 // Who is asking.
 pub check Viewer { reader: Reader, is_technician: Bool }
@@ -109,16 +109,20 @@ pub fn holds_meter(state: State, member_id: Str, name: Str) -> Bool {
 }
 
 // Technicians can't read an offer either, even after closing.
-pub fn own_offer(state: State, viewer: Viewer, key: MeterKey) -> Offer? {
+pub fn own_offer(state: State, viewer: Viewer, key: OfferKey) -> Offer? {
   claim if result is not none { state.offers.get(key)?.owner == viewer.reader.owner }
 
   sealed = try state.offers.get(key)
   sealed.read(viewer.reader)
 }
 
-pub fn own_offers(state: State, viewer: Viewer, id: Str) -> List<(Text, Offer)> {
+// Those in the round that's wanted, or else in the latest.
+pub fn own_offers(state: State, viewer: Viewer, id: Str, wanted: Int?) -> List<(Text, Offer)> {
+  found = auction(state, viewer, id)
+  number = wanted else found.latest_round()
+  _ = error.found(found.round(number))
   offers = posted_meters(state, viewer, id)
-    .map(((name, _)) => (name, own_offer(state, viewer, (id, name))))
+    .map(((name, _)) => (name, own_offer(state, viewer, (id, number, name))))
   offers.filter_map(((name, offer)) => { some((name, try offer)) })
 }
 

@@ -11,10 +11,11 @@ spec fn State.counts_every_meter(self, id: Str) -> Bool {
 }
 
 // The change saves the decision's outcomes and each of its awards, and no other award.
-spec fn saves_decision(before: State, after: State, id: Str, decision: Decision) -> Bool {
-  after.outcomes.row(id) == decision.outcomes
+spec fn saves_decision(before: State, after: State, round: RoundKey, decision: Decision) -> Bool {
+  (id, number) = round
+  after.outcomes.row(round) == decision.outcomes
     and (every key, won in decision.awards {
-      after.awards.row((id, key.0))?.parts == [Part { round: 1, kw: won.kw, rate: won.rate }]
+      after.awards.row((id, key.0))?.parts == [Part { round: number, kw: won.kw, rate: won.rate }]
     })
     and every name: Text {
       after.awards.row((id, name)) == before.awards.row((id, name))

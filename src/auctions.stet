@@ -5,11 +5,11 @@ import time
 import server/http { Created, Reply, Request, Response, SignedIn, Staff }
 import server/verbs { Verbs }
 import ./access { Viewer }
-import ./awards { Outcome }
+import ./awards { Outcome, watts_over }
 import ./loads { Load }
 import ./meters { MeterList }
 import ./state { Auction, State, Status, database }
-import ./terms { Terms, Title, longest_repair }
+import ./terms { RoundStatus, Terms, Title, longest_repair }
 import ./units { Kw, Power, Price }
 import ./zones { Zone }
 
@@ -31,10 +31,12 @@ pub data AuctionView is Json {
   starts_at: Moment,
   ends_at: Moment,
   max_price: Price?,
+  open_round: Int??,  // null if there's none
 
   // A list of auctions leaves these out.
   unmet_limits: List<UnmetLimit>? = none,
   zones: List<ZoneView>? = none,
+  rounds: List<RoundView>? = none,
 }
 
 pub data ZoneView {
@@ -49,48 +51,92 @@ pub data ZoneView {
 
 pub data UnmetLimit { zone: Zone, missing_kw: Kw }
 
+pub data RoundView {
+  round: Int,
+  status: RoundStatus,
+  closes_at: Moment,
+  max_price: Price?,
+  prices: List<ZonePrice>??,  // null unless it's closed
+}
+
+pub data ZonePrice { zone: Zone, price: Price }
+
 fn summary(id: Str, auction: Auction) -> AuctionView {
   Terms { title, closes_at, starts_at, ends_at, max_price } = auction.terms
-  AuctionView { id, title, status: auction.status, closes_at, starts_at, ends_at, max_price }
+  AuctionView {
+    id,
+    title,
+    status: auction.status,
+    closes_at,
+    starts_at,
+    ends_at,
+    max_price,
+    open_round: some(auction.open_round()),
+  }
+}
+
+spec fn shows_prices(round: RoundView, saved: List<Outcome>?) -> Bool {
+  outcomes = saved else return round.prices is some(none)
+  round.prices is some(some(prices))
+    and prices.size == outcomes.size
+    and every i, it in outcomes { prices[i].zone == it.zone and prices[i].price == it.price }
 }
 
 pub fn view(state: State, viewer: Viewer, id: Str) -> AuctionView {
   spec is_void = state.auctions.row(id)?.status is some(:canceled | :missed)
 
   // Before closing, or once it's void, nobody has to cut, so nothing says that a limit is met.
-  claim if succeeds and (is_void or not state.outcomes.has(id)) {
+  claim if succeeds and (is_void or not state.outcomes.has((id, 1))) {
     result.unmet_limits is none and result.zones is some(shown) and every zone in shown {
       zone.cut_kw is none and zone.missing_kw is none and zone.price is none
     }
   }
 
-  // Every limit that was missed is named, with its missing kilowatts, and no other is.
-  claim if succeeds and not is_void and state.outcomes.row(id) is some(saved) {
-    result.unmet_limits is some(unmet)
-      and (every outcome in saved {
-        if outcome.missing_kw > 0 {
-          unmet.any(it => it.zone == outcome.zone and it.missing_kw == outcome.missing_kw)
-        }
-      })
-      and unmet.size == saved.count(outcome => outcome.missing_kw > 0)
-  }
-
-  // Each zone is shown with its limit, and the price and missing kilowatts that were saved for it.
+  // Every limit that all the rounds' cuts miss is named, with its missing kilowatts, and no other
+  // is.
   claim if succeeds
       and not is_void
-      and state.outcomes.row(id) is some(saved)
-      and state.loads.row(id) is some(posted) {
-    result.zones is some(shown) and every i, load in posted {
+      and state.outcomes.has((id, 1))
+      and state.loads.row(id) is some(loads) {
+    result.unmet_limits is some(unmet)
+      and (every i, load in loads {
+        if watts_over(load, state.watts_bought(id, i)) > 0 {
+          unmet.any(
+            it => it.zone == load.zone
+              and it.missing_kw.units == watts_over(load, state.watts_bought(id, i))
+          )
+        }
+      })
+      and unmet.size
+        == range_list(0, loads.size).count(i => watts_over(loads[i], state.watts_bought(id, i)) > 0)
+  }
+
+  // Each zone is shown with its latest limit, round 1's price, and what's still missing.
+  claim if succeeds
+      and not is_void
+      and state.outcomes.row((id, 1)) is some(first)
+      and state.loads.row(id) is some(loads) {
+    result.zones is some(shown) and every i, load in loads {
       shown.get(i) is some(zone)
         and zone.zone == load.zone
         and zone.max_kw == load.max_kw
-        and zone.price == saved.get(i)?.price
-        and zone.missing_kw == saved.get(i)?.missing_kw
+        and zone.price == first.get(i)?.price
+        and zone.missing_kw?.units == watts_over(load, state.watts_bought(id, i))
     }
   }
 
+  // Every round is shown, oldest first, with the prices that were saved for it, unless it's void.
+  claim if succeeds {
+    result.rounds is some(shown)
+      and shown.size == state.auctions.row(id)?.latest_round()
+      and every i, round in shown {
+        round.round == i + 1
+          and shows_prices(round, if is_void { none } else { state.outcomes.row((id, i + 1)) })
+      }
+  }
+
   auction = access.auction(state, viewer, id)
-  outcomes = if auction.status.is_void() { none } else { state.outcomes.get(id) }
+  outcomes = if auction.status.is_void() { none } else { state.standing(id) }
   var zones = List<ZoneView>()
   for at, load in state.loads_of(id) {
     zones.push(zone_view(viewer, load, outcomes.map(all => all[at])))
@@ -100,6 +146,19 @@ pub fn view(state: State, viewer: Viewer, id: Str) -> AuctionView {
     ..summary(id, auction),
     unmet_limits: outcomes.map(all => unmet_limits(all)),
     zones,
+    rounds: List.filled_by(auction.latest_round(), i => round_view(state, id, auction, i + 1)),
+  }
+}
+
+fn round_view(state: State, id: Str, auction: Auction, number: Int) -> RoundView {
+  round = auction.round(number) else panic("each round up to the latest is there")
+  outcomes = if auction.status.is_void() { none } else { state.outcomes.get((id, number)) }
+  RoundView {
+    round: number,
+    status: round.status,
+    closes_at: round.closes_at,
+    max_price: round.max_price,
+    prices: some(outcomes.map(all => all.map(it => ZonePrice { zone: it.zone, price: it.price }))),
   }
 }
 

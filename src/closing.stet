@@ -31,11 +31,11 @@ fn close(edit state: State, edit tx: Tx, id: Str) {
     return
   }
 
-  bids = unseal(state, id)
+  bids = unseal(state, id, 1)
   decision = awards.decide(state.loads_of(id), bids)
 
   // These are for the rule on max_price: a rate is a bid's price, and each bid is a saved block.
-  prove every bid in bids { times_offered(state, id, bid) > 0 }
+  prove every bid in bids { times_offered(state, id, 1, bid) > 0 }
   prove if state.has_capped_offers() and terms.max_price is some(most) {
     every bid in bids { bid.price <= most }
   }
@@ -50,53 +50,54 @@ fn close(edit state: State, edit tx: Tx, id: Str) {
     })
   }
 
-  state.outcomes.insert(id, decision.outcomes)
+  state.outcomes.insert((id, 1), decision.outcomes)
   _ = state.auctions.update(id, auction => { auction.status = :closed })
 }
 
 // How many blocks like this one are on offer. An offer has lapsed if its tenant no longer holds the
 // meter.
-spec fn times_offered(state: State, id: Str, bid: Bid) -> Int {
-  sealed = state.offers.row((id, bid.meter)) else return 0
+spec fn times_offered(state: State, id: Str, round: Int, bid: Bid) -> Int {
+  sealed = state.offers.row((id, round, bid.meter)) else return 0
   offer = sealed.read(private_rows.read_as(sealed.owner)) else return 0
   if state.meters.row(bid.meter)?.tenant != sealed.owner { return 0 }
   if state.posted_meters.row((id, bid.meter))?.row != bid.row { return 0 }
   offer.blocks.count(block => block.kw == bid.kw and block.price == bid.price)
 }
 
-// Returns the blocks of every offer, earliest offer first.
-pub fn unseal(state: State, id: Str) -> List<Bid> {
+// Returns the blocks of every offer in the round, earliest offer first.
+pub fn unseal(state: State, id: Str, round: Int) -> List<Bid> {
   // No block is lost, changed, repeated or made up.
-  claim every bid: Bid { result.count_of(bid) == times_offered(state, id, bid) }
+  claim every bid: Bid { result.count_of(bid) == times_offered(state, id, round, bid) }
 
-  sealed_offers = state.offers.all().under(id).to_list()
+  sealed_offers = state.offers.all().under((id, round)).to_list()
   var offers = List<(Text, List<Bid>)>()
-  for done, ((_, meter), sealed) in sealed_offers {
+  for done, ((_, _, meter), sealed) in sealed_offers {
     invariant every bid: Bid {
       offers.sum(((_, bids)) => bids.count_of(bid))
-        == if any i in 0..done { sealed_offers[i].0.1 == bid.meter } {
-          times_offered(state, id, bid)
+        == if any i in 0..done { sealed_offers[i].0.2 == bid.meter } {
+          times_offered(state, id, round, bid)
         } else {
           0
         }
     }
 
-    prove every i in 0..done { sealed_offers[i].0.1 != meter }
-    prove identical(state.offers.row((id, meter)), some(sealed))
+    prove every i in 0..done { sealed_offers[i].0.2 != meter }
+    prove identical(state.offers.row((id, round, meter)), some(sealed))
     if not access.holds_meter(state, sealed.owner, meter) { continue }
     reader = private_rows.read_as(sealed.owner)
     offer = sealed.read(reader) else panic("its owner can read it")
     row = state.posted_meters.get((id, meter))?.row else panic("only a posted meter has an offer")
     blocks = offer.blocks.map(block => Bid { meter, row, kw: block.kw, price: block.price })
     prove every bid: Bid {
-      blocks.count_of(bid) == if bid.meter == meter { times_offered(state, id, bid) } else { 0 }
+      blocks.count_of(bid)
+        == if bid.meter == meter { times_offered(state, id, round, bid) } else { 0 }
     }
 
     offers.push((offer.arrival, blocks))
   }
 
   prove every bid: Bid {
-    offers.sum(((_, bids)) => bids.count_of(bid)) == times_offered(state, id, bid)
+    offers.sum(((_, bids)) => bids.count_of(bid)) == times_offered(state, id, round, bid)
   }
 
   offers.sort_by(((arrival, _)) => arrival[..])

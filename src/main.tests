@@ -444,6 +444,30 @@ test "closing awards the cheapest cuts that meet the nested limits, and prices e
   })
 }
 
+test "an auction's first bidding is its round 1" {
+  with_server(() => {
+    site = furnish()
+    (ann, auction) = (site.ann, site.auction_with_offers())
+    open = ann.get(auction)
+    expect open.json_at("rounds")
+      == `[{"round":1,"status":"open","closes_at":`
+        + open.json_at("closes_at")
+        + `,"max_price":50.00,"prices":null}]`
+    expect ann.get("/auctions").json_at("auctions.0.open_round") == "1"
+    expect not ann.get("/auctions").contains("rounds")
+
+    wait(1h)
+    closed = ann.get(auction)
+    expect closed.json_at("open_round") == "null" and closed.text_at("rounds.0.status") == "closed"
+    expect closed.json_at("rounds.0.prices.2") == `{"zone":"building/east/1","price":9.00}`
+    expect ann.get("/auctions").json_at("auctions.0.open_round") == "null"
+    expect ann.get("{auction}/offers?round=1").int_at("offers.size") == 1
+    for round in [-1, 0, 2] {
+      expect ann.get("{auction}/offers?round={round}").status() == 404
+    }
+  })
+}
+
 test "each limit that can't be met is named, with the kilowatts that are missing" {
   with_server(() => {
     Building { chief, ann, bo, .. } = furnish()
@@ -564,11 +588,16 @@ test "a canceled auction has no awards, whether or not it had closed" {
   })
 }
 
+// How an open auction should look once it's canceled or missed.
+fn as_void(open: Reply, status: Str) -> Text {
+  open.body.replace(`"open"`, json.quote(status)).replace(`"open_round":1`, `"open_round":null`)
+}
+
 test "a canceled auction doesn't say that anything is cut, or that its limits are met" {
   with_server(() => {
     site = furnish()
     auction = site.auction_with_offers()
-    as_posted = site.chief.get(auction).body.replace(`"open"`, `"canceled"`)
+    as_posted = as_void(site.chief.get(auction), "canceled")
     wait(each(30m, 90m))
     expect site.chief.post("{auction}/cancel", "").body == as_posted
     expect site.chief.get(auction).body == as_posted
@@ -630,7 +659,7 @@ test "an auction is missed for good if the server is down until over a minute in
   with_server(() => {
     site = furnish_for_ann()
     (chief, auction) = (site.chief, morning_auction(site))
-    as_posted = chief.get(auction).body.replace(`"open"`, `"missed"`)
+    as_posted = as_void(chief.get(auction), "missed")
     wait(59m)
 
     // It's first back at 10:32, or after the repair.

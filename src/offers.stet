@@ -1,4 +1,4 @@
-// The routes for tenants' sealed offers. A meter has at most one offer in an auction.
+// The routes for tenants' sealed offers. A meter has at most one offer in a round.
 import error
 import json { Json }
 import server/http { Request, Response, SignedIn }
@@ -6,7 +6,7 @@ import server/private_rows { Private }
 import server/verbs { Verbs }
 import ./access
 import ./state { Auction, Offer, database }
-import ./terms { Blocks }
+import ./terms { Blocks, Round }
 
 pub fn add_routes(edit router: http.Router<Text>) {
   router.read("GET /auctions/:id/offers", list)
@@ -17,9 +17,11 @@ pub fn add_routes(edit router: http.Router<Text>) {
 data OfferView is Json { meter: Text, blocks: Blocks }
 data OfferList is Json { offers: List<OfferView> }
 
-fn list(caller: SignedIn<Text>, request: Request, id: Str) -> OfferList {
+data RoundWanted is http.Query { round: Int? }
+
+fn list(caller: SignedIn<Text>, request: Request, id: Str, wanted: RoundWanted) -> OfferList {
   database.read(request, state => {
-    own = access.own_offers(state, access.viewer_for(caller), id)
+    own = access.own_offers(state, access.viewer_for(caller), id, wanted.round)
     OfferList { offers: own.map(((meter, offer)) => OfferView { meter, blocks: offer.blocks }) }
   })
 }
@@ -31,15 +33,16 @@ fn put(caller: SignedIn<Text>, request: Request, id: Str, meter: Str, new: NewOf
     viewer = access.writer_for(tx)
     auction = access.auction(state, viewer, id)
     posted = access.meter_to_offer(state, viewer, id, meter)
-    check_takes_offers(auction, tx.now)
-    if auction.terms.refusal(new.blocks, posted.normal_kw) is some(refusal) {
+    key = (id, auction.latest_round(), meter)
+    round = round_taking_offers(auction, tx.now)
+    if round.refusal(new.blocks, posted.normal_kw) is some(refusal) {
       fail error.with_field(error.bad_request("{refusal.problem}", code: "{refusal}"), "blocks")
     }
 
     // Sending the same offer again, as after a lost reply, doesn't cost it its place in a tie.
-    if access.own_offer(state, viewer, (id, meter))?.blocks != new.blocks {
+    if access.own_offer(state, viewer, key)?.blocks != new.blocks {
       offer = Offer { blocks: new.blocks, arrival: tx.new_id() }
-      state.offers.put((id, meter), Private(tx.user_id, offer))
+      state.offers.put(key, Private(tx.user_id, offer))
     }
 
     http.json_of(200, OfferView { meter, blocks: new.blocks })
@@ -50,15 +53,20 @@ fn withdraw(caller: SignedIn<Text>, request: Request, id: Str, meter: Str) -> Re
   database.write(request, caller, (state, tx) => {
     viewer = access.writer_for(tx)
     _ = access.own_posted_meter(state, viewer, (id, meter))
-    _ = error.found(access.own_offer(state, viewer, (id, meter)))
-    check_takes_offers(access.auction(state, viewer, id), tx.now)
-    state.offers.remove((id, meter))
+    auction = access.auction(state, viewer, id)
+    key = (id, auction.latest_round(), meter)
+    _ = error.found(access.own_offer(state, viewer, key))
+    _ = round_taking_offers(auction, tx.now)
+    state.offers.remove(key)
     http.empty(204)
   })
 }
 
-fn check_takes_offers(auction: Auction, now: Moment) {
-  if auction.status is not :open or now >= auction.terms.closes_at {
+fn round_taking_offers(auction: Auction, now: Moment) -> Round {
+  round = auction.round(auction.latest_round()) else panic("the latest round is there")
+  if round.status is not :open or now >= round.closes_at {
     fail error.conflict("This auction no longer takes offers.", code: "not_open")
   }
+
+  round
 }

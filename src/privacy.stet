@@ -9,10 +9,10 @@ import ./loads { Meter }
 import ./parts { Award }
 import ./payments { Payment, Readings }
 import ./settling { Statement }
-import ./state { MeterKey, Offer, State, technician_role }
+import ./state { MeterKey, Offer, OfferKey, State, technician_role }
 
 // Each GET that's about one auction, with its parameters. Add a case for each new one.
-pub type Get = auction(Text) | meters(Text) | offers(Text) | awards(Text) | readings(MeterKey)
+pub type Get = auction(Text) | meters(Text) | offers(Text, Int?) | awards(Text) | readings(MeterKey)
 
 type Reply =
   | auction(AuctionView)
@@ -26,7 +26,7 @@ fn reply_to(state: State, viewer: Viewer, get: Get) -> Reply {
   match get {
     :auction(id) => Reply.auction(auctions.view(state, viewer, id))
     :meters(id) => Reply.meters(access.posted_meters(state, viewer, id))
-    :offers(id) => Reply.offers(access.own_offers(state, viewer, id))
+    :offers(id, round) => Reply.offers(access.own_offers(state, viewer, id, round))
     :awards(id) => Reply.awards(settling.statement(state, viewer, id))
     :readings(key) => Reply.readings(access.readings(state, viewer, key))
   } catch refusal {
@@ -40,7 +40,7 @@ pub fn hides_offer(
   edit state: State,
   caller: SignedIn<Text>,
   get: Get,
-  key: MeterKey,
+  key: OfferKey,
   other: Private<Offer>,
 ) -> ProofOnly<Bool> fails nothing {
   claim result
@@ -59,7 +59,7 @@ pub fn hides_offer(
   prove if get is :auction(_) { identical(before, after) }
   prove if get is :meters(_) { identical(before, after) }
   prove if get is :awards(_) { identical(before, after) }
-  prove if get is :offers(_) { identical(before, after) }
+  prove if get is :offers(_, _) { identical(before, after) }
   proof_only(identical(before, after))
 }
 
@@ -92,7 +92,7 @@ pub fn hides_neighbor(
   prove if get is :auction(_) { identical(before, after) }
   prove if get is :meters(_) { identical(before, after) }
   prove if get is :awards(_) { identical(before, after) }
-  prove if get is :offers(_) { identical(before, after) }
+  prove if get is :offers(_, _) { identical(before, after) }
   proof_only(identical(before, after))
 }
 

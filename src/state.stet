@@ -1,5 +1,5 @@
 // The stored data, and the rules that every change to it has to pass.
-part announced
+part announced, standing
 
 import time
 import server/private_rows { Private }
@@ -11,7 +11,8 @@ import ./closing
 import ./loads { Load, Meter, is_survey_of }
 import ./parts { Award, Part }
 import ./payments { Payment, Readings, pay }
-import ./terms { Blocks, Terms }
+import ./terms { Blocks, Round, RoundStatus, Terms, max_rounds }
+import ./units { Kw }
 import ./zones { Zone }
 
 // A higher role includes the lower ones.
@@ -33,7 +34,30 @@ pub type Status = open | closed | settled | canceled | missed
 // A void auction shows no results, pays nothing and leaves its time free.
 pub fn Status.is_void(self) -> Bool { self is :canceled | :missed }
 
+table Status.of_first_round(self) -> RoundStatus {
+  :open               => :open
+  :closed or :settled => :closed
+  :canceled           => :canceled
+  :missed             => :missed
+}
+
 pub data Auction { terms: Terms, status: Status }
+
+// Rounds are numbered from 1.
+pub fn Auction.latest_round(self) -> Int { 1 }
+
+pub fn Auction.round(self, number: Int) -> Round? {
+  if number != 1 { return none }
+  Round {
+    status: @status.of_first_round(),
+    closes_at: @terms.closes_at,
+    max_price: @terms.max_price,
+  }
+}
+
+pub fn Auction.open_round(self) -> Int? {
+  if @round(@latest_round())?.status == :open { @latest_round() } else { none }
+}
 
 pub fn Auction.can_be_canceled(self, now: Moment) -> Bool {
   @status is :open | :closed and now < @terms.starts_at
@@ -50,6 +74,12 @@ pub AuctionIndexes is store.Indexes<Text, Auction> {
 
 // An auction's id and a meter's name.
 pub type MeterKey = (Text, Text)
+
+// An auction's id and a round's number.
+pub type RoundKey = (Text, Int)
+
+// An auction's id, a round's number and a meter's name.
+pub type OfferKey = (Text, Int, Text)
 
 pub data PostedIndexes { tenant_and_auction: store.Index<(Text, Text)> }
 
@@ -70,14 +100,21 @@ pub type State {
   // Each meter as it was when the auction was posted, so that an edit can't change what a tenant
   // agreed to.
   pub posted_meters: store.Table<MeterKey, Meter, store.InMemory, PostedIndexes> = store.Table(),
-  pub offers: store.Table<MeterKey, Private<Offer>> = store.Table(),
+  pub offers: store.Table<OfferKey, Private<Offer>> = store.Table(),
   pub awards: store.Table<MeterKey, Award> = store.Table(),
-  pub outcomes: store.Table<Text, List<Outcome>> = store.Table(),  // by auction, one for each load
+  pub outcomes: store.Table<RoundKey, List<Outcome>> = store.Table(),  // one for each load
   pub readings: store.Table<MeterKey, Readings> = store.Table(),
   pub payments: store.Table<MeterKey, Payment> = store.Table(),  // provisional until it's settled
 }
 
-pub State is store.Tables
+pub State is store.Tables {
+  offers as store.key_version(2, by: first_round_offer)
+  outcomes as store.key_version(2, by: first_round)
+}
+
+// What was saved before there were rounds belongs to round 1.
+fn first_round(id: Text) -> RoundKey? { (id, 1) }
+fn first_round_offer(key: MeterKey) -> OfferKey? { (key.0, 1, key.1) }
 
 pub const database = saved_state.Database<State>.new()
 
@@ -283,17 +320,20 @@ pub State is saved_state.Stored {
       if is_new(before, after, id) { after.counts_every_meter(id) }
     }
 
-    own_offers = offers.all_changes(before.offers, (key, _, offer) => {
-      posted_meters.get(key)?.tenant == tx.user_id and (offer is none or offer?.owner == tx.user_id)
+    own_offers = offers.all_changes(before.offers, ((id, _, name), _, offer) => {
+      posted_meters.get((id, name))?.tenant == tx.user_id
+        and (offer is none or offer?.owner == tx.user_id)
     })
 
     kept_own_offers = tx.keeps_rule("only a meter's tenant changes its offer", own_offers)
     proved require kept_own_offers
 
-    in_time = offers.all_changes(before.offers, ((id, _), _, _) => {
+    in_time = offers.all_changes(before.offers, ((id, number, _), _, _) => {
       auctions.get(id) is some(auction)
-        and auction.status is :open
-        and tx.now < auction.terms.closes_at
+        and auction.status is :open | :closed
+        and auction.round(number) is some(round)
+        and round.status is :open
+        and tx.now < round.closes_at
     })
 
     kept_in_time = tx.keeps_rule("no offer changes after closing", in_time)
@@ -309,15 +349,24 @@ pub State is saved_state.Stored {
 
     at_closing = outcomes.all_changes(
       before.outcomes,
-      (id, _, _) => becomes(before, after, id, :closed),
-    ) and awards.all_changes(before.awards, ((id, _), _, _) => becomes(before, after, id, :closed))
+      ((id, number), _, _) => closed_round(before, after, id) == number,
+    )
+      and awards.all_changes(
+        before.awards,
+        ((id, _), _, _) => closed_round(before, after, id) is not none,
+      )
     kept_at_closing = tx.keeps_rule("prices and awards are set once, at closing", at_closing)
     proved require kept_at_closing
 
     // Checking this would double the time that closing takes, so it's proved and never runs.
     proved require tx.skips_proof or every id: Text {
-      if becomes(before, after, id, :closed) {
-        saves_decision(before, after, id, decide(before.loads_of(id), closing.unseal(before, id)))
+      if closed_round(before, after, id) is some(number) {
+        saves_decision(
+          before,
+          after,
+          (id, number),
+          decide(before.loads_of(id), closing.unseal(before, id, number)),
+        )
       }
     }
 
@@ -377,20 +426,20 @@ fn is_next_step(before: Auction?, after: Auction?, now: Moment, by_technician: B
   }
 }
 
-fn State.has_valid_offer(self, tenant: access.Viewer, key: MeterKey) -> Bool {
+fn State.has_valid_offer(self, tenant: access.Viewer, key: OfferKey) -> Bool {
+  (id, number, name) = key
   offer = access.own_offer(self, tenant, key) else return false
-  auction = @auctions.get(key.0) else return false
-  meter = @posted_meters.get(key) else return false
-  @meters.get(key.1)?.tenant == meter.tenant
-    and auction.terms.refusal(offer.blocks, meter.normal_kw) is none
+  round = @auctions.get(id)?.round(number) else return false
+  meter = @posted_meters.get((id, name)) else return false
+  @meters.get(name)?.tenant == meter.tenant and round.refusal(offer.blocks, meter.normal_kw) is none
 }
 
-// Every saved offer is for a saved auction, and asks no more than its max_price.
+// Every saved offer is for a saved round, and asks no more than its max_price.
 pub spec fn State.has_capped_offers(self) -> Bool {
-  every key: MeterKey {
+  every key: OfferKey {
     if @offers.row(key) is some(sealed) {
-      @auctions.row(key.0) is some(auction)
-        and if auction.terms.max_price is some(most)
+      @auctions.row(key.0)?.round(key.1) is some(round)
+        and if round.max_price is some(most)
             and sealed.read(private_rows.read_as(sealed.owner)) is some(offer) {
               every block in offer.blocks { block.price <= most }
             }
@@ -404,8 +453,10 @@ fn is_new(before: State, after: State, id: Str) -> Bool {
   not before.auctions.has(id) and after.auctions.has(id)
 }
 
-fn becomes(before: State, after: State, id: Str, status: Status) -> Bool {
-  before.auctions.get(id)?.status != status and after.auctions.get(id)?.status == status
+// The number of the auction's round that the change closes.
+fn closed_round(before: State, after: State, id: Str) -> Int? {
+  number = try before.auctions.get(id)?.open_round()
+  if after.auctions.get(id)?.round(number)?.status == :closed { number } else { none }
 }
 
 fn State.takes_readings(self, key: MeterKey, now: Moment) -> Bool {

@@ -141,7 +141,7 @@ test "no limited zone is given load that its auction didn't count" {
 
 fn State.add_offer(edit self, owner: Str, kw_and_prices: [(Power, Price)] = [(1, 1)]) {
   blocks = kw_and_prices.map(((kw, price)) => Block { kw, price })
-  @offers.put(key, Private(owner, Offer { blocks, arrival: "1" }))
+  @offers.put(("x", 1, "m"), Private(owner, Offer { blocks, arrival: "1" }))
 }
 
 test "only a meter's tenant changes its offer" {
@@ -151,7 +151,7 @@ test "only a meter's tenant changes its offer" {
 
   var offered = with_auction(:open)
   offered.add_offer("ann")
-  expect not technician.may(offered, state => state.offers.remove(key))
+  expect not technician.may(offered, state => state.offers.remove(("x", 1, "m")))
 }
 
 test "no offer changes after closing" {
@@ -177,7 +177,11 @@ test "prices and awards are set once, at closing" {
   (status, sets_award) = (each(Status.open, Status.closed), each(true, false))
   is_allowed = technician.after(1h).may(with_auction(status), state => {
     state.set_status(:closed)
-    if sets_award { state.awards.put(key, first_award(1, 1)) } else { state.outcomes.put("x", []) }
+    if sets_award {
+      state.awards.put(key, first_award(1, 1))
+    } else {
+      state.outcomes.put(("x", 1), [])
+    }
   })
 
   expect is_allowed == (status is :open)

@@ -1,12 +1,13 @@
-// What technicians announce when they post an auction, and which offers that allows.
-import ./units { Power, Price }
+// What technicians announce when they post an auction or open a round, and which offers that
+// allows.
+import ./units { Kw, Power, Price }
 
 pub type Title = Text
   where not it.is_blank() and it.char_count() <= 200, "must have 1 to 200 characters"
 
 pub const longest_repair: Duration = 31 * 24h
 
-// Offers are taken before `closes_at`, and the cuts last from `starts_at` to `ends_at`.
+// The cuts last from `starts_at` to `ends_at`. `closes_at` and `max_price` are round 1's.
 pub data Terms {
   title: Title,
   closes_at: Moment,
@@ -19,6 +20,13 @@ pub fn Terms.overlaps(self, other: Terms) -> Bool {
   @starts_at < other.ends_at and other.starts_at < @ends_at
 }
 
+pub const max_rounds = 5
+
+pub type RoundStatus = open | closed | missed | canceled
+
+// A round of bidding, which takes offers before `closes_at`.
+pub data Round { status: RoundStatus, closes_at: Moment, max_price: Price? }
+
 // An offer to cut up to `kw` more than the blocks before it do.
 pub data Block { kw: Power, price: Price } where kw > 0, "must offer more than 0 kW"
 
@@ -30,8 +38,8 @@ pub table Refusal   | problem: Literal {
   over_normal_use   | "can't add up to more than the meter's normal_kw"
 }
 
-// Returns why these blocks can't be offered at a meter that normally draws `normal_kw`.
-pub fn Terms.refusal(self, blocks: [Block], normal_kw: Power) -> Refusal? {
+// Returns why these blocks can't be offered at a meter that has `free_kw` left to cut.
+pub fn Round.refusal(self, blocks: [Block], free_kw: Kw) -> Refusal? {
   spec rises = every j in 0..blocks.size {
     every i in 0..j { blocks[i].price < blocks[j].price }
   }
@@ -40,7 +48,7 @@ pub fn Terms.refusal(self, blocks: [Block], normal_kw: Power) -> Refusal? {
     if @max_price is some(most) { block.price <= most }
   }
 
-  spec can_be_cut = blocks.sum(block => block.kw.units) <= normal_kw.units
+  spec can_be_cut = blocks.sum(block => block.kw.units) <= free_kw.units
 
   // Every valid offer is taken, and no other.
   claim (result is none) == (rises and is_within_cap and can_be_cut)
@@ -58,6 +66,6 @@ pub fn Terms.refusal(self, blocks: [Block], normal_kw: Power) -> Refusal? {
   }
 
   if @max_price is some(most) and blocks.any(block => block.price > most) { return :over_max_price }
-  if blocks.sum(block => block.kw) > normal_kw { return :over_normal_use }
+  if blocks.sum(block => block.kw) > free_kw { return :over_normal_use }
   none
 }
