@@ -10,12 +10,14 @@ spec fn State.counts_every_meter(self, id: Str) -> Bool {
     }
 }
 
-// The change saves the decision's outcomes and each of its awards, and no other award.
+// The change saves the decision's outcomes and adds each of its cuts to its meter's award. No
+// other award changes.
 spec fn saves_decision(before: State, after: State, round: RoundKey, decision: Decision) -> Bool {
   (id, number) = round
   after.outcomes.row(round) == decision.outcomes
     and (every key, won in decision.awards {
-      after.awards.row((id, key.0))?.parts == [Part { round: number, kw: won.kw, rate: won.rate }]
+      after.awards.row((id, key.0))?.parts
+        == before.parts_of((id, key.0)) + [Part { round: number, kw: won.kw, rate: won.rate }]
     })
     and every name: Text {
       after.awards.row((id, name)) == before.awards.row((id, name))

@@ -32,7 +32,7 @@ fn close(edit state: State, edit tx: Tx, id: Str) {
   }
 
   bids = unseal(state, id, 1)
-  decision = awards.decide(state.loads_of(id), bids)
+  decision = awards.decide(state.loads_left(id), bids)
 
   // These are for the rule on max_price: a rate is a bid's price, and each bid is a saved block.
   prove every bid in bids { times_offered(state, id, 1, bid) > 0 }

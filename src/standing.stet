@@ -28,3 +28,26 @@ pub fn State.standing(self, id: Str) -> List<Outcome>? {
     price: first[at].price,
   })
 }
+
+// The loads that the next round has to bring within their limits: each less its earlier cuts.
+pub fn State.loads_left(self, id: Str) -> List<Load> {
+  // Closing and its rule both call this, so only this claim would notice a mistake in it.
+  claim @loads.row(id) is some(loads) and result.size == loads.size and every at, load in loads {
+    result[at].zone == load.zone
+      and result[at].max_kw == load.max_kw
+      and result[at].normal_kw.units == load.normal_kw.units - @watts_bought(id, at)
+  }
+
+  loads = @loads_of(id)
+  cuts = @cuts_of(id, loads.size)
+  List.filled_by(loads.size, at => Load { ..loads[at], normal_kw: loads[at].normal_kw - cuts[at] })
+}
+
+// What the meter has won in all the auction's rounds.
+pub fn State.won_kw(self, key: MeterKey) -> Kw {
+  claim result.units == watts_in(@parts_of(key))
+
+  @awards.get(key)?.kw() else 0
+}
+
+pub spec fn State.parts_of(self, key: MeterKey) -> [Part] { @awards.row(key)?.parts else [] }

@@ -1,5 +1,5 @@
 // The stored data, and the rules that every change to it has to pass.
-part announced, standing
+part announced, standing, steps
 
 import time
 import server/private_rows { Private }
@@ -9,7 +9,7 @@ import ./access
 import ./awards { Decision, Outcome, decide }
 import ./closing
 import ./loads { Load, Meter, is_survey_of }
-import ./parts { Award, Part }
+import ./parts { Award, Part, watts_in }
 import ./payments { Payment, Readings, pay }
 import ./terms { Blocks, Round, RoundStatus, Terms, max_rounds }
 import ./units { Kw }
@@ -41,22 +41,37 @@ table Status.of_first_round(self) -> RoundStatus {
   :missed             => :missed
 }
 
-pub data Auction { terms: Terms, status: Status }
+// Round 1 goes by `terms` and `status`. Only an auction that has closed gets `later_rounds`.
+pub data Auction { terms: Terms, status: Status, later_rounds: List<Round> = [] }
+  where later_rounds.size < max_rounds, later_rounds.is_empty() or status is not :open | :missed
 
 // Rounds are numbered from 1.
-pub fn Auction.latest_round(self) -> Int { 1 }
+pub fn Auction.latest_round(self) -> Int { @later_rounds.size + 1 }
 
 pub fn Auction.round(self, number: Int) -> Round? {
-  if number != 1 { return none }
-  Round {
-    status: @status.of_first_round(),
-    closes_at: @terms.closes_at,
-    max_price: @terms.max_price,
+  if not 1 <= number <= @latest_round() { return none }
+  if number == 1 {
+    return Round {
+      status: @status.of_first_round(),
+      closes_at: @terms.closes_at,
+      max_price: @terms.max_price,
+    }
   }
+
+  later = @later_rounds[number - 2]
+  if @status is :canceled { Round { ..later, status: :canceled } } else { later }
 }
 
 pub fn Auction.open_round(self) -> Int? {
-  if @round(@latest_round())?.status == :open { @latest_round() } else { none }
+  // Routes and rules both call this, so only this claim would notice a mistake in it.
+  claim result == match @status {
+    :open => some(1)
+    :closed if @later_rounds.last()?.status == :open => some(@later_rounds.size + 1)
+    else => none
+  }
+
+  is_open = @status is :open | :closed and @round(@latest_round())?.status == :open
+  if is_open { @latest_round() } else { none }
 }
 
 pub fn Auction.can_be_canceled(self, now: Moment) -> Bool {
@@ -284,6 +299,14 @@ pub State is saved_state.Stored {
       tx.keeps_rule("an auction keeps its terms, and takes each step in its time", moves_forward)
     proved require kept_moves_forward
 
+    // Readings are paid by the award as it stands, so a clock that's set back mustn't add to it.
+    before_readings = auctions.all_changes(before.auctions, (id, _, auction) => {
+      auction?.open_round() is none or auction?.status == :open or readings.count_under(id) == 0
+    })
+
+    kept_before_readings = tx.keeps_rule("no round opens once there are readings", before_readings)
+    proved require kept_before_readings
+
     stays_apart = auctions.all_changes(before.auctions, (id, was, auction) => {
       was is not none or (auction is some(posted) and not after.has_overlap(id, posted.terms))
     })
@@ -330,9 +353,8 @@ pub State is saved_state.Stored {
 
     in_time = offers.all_changes(before.offers, ((id, number, _), _, _) => {
       auctions.get(id) is some(auction)
-        and auction.status is :open | :closed
+        and auction.open_round() == number
         and auction.round(number) is some(round)
-        and round.status is :open
         and tx.now < round.closes_at
     })
 
@@ -343,20 +365,23 @@ pub State is saved_state.Stored {
       offer is none or after.has_valid_offer(access.writer_for(tx), key)
     })
 
-    kept_valid_offers =
-      tx.keeps_rule("an offer fits its auction's terms and its meter", valid_offers)
+    kept_valid_offers = tx.keeps_rule("an offer fits its round's terms and its meter", valid_offers)
     proved require kept_valid_offers
 
-    at_closing = outcomes.all_changes(
-      before.outcomes,
-      ((id, number), _, _) => closed_round(before, after, id) == number,
-    )
-      and awards.all_changes(
-        before.awards,
-        ((id, _), _, _) => closed_round(before, after, id) is not none,
-      )
-    kept_at_closing = tx.keeps_rule("prices and awards are set once, at closing", at_closing)
+    at_closing = outcomes.all_changes(before.outcomes, ((id, number), was, _) => {
+      was is none and closed_round(before, after, id) == number
+    })
+
+    kept_at_closing = tx.keeps_rule("a round's prices are set once, at its closing", at_closing)
     proved require kept_at_closing
+
+    only_grows = awards.all_changes(before.awards, ((id, _), was, award) => {
+      closed_round(before, after, id) is some(number) and adds_part(was, award, number)
+    })
+
+    kept_only_grows =
+      tx.keeps_rule("an award keeps its parts, and gains one as a round closes", only_grows)
+    proved require kept_only_grows
 
     // Checking this would double the time that closing takes, so it's proved and never runs.
     proved require tx.skips_proof or every id: Text {
@@ -365,17 +390,23 @@ pub State is saved_state.Stored {
           before,
           after,
           (id, number),
-          decide(before.loads_of(id), closing.unseal(before, id, number)),
+          decide(before.loads_left(id), closing.unseal(before, id, number)),
         )
       }
     }
 
     within_max_price = awards.all_changes(before.awards, ((id, _), _, award) => {
-      most = auctions.get(id)?.terms.max_price else return true
-      (award?.parts else return true).all(won => won.rate <= most)
+      won = award?.parts.last() else return true
+      won.rate <= (auctions.get(id)?.round(won.round)?.max_price else return true)
     })
 
-    tx.guard_rule("no rate is above its auction's max_price", within_max_price)
+    tx.guard_rule("no rate is above its round's max_price", within_max_price)
+
+    within_normal_use = awards.all_changes(before.awards, (key, _, _) => {
+      posted_meters.get(key) is some(meter) and after.won_kw(key) <= meter.normal_kw
+    })
+
+    tx.guard_rule("nobody has to cut more than their normal use", within_normal_use)
 
     // A rate comes from an offer that an earlier change saved, so the proof has to carry that
     // along.
@@ -414,24 +445,13 @@ pub State is saved_state.Stored {
   }
 }
 
-fn is_next_step(before: Auction?, after: Auction?, now: Moment, by_technician: Bool) -> Bool {
-  auction = after else return false
-  was = before else return by_technician and auction.status is :open
-  auction.terms == was.terms and match auction.status {
-    :open => false
-    :closed => was.status is :open and was.terms.closes_at <= now <= was.terms.starts_at + 60s
-    :missed => was.status is :open and now > was.terms.starts_at + 60s
-    :settled => by_technician and was.status is :closed and now >= was.terms.ends_at
-    :canceled => by_technician and was.status is :open | :closed and now < was.terms.starts_at
-  }
-}
-
 fn State.has_valid_offer(self, tenant: access.Viewer, key: OfferKey) -> Bool {
   (id, number, name) = key
   offer = access.own_offer(self, tenant, key) else return false
   round = @auctions.get(id)?.round(number) else return false
   meter = @posted_meters.get((id, name)) else return false
-  @meters.get(name)?.tenant == meter.tenant and round.refusal(offer.blocks, meter.normal_kw) is none
+  @meters.get(name)?.tenant == meter.tenant
+    and round.refusal(offer.blocks, meter.normal_kw - @won_kw((id, name))) is none
 }
 
 // Every saved offer is for a saved round, and asks no more than its max_price.
@@ -461,7 +481,10 @@ fn closed_round(before: State, after: State, id: Str) -> Int? {
 
 fn State.takes_readings(self, key: MeterKey, now: Moment) -> Bool {
   auction = @auctions.get(key.0) else return false
-  @awards.has(key) and auction.status is :closed and now >= auction.terms.ends_at
+  @awards.has(key)
+    and auction.status is :closed
+    and auction.open_round() is none
+    and now >= auction.terms.ends_at
 }
 
 // There's no payment without readings, and readings always come with their payment.

@@ -139,9 +139,14 @@ test "no limited zone is given load that its auction didn't count" {
   expect is_allowed == (not is_in_force or room == "west" or normal_kw <= counted_kw)
 }
 
-fn State.add_offer(edit self, owner: Str, kw_and_prices: [(Power, Price)] = [(1, 1)]) {
+fn State.add_offer(
+  edit self,
+  owner: Str,
+  kw_and_prices: [(Power, Price)] = [(1, 1)],
+  round: Int = 1,
+) {
   blocks = kw_and_prices.map(((kw, price)) => Block { kw, price })
-  @offers.put(("x", 1, "m"), Private(owner, Offer { blocks, arrival: "1" }))
+  @offers.put(("x", round, "m"), Private(owner, Offer { blocks, arrival: "1" }))
 }
 
 test "only a meter's tenant changes its offer" {
@@ -160,7 +165,7 @@ test "no offer changes after closing" {
   expect not ann.may(with_auction(:closed), state => state.add_offer("ann"))
 }
 
-test "an offer fits its auction's terms and its meter" {
+test "an offer fits its round's terms and its meter" {
   var open = with_auction(:open)
   expect ann.may(open, state => state.add_offer("ann", [(60, 0), (40, 50)]))
   expect not ann.may(open, state => state.add_offer("ann", [(1, 1), (1, 2), (1, 2)]))
@@ -205,7 +210,7 @@ test "a new auction ends by the year 9999" {
   expect technician.may(State {}, state => state.auctions.put("x", posted)) == (ends_at == last)
 }
 
-test "no rate is above its auction's max_price" {
+test "no rate is above its round's max_price" {
   rate: Price = each(50, 50.01)
   is_allowed = technician.after(1h).may(with_auction(:open), state => {
     state.set_status(:closed)
@@ -288,4 +293,107 @@ test "a settled auction has a payment for every award" {
 
   closed.awards.put(("x", "n"), first_award(1, 1))
   expect not tess.may(closed, state => state.set_status(:settled))
+}
+
+// ## Later rounds
+
+const second_round = Round { status: :open, closes_at: Moment.epoch() + 90m, max_price: 60 }
+
+fn State.set_rounds(edit self, later_rounds: List<Round>, status: Status = :closed) {
+  @auctions.put("x", Auction { terms: standard_terms, status, later_rounds })
+}
+
+fn with_second_round(status: RoundStatus) -> State {
+  var state = with_award(:closed)
+  state.outcomes.put(("x", 1), [])
+  state.set_rounds([Round { ..second_round, status }])
+  state
+}
+
+test "a technician opens a round of a closed auction, with a max_price and time to close" {
+  (actor, status, opened) = (each(technician, ann), each(Status.all), each(RoundStatus.all))
+  (closes, max_price) = (each(1h, 1h + 1us, 2h, 2h + 1us), each(none, some(Price(0))))
+  round = Round { status: opened, closes_at: Moment.epoch() + closes, max_price }
+  expect actor.after(1h).may(with_auction(status), state => state.set_rounds([round]))
+    == (actor == technician
+      and status is :closed
+      and opened is :open
+      and 1h < closes <= 2h
+      and max_price is not none)
+}
+
+test "a round opens only after the last has ended, and changes no other" {
+  (tess, status) = (technician.after(80m), each(RoundStatus.open, RoundStatus.closed))
+  (before, second) = (with_second_round(status), Round { ..second_round, status })
+  expect tess.may(before, state => state.set_rounds([second, second_round])) == (status is :closed)
+  expect not tess.may(before, state => state.set_rounds([]))
+  expect not tess.may(before, state => state.set_rounds([], :canceled))
+  expect not tess.may(before, state => state.set_rounds([
+    Round { ..second, max_price: 1 },
+    second_round,
+  ]))
+}
+
+test "a later round closes or is missed in its time, and keeps its terms" {
+  (from, to) = (each(RoundStatus.all), each(RoundStatus.all))
+  (at, max_price) = (each(90m - 1us, 90m, 2h + 60s, 2h + 60s + 1us), Price(each(60, 61)))
+  is_allowed = technician.after(at).may(with_second_round(from), state => {
+    state.set_rounds([Round { ..second_round, status: to, max_price }])
+  })
+
+  expect is_allowed
+    == (max_price == 60 and match (from, to) {
+      (:open, :closed) => 90m <= at <= 2h + 60s
+      (:open, :missed) => at > 2h + 60s
+      else => from == to
+    })
+}
+
+test "an offer is for the open round, within its max_price and what the meter has left" {
+  (offerer, open) = (ann.after(90m - 1us), with_second_round(:open))
+  expect offerer.may(open, state => state.add_offer("ann", [(90, 60)], 2))
+  expect not offerer.may(open, state => state.add_offer("ann", [(90.001, 60)], 2))
+  expect not offerer.may(open, state => state.add_offer("ann", [(90, 60.01)], 2))
+  expect not ann.after(90m).may(open, state => state.add_offer("ann", round: 2))
+  expect not ann.may(with_second_round(:closed), state => state.add_offer("ann", round: 2))
+  for round in [1, 3] {
+    expect not ann.may(open, state => state.add_offer("ann", round: round))
+  }
+}
+
+fn may_close_with(make_edit: fn(edit State), status: RoundStatus = :closed) -> Bool {
+  technician.after(if status is :closed { 90m } else { 3h })
+    .may(with_second_round(:open), state => {
+      state.set_rounds([Round { ..second_round, status }])
+      make_edit(edit state)
+    })
+}
+
+fn may_award(parts: List<Part>, status: RoundStatus = :closed) -> Bool {
+  may_close_with(state => state.awards.put(key, Award { parts }), status)
+}
+
+test "a later round adds a part, within normal use and its max_price, and changes nothing else" {
+  (first, second) = (Part { round: 1, kw: 10, rate: 2 }, Part { round: 2, kw: 90, rate: 60 })
+  expect may_award([first, second])
+  expect not may_award([first, second], :missed)
+  expect not may_award([second])
+  expect not may_award([Part { ..first, rate: 60 }, second])
+  expect not may_award([first, Part { ..second, kw: 90.001 }])
+  expect not may_award([first, Part { ..second, rate: 60.01 }])
+  expect not may_award([first, Part { ..second, round: 3 }])
+  expect not may_close_with(state => state.awards.remove(key))
+  expect may_close_with(state => state.outcomes.put(("x", 2), []))
+  expect not may_close_with(state => state.outcomes.remove(("x", 1)))
+}
+
+test "nothing is measured or settled while a round is open, and none opens after that" {
+  (tess, status) = (technician.after(5h), each(RoundStatus.open, RoundStatus.missed))
+  var before = with_second_round(status)
+  expect tess.may(before, state => state.measure()) == (status is :missed)
+
+  before.measure()
+  second = Round { ..second_round, status }
+  expect tess.may(before, state => state.set_rounds([second], :settled)) == (status is :missed)
+  expect not technician.after(1h).may(before, state => state.set_rounds([second, second_round]))
 }

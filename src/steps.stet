@@ -1,0 +1,51 @@
+// The steps that an auction, its rounds and its awards may take, for `State.rules`.
+part of state
+
+fn is_next_step(before: Auction?, after: Auction?, now: Moment, by_technician: Bool) -> Bool {
+  auction = after else return false
+  was = before else return by_technician and auction.status is :open
+  if auction.terms != was.terms { return false }
+  if auction.later_rounds != was.later_rounds {
+    return was.status is :closed
+      and auction.status is :closed
+      and if was.open_round() is none {
+        by_technician and opens_round(was, auction.later_rounds, now)
+      } else {
+        ends_round(was, auction.later_rounds, now)
+      }
+  }
+
+  match auction.status {
+    :open => false
+    :closed => was.status is :open and was.terms.closes_at <= now <= was.terms.starts_at + 60s
+    :missed => was.status is :open and now > was.terms.starts_at + 60s
+    :settled => by_technician
+      and was.status is :closed
+      and was.open_round() is none
+      and now >= was.terms.ends_at
+    :canceled => by_technician and was.status is :open | :closed and now < was.terms.starts_at
+  }
+}
+
+fn opens_round(was: Auction, rounds: [Round], now: Moment) -> Bool {
+  new = rounds.last() else return false
+  rounds[..rounds.size - 1] == was.later_rounds
+    and new.status is :open
+    and new.max_price is not none
+    and now < new.closes_at <= was.terms.starts_at
+    and new.closes_at.ms() <= time.max_millis
+}
+
+fn ends_round(was: Auction, rounds: [Round], now: Moment) -> Bool {
+  open = was.later_rounds.last() else return false
+  status: RoundStatus = if now > was.terms.starts_at + 60s { :missed } else { :closed }
+  now >= open.closes_at
+    and rounds.last() == Round { ..open, status }
+    and rounds[..rounds.size - 1] == was.later_rounds[..was.later_rounds.size - 1]
+}
+
+// The award has the parts that it had, and then one for that round.
+fn adds_part(was: Award?, award: Award?, number: Int) -> Bool {
+  parts = award?.parts else return false
+  parts[..parts.size - 1] == (was?.parts else []) and parts.last()?.round == number
+}
