@@ -260,7 +260,7 @@ fn NewAuction.loads(self, state: State) -> List<Load> {
   }
 }
 
-fn bad_field(name: Str, problem: error.Sentence) -> error.Error {
+pub fn bad_field(name: Str, problem: error.Sentence) -> error.Error {
   error.with_field(error.bad_request(problem), name)
 }
 
@@ -297,4 +297,18 @@ fn cancel(caller: Staff<Text>, request: Request, id: Str) -> Response {
     state.auctions.put(id, Auction { ..auction, status: :canceled })
     http.json_of(200, view(state, viewer, id))
   })
+}
+
+// ## Refusals that other routes share
+
+pub fn check_is_closed(auction: Auction) {
+  if auction.status is not :closed {
+    fail error.conflict("This auction is {auction.status}.", code: "{auction.status}")
+  }
+}
+
+pub fn check_no_round_is_open(auction: Auction) {
+  if auction.open_round() is not none {
+    fail error.conflict("A round of this auction is still open.", code: "round_open")
+  }
 }

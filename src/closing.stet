@@ -1,5 +1,5 @@
-// Closes each auction when its time comes, or as soon as the server is running again. If that's too
-// late to tell tenants what to cut, the auction is missed.
+// Closes each round when its time comes, or as soon as the server is running again. If that's too
+// late to tell tenants what to cut, the round is missed, and with round 1 its whole auction.
 import server/http
 import server/jobs
 import server/private_rows
@@ -10,7 +10,7 @@ import ./clearing { Bid }
 import ./parts { Award, Part }
 import ./state { State, database }
 
-// How long after `starts_at` an auction may still close.
+// How long after `starts_at` a round may still close.
 const grace_period = 60s
 
 pub fn add_job(edit router: http.Router<Text>) {
@@ -21,37 +21,43 @@ pub fn add_job(edit router: http.Router<Text>) {
 
 fn close(edit state: State, edit tx: Tx, id: Str) {
   require state.auctions.get(id) is some(due)
-    and due.status is :open
-    and tx.now >= due.terms.closes_at
+    and due.open_round() is some(open)
+    and due.round(open) is some(due_round)
+    and tx.now >= due_round.closes_at
 
   tx.allow_when_full()  // The repair goes ahead on time, so tenants have to learn what to cut.
-  terms = state.auctions.get(id)?.terms else panic("an auction that's due is there")
-  if tx.now > terms.starts_at + grace_period {
-    _ = state.auctions.update(id, auction => { auction.status = :missed })
-    return
-  }
+  var auction = state.auctions.get(id) else panic("an auction that's due is there")
+  round = auction.latest_round()
+  is_missed = tx.now > auction.terms.starts_at + grace_period
+  if not is_missed { buy(edit state, id, round) }
+  auction.end_round(is_missed)
+  state.auctions.put(id, auction)
+}
 
-  bids = unseal(state, id, 1)
+// Buys what each zone still lacks from the round's offers.
+fn buy(edit state: State, id: Str, round: Int) {
+  bids = unseal(state, id, round)
   decision = awards.decide(state.loads_left(id), bids)
 
   // These are for the rule on max_price: a rate is a bid's price, and each bid is a saved block.
-  prove every bid in bids { times_offered(state, id, 1, bid) > 0 }
-  prove if state.has_capped_offers() and terms.max_price is some(most) {
+  spec max_price = state.auctions.row(id)?.round(round)?.max_price
+  prove every bid in bids { times_offered(state, id, round, bid) > 0 }
+  prove if state.has_capped_offers() and max_price is some(most) {
     every bid in bids { bid.price <= most }
   }
 
-  prove if state.has_capped_offers() and terms.max_price is some(most) {
+  prove if state.has_capped_offers() and max_price is some(most) {
     every _, won in decision.awards { won.rate <= most }
   }
 
   for (meter, _), won in decision.awards {
-    state.awards.insert((id, meter), Award {
-      parts: [Part { round: 1, kw: won.kw, rate: won.rate }],
+    earlier = state.awards.get((id, meter))?.parts else []
+    state.awards.put((id, meter), Award {
+      parts: earlier + [Part { round, kw: won.kw, rate: won.rate }],
     })
   }
 
-  state.outcomes.insert((id, 1), decision.outcomes)
-  _ = state.auctions.update(id, auction => { auction.status = :closed })
+  state.outcomes.insert((id, round), decision.outcomes)
 }
 
 // How many blocks like this one are on offer. An offer has lapsed if its tenant no longer holds the

@@ -21,10 +21,11 @@ import ./closing
 import ./meters
 import ./offers
 import ./privacy
+import ./rounds
 import ./settling
 import ./state { admin_role, database, technician_role }
 
-// A saved offer can only be read for the tenant who made it, and to close its auction. That takes
+// A saved offer can only be read for the tenant who made it, and to close its round. That takes
 // these claims and those in access.stet.
 claim never uses private_rows.read_as except [access.viewer_for, access.writer_for, closing.close]
 claim never uses private_rows.Private.read_for_index
@@ -33,6 +34,7 @@ fn add_routes(edit router: http.Router<Text>) {
   accounts.add_routes(edit router)
   meters.add_routes(edit router)
   auctions.add_routes(edit router)
+  rounds.add_routes(edit router)
   offers.add_routes(edit router)
   settling.add_routes(edit router)
   closing.add_job(edit router)

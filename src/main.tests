@@ -7,8 +7,8 @@ import server/scenarios { Reply, TestClient, anonymous, kill, start, wait }
 import server/two_worlds
 import ./old_data
 import ./scenes {
-  Building, Stage, award_lines, furnish, furnish_for_ann, log_in, offer, open_auction, post_auction,
-  post_on_last_day, put_meter, put_readings, sign_up,
+  Building, Stage, at, post_round, wait_until, award_lines, furnish, furnish_for_ann, log_in, offer,
+  open_auction, post_auction, post_on_last_day, put_meter, put_readings, sign_up,
 }
 import ./terms { Terms }
 import ./units { Kw, Power }
@@ -796,6 +796,198 @@ test "a former tenant can't become a technician and enter their own readings" {
     _ = site.auction_with_offers()
     expect site.chief.delete("/meters/a1").status() == 204
     expect site.chief.put("/technicians/{site.ann_id}", "").status() == 409
+  })
+}
+
+// ## Further rounds
+
+// Round 1 closes at 10:00 with a max_price of 10, and the repair runs from 12:00 to 16:00.
+fn noon_auction(chief: TestClient, limits: [(Text, Int)]) -> Text {
+  "/auctions/{post_auction(chief, limits, 1h, 3h, 7h, at("09:00:00"), 10).text_at("id")}"
+}
+
+// The east room needs 50 kW, and round 1 has only Ann's 30 at 4.
+fn short_auction(site: Building) -> Text {
+  auction = noon_auction(site.chief, [("building/east", 150)])
+  expect offer(site.ann, auction, "a1", [(30, 4)]).status() == 200
+  auction
+}
+
+// The short auction just after 10:00, with a second round that closes at 11:00.
+fn in_second_round(site: Building) -> Text {
+  auction = short_auction(site)
+  wait_until("10:00:00")
+  expect post_round(site.chief, auction, "11:00:00").status() == 201
+  auction
+}
+
+fn refusal_of(reply: Reply) -> Text { "{reply.status()} {reply.text_at("error")}" }
+
+fn bad_field_of(reply: Reply) -> Text { "{reply.status()} {reply.text_at("field")}" }
+
+const east_misses_20 = `[{"zone":"building/east","missing_kw":20.000}]`
+
+test "a second round buys what's missing at its own price, and each part is paid at its rate" {
+  with_server(() => {
+    site = furnish()
+    (chief, ann, auction) = (site.chief, site.ann, short_auction(site))
+    wait_until("10:00:00")
+    opened = post_round(chief, auction, "11:30:00")
+    expect opened.status() == 201 and opened.text_at("status") == "closed"
+    expect opened.int_at("open_round") == 2 and opened.json_at("unmet_limits") == east_misses_20
+    expect opened.json_at("rounds.1")
+      == `{"round":2,"status":"open","closes_at":"2027-03-01T11:30:00.000Z","max_price":20.00,"prices":null}`
+    expect opened.json_at("max_price") == "10.00"
+    expect opened.text_at("closes_at") == "2027-03-01T10:00:00.000Z"
+    expect ann.get("/auctions").int_at("auctions.0.open_round") == 2
+    expect award_lines(ann, auction) == ["a1 30.000 4.00"]
+
+    expect offer(ann, auction, "a1", [(5, 12)]).status() == 200
+    expect offer(site.bo, auction, "b1", [(40, 15)]).status() == 200
+    wait_until("11:30:00")
+    if each(false, true) { stay_down_for(1s) }
+
+    closed = chief.get(auction)
+    expect closed.json_at("open_round") == "null" and closed.json_at("unmet_limits") == "[]"
+    expect closed.json_at("zones.1.cut_kw") == "50.000"
+      and closed.json_at("zones.1.price") == "4.00"
+    expect List.filled_by(6, i => closed.json_at("rounds.1.prices.{i}.price"))
+      == ["0.00", "15.00", "15.00", "15.00", "0.00", "0.00"]
+    expect closed.json_at("rounds.0") == opened.json_at("rounds.0")
+    expect award_lines(chief, auction, ["meter", "cut_kw", "max_kw", "rate", "parts"]) == [
+      "a1 35.000 65.000 null "
+        + `[{round:1,cut_kw:30.000,rate:4.00},{round:2,cut_kw:5.000,rate:15.00}]`,
+      "b1 15.000 85.000 15.00 " + `[{round:2,cut_kw:15.000,rate:15.00}]`,
+    ]
+
+    wait_until("16:00:00")
+    expect put_readings(chief, auction, "a1", [65, 68, 80, 100]).status() == 204
+    expect put_readings(chief, auction, "b1", [85]).status() == 204
+    expect chief.post("{auction}/settle", "").json_at("total_amount") == "1325.00"
+    expect award_lines(chief, auction, ["payment"]) == [
+      `{delivered_kw:21.750,shortfall_kw:13.250,amount:425.00}`,
+      `{delivered_kw:15.000,shortfall_kw:0.000,amount:900.00}`,
+    ]
+    expect refusal_of(post_round(chief, auction, "17:00:00")) == "409 settled"
+  })
+}
+
+test "each round has its own offers, within its max_price and what the meter has left" {
+  with_server(() => {
+    site = furnish()
+    (ann, auction) = (site.ann, in_second_round(site))
+    expect ann.get("{auction}/offers").body == `{"offers":[]}`
+    expect ann.get("{auction}/offers?round=3").status() == 404
+    expect ann.delete("{auction}/offers/a1").status() == 404
+    expect refusal_of(offer(ann, auction, "a1", [(70.001, 1)])) == "400 over_normal_use"
+    expect refusal_of(offer(ann, auction, "a1", [(1, 20.01)])) == "400 over_max_price"
+    expect offer(ann, auction, "a1", [(30, 4)]).status() == 200
+    expect ann.delete("{auction}/offers/a1").status() == 204
+    expect offer(ann, auction, "a1", [(70, 20)]).status() == 200
+    for other in [site.bo, site.chief] {
+      for round in [1, 2] {
+        expect other.get("{auction}/offers?round={round}").body == `{"offers":[]}`
+      }
+    }
+
+    wait(at("11:00:00") + 1ms - Clock.now())  // A wait can end up to 1 ms early.
+    expect refusal_of(offer(ann, auction, "a1", [(1, 1)])) == "409 not_open"
+    expect refusal_of(ann.delete("{auction}/offers/a1")) == "409 not_open"
+    expect ann.get("{auction}/offers").json_at("offers.0.blocks") == `[{"kw":70.000,"price":20.00}]`
+    expect ann.get("{auction}/offers?round=1").json_at("offers.0.blocks")
+      == `[{"kw":30.000,"price":4.00}]`
+  })
+}
+
+test "a later round buys only in the zones that are still short" {
+  with_server(() => {
+    Building { chief, ann, bo, .. } = furnish()
+    auction = noon_auction(chief, [("building/east/1", 70), ("building", 260)])
+    expect offer(ann, auction, "a1", [(10, 4)]).status() == 200
+    expect offer(bo, auction, "b2", [(50, 6)]).status() == 200
+    wait_until("10:00:00")
+    expect award_lines(chief, auction) == ["a1 10.000 6.00", "b2 30.000 6.00"]
+    expect post_round(chief, auction, "11:00:00").json_at("unmet_limits")
+      == `[{"zone":"building/east/1","missing_kw":20.000}]`
+
+    expect offer(ann, auction, "a1", [(25, 9)]).status() == 200
+    expect offer(bo, auction, "b2", [(10, 1)]).status() == 200
+    wait_until("11:00:00")
+    expect award_lines(chief, auction, ["parts"]) == [
+      `[{round:1,cut_kw:10.000,rate:6.00},{round:2,cut_kw:20.000,rate:9.00}]`,
+      `[{round:1,cut_kw:30.000,rate:6.00}]`,
+    ]
+
+    closed = chief.get(auction)
+    expect closed.json_at("zones.0.cut_kw") == "60.000" and closed.json_at("unmet_limits") == "[]"
+    expect refusal_of(post_round(chief, auction, "11:30:00")) == "409 nothing_missing"
+    expect bad_field_of(post_round(chief, auction, "10:30:00")) == "400 closes_at"
+  })
+}
+
+test "opening a round is refused for the first reason that applies" {
+  with_server(() => {
+    site = furnish()
+    (chief, auction, late) = (site.chief, short_auction(site), "12:00:01")
+    expect refusal_of(post_round(chief, auction, late)) == "409 open"
+    wait_until("10:00:00")
+    expect post_round(site.ann, auction, "11:00:00").status() == 403
+    expect post_round(chief, "/auctions/none", "11:00:00").status() == 404
+    expect bad_field_of(post_round(chief, auction, late)) == "400 closes_at"
+    expect bad_field_of(post_round(chief, auction, "10:00:00")) == "400 closes_at"
+    expect bad_field_of(chief.post("{auction}/rounds", `{"closes_at":"2027-03-01T11:00:00Z"}`))
+      == "400 max_price"
+
+    for closes in ["10:10:00", "10:20:00", "10:30:00", "10:40:00"] {
+      expect post_round(chief, auction, closes).status() == 201
+      expect refusal_of(post_round(chief, auction, late)) == "409 round_open"
+      expect refusal_of(chief.post("{auction}/settle", "")) == "409 round_open"
+      expect refusal_of(put_readings(chief, auction, "a1", [70])) == "409 round_open"
+      wait_until(closes)
+    }
+
+    expect refusal_of(chief.post("{auction}/settle", "")) == "409 not_ended"
+    expect refusal_of(post_round(chief, auction, late)) == "409 too_many_rounds"
+    wait(at("12:00:00") + 1ms - Clock.now())
+    expect refusal_of(post_round(chief, auction, late)) == "409 started"
+  })
+}
+
+test "a later round alone is missed if the server is down until over a minute into the repair" {
+  with_server(() => {
+    site = furnish()
+    (chief, auction) = (site.chief, in_second_round(site))
+    expect offer(site.bo, auction, "b1", [(40, 15)]).status() == 200
+    is_missed = each(true, false)
+    stay_down_for(at(if is_missed { "12:02:00" } else { "12:00:30" }) - Clock.now())
+    if not is_missed {
+      expect award_lines(chief, auction) == ["a1 30.000 4.00", "b1 20.000 15.00"]
+      return
+    }
+
+    shown = chief.get(auction)
+    expect shown.text_at("rounds.1.status") == "missed"
+      and shown.json_at("rounds.1.prices") == "null"
+    expect shown.text_at("status") == "closed" and shown.json_at("open_round") == "null"
+    expect shown.json_at("unmet_limits") == east_misses_20
+    expect award_lines(chief, auction) == ["a1 30.000 4.00"]
+    wait_until("16:00:00")
+    expect put_readings(chief, auction, "a1", [70]).status() == 204
+    expect chief.post("{auction}/settle", "").json_at("total_amount") == "480.00"
+  })
+}
+
+test "the rules on meter changes cover a later round's offers and awards" {
+  with_server(() => {
+    site = furnish()
+    (chief, auction) = (site.chief, in_second_round(site))
+    expect offer(site.ann, auction, "a1", [(20, 1)]).status() == 200
+    expect offer(site.bo, auction, "b1", [(40, 15)]).status() == 200
+    expect chief.delete("/meters/a1").status() == 204
+    wait_until("11:00:00")
+    expect award_lines(chief, auction) == ["a1 30.000 4.00", "b1 20.000 15.00"]
+    expect refusal_of(put_meter(chief, "b1", site.ann_id, "east", "2", 100)) == "409 has_award"
+    expect is_under_limit(put_meter(chief, "b1", site.bo_id, "east", "2", 101))
   })
 }
 

@@ -35,7 +35,7 @@ fn put(caller: SignedIn<Text>, request: Request, id: Str, meter: Str, new: NewOf
     posted = access.meter_to_offer(state, viewer, id, meter)
     key = (id, auction.latest_round(), meter)
     round = round_taking_offers(auction, tx.now)
-    if round.refusal(new.blocks, posted.normal_kw) is some(refusal) {
+    if round.refusal(new.blocks, posted.normal_kw - state.won_kw((id, meter))) is some(refusal) {
       fail error.with_field(error.bad_request("{refusal.problem}", code: "{refusal}"), "blocks")
     }
 

@@ -1,5 +1,6 @@
 // Helpers for tests that run the real server on a simulated network, disk and clock.
 import json
+import time
 import server/scenarios { Reply, TestClient, anonymous, as_user, wait }
 import ./units { Kw, Money }
 
@@ -62,11 +63,12 @@ pub fn post_auction(
   starts: Duration = 2h,
   ends: Duration = 5h,
   now: Moment? = none,
+  max_price: Money = 50,
 ) -> Reply {
   from = now else Clock.now()
   body = json.object()
     .put("title", "Chiller 2")
-    .put("max_price", 50)
+    .put("max_price", max_price)
     .put("closes_at", from + closes)
     .put("starts_at", from + starts)
     .put("ends_at", from + ends)
@@ -88,6 +90,19 @@ pub fn post_on_last_day(by: TestClient, closes: Str, starts: Str, ends: Str) -> 
 
 // Returns the new auction's path. It closes in an hour, and its cuts last from hour 2 to hour 5.
 pub fn open_auction(by: TestClient) -> Text { "/auctions/{post_auction(by).text_at("id")}" }
+
+// A time on the day that a scene starts, which is just after "09:00:00".
+pub fn at(clock: Str) -> Moment {
+  time.parse("2027-03-01T{clock}Z") else panic("that's a time")
+}
+
+// The last second lets the server close what came due.
+pub fn wait_until(clock: Str) { wait(at(clock) + 1s - Clock.now()) }
+
+pub fn post_round(by: TestClient, auction: Str, closes: Str) -> Reply {
+  body = json.object().put("closes_at", at(closes)).put("max_price", 20)
+  by.post("{auction}/rounds", body.finish())
+}
 
 data Block is json.Json { kw: Kw, price: Money }
 

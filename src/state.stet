@@ -74,6 +74,17 @@ pub fn Auction.open_round(self) -> Int? {
   if is_open { @latest_round() } else { none }
 }
 
+// Ends the open round, as closed or missed.
+pub fn Auction.end_round(edit self, is_missed: Bool) {
+  require @open_round() is not none
+
+  if @status is :open {
+    @status = if is_missed { :missed } else { :closed }
+  } else {
+    @later_rounds[@later_rounds.size - 1].status = if is_missed { :missed } else { :closed }
+  }
+}
+
 pub fn Auction.can_be_canceled(self, now: Moment) -> Bool {
   @status is :open | :closed and now < @terms.starts_at
 }
@@ -82,7 +93,7 @@ pub data AuctionIndexes { closes: store.Due, ends: store.Index<Moment> }
 
 pub AuctionIndexes is store.Indexes<Text, Auction> {
   fn add_keys(edit self, _id: Text, auction: Auction) {
-    if auction.status is :open { @closes.add(auction.terms.closes_at) }
+    if auction.open_round() is some(number) { @closes.add(auction.round(number)?.closes_at) }
     if not auction.status.is_void() { @ends.add(auction.terms.ends_at) }
   }
 }

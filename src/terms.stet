@@ -34,8 +34,8 @@ pub type Blocks = List<Block> where 1 <= it.size <= 10, "must have 1 to 10 block
 
 pub table Refusal   | problem: Literal {
   prices_not_rising | "must each cost more than the one before"
-  over_max_price    | "can't cost more than the auction's max_price"
-  over_normal_use   | "can't add up to more than the meter's normal_kw"
+  over_max_price    | "can't cost more than the round's max_price"
+  over_normal_use   | "can't add up to more than the meter's normal_kw, less what it has won"
 }
 
 // Returns why these blocks can't be offered at a meter that has `free_kw` left to cut.

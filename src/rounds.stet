@@ -1,0 +1,58 @@
+// The route that opens a further round of a closed auction, to buy what's still missing.
+import error
+import json { Json }
+import time
+import server/http { Created, Request, Response, Staff }
+import server/verbs { Verbs }
+import ./access
+import ./auctions { bad_field }
+import ./state { Auction, State, database }
+import ./terms { Round, Terms, max_rounds }
+import ./units { Price }
+
+pub fn add_routes(edit router: http.Router<Text>) {
+  router.write("POST /auctions/:id/rounds", open)
+}
+
+data NewRound is Json { closes_at: Moment, max_price: Price }
+
+fn NewRound.round(self, terms: Terms, now: Moment) -> Round {
+  if @closes_at <= now { fail bad_field("closes_at", "must be in the future") }
+  if @closes_at > terms.starts_at { fail bad_field("closes_at", "can't be after starts_at") }
+
+  // An auction that an earlier release saved may start later than that.
+  if @closes_at.ms() > time.max_millis {
+    fail bad_field("closes_at", "can't be past the year 9999 in UTC")
+  }
+
+  Round { status: :open, closes_at: @closes_at, max_price: @max_price }
+}
+
+fn open(caller: Staff<Text>, request: Request, id: Str, new: NewRound) -> Response {
+  database.write(request, caller, (state, tx) => {
+    viewer = access.writer_for(tx)
+    auction = access.auction(state, viewer, id)
+    check_takes_round(state, id, auction, tx.now)
+    round = new.round(auction.terms, tx.now)
+    if state.loads_left(id).all(load => load.excess_after(0) == 0) {
+      fail error.conflict("Every limit is already met.", code: "nothing_missing")
+    }
+
+    state.auctions.put(id, Auction { ..auction, later_rounds: auction.later_rounds + [round] })
+    Created(auctions.view(state, viewer, id)).respond()
+  })
+}
+
+fn check_takes_round(state: State, id: Str, auction: Auction, now: Moment) {
+  auctions.check_is_closed(auction)
+
+  // Readings show that the cuts started, even if the clock has since been set back.
+  if now >= auction.terms.starts_at or state.readings.count_under(id) > 0 {
+    fail error.conflict("The cuts have started.", code: "started")
+  }
+
+  auctions.check_no_round_is_open(auction)
+  if auction.latest_round() >= max_rounds {
+    fail error.conflict("An auction can have at most five rounds.", code: "too_many_rounds")
+  }
+}
