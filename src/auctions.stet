@@ -212,7 +212,7 @@ fn list_meters(caller: SignedIn<Text>, request: Request, id: Str) -> MeterList {
 
 // ## Posting and canceling
 
-data Limit { zone: Zone, max_kw: Power }
+pub data Limit { zone: Zone, max_kw: Power }
 type Limits = List<Limit> where 1 <= it.size <= 1_000, "must have 1 to 1,000 limits"
 
 // A later time couldn't be sent back as RFC 3339.
@@ -252,12 +252,17 @@ fn NewAuction.loads(self, state: State) -> List<Load> {
     }
   }
 
-  by_zone = Map.of(@limits, limit => (limit.zone, limit.max_kw))
-  if by_zone.size < @limits.size { fail bad_field("limits", "can't name a zone twice") }
-  loads.survey(state.meters.all().values(), by_zone) catch unknown {
+  limits = by_zone(@limits)
+  loads.survey(state.meters.all().values(), limits) catch unknown {
     at = @limits.find_where(limit => limit.zone == unknown.zone) else panic("it's from a limit")
     fail bad_field("limits[{at}].zone", "has no meter")
   }
+}
+
+pub fn by_zone(limits: [Limit]) -> Map<Zone, Power> {
+  found = Map.of(limits, limit => (limit.zone, limit.max_kw))
+  if found.size < limits.size { fail bad_field("limits", "can't name a zone twice") }
+  found
 }
 
 pub fn bad_field(name: Str, problem: error.Sentence) -> error.Error {

@@ -925,6 +925,60 @@ test "a later round buys only in the zones that are still short" {
   })
 }
 
+test "a round may lower a limit, at once and for good, but not raise or add one" {
+  with_server(() => {
+    Building { chief, ann, .. } = furnish()
+    (east, closes) = ("building/east", "10:30:00")
+    auction = noon_auction(chief, [(east, 170)])
+    expect offer(ann, auction, "a1", [(60, 4)]).status() == 200
+    wait_until("10:00:00")
+    before = chief.get(auction).body
+    expect refusal_of(post_round(chief, auction, closes)) == "409 nothing_missing"
+    expect refusal_of(post_round(chief, auction, closes, [(east, 170)])) == "409 nothing_missing"
+    expect bad_field_of(post_round(chief, auction, closes, [(east, 170.001)]))
+      == "400 limits[0].max_kw"
+    expect bad_field_of(post_round(chief, auction, closes, [("building/west", 1)]))
+      == "400 limits[0].zone"
+    expect bad_field_of(post_round(chief, auction, closes, [(east, 1), ("building/north", 1)]))
+      == "400 limits[1].zone"
+    expect bad_field_of(post_round(chief, auction, closes, [(east, 2), (east, 1)])) == "400 limits"
+    expect chief.get(auction).body == before
+
+    misses_10 = `[{"zone":"building/east","missing_kw":10.000}]`
+    opened = post_round(chief, auction, closes, [(east, 160)])
+    expect opened.status() == 201 and opened.json_at("unmet_limits") == misses_10
+    expect opened.json_at("zones.1")
+      == `{"zone":"building/east","max_kw":160.000,"price":4.00,"missing_kw":10.000,`
+        + `"normal_kw":200.000,"needed_kw":40.000,"cut_kw":30.000}`
+    expect refusal_of(post_round(chief, auction, closes, [(east, 999)])) == "409 round_open"
+    wait_until(closes)
+    expect ann.get(auction).json_at("unmet_limits") == misses_10
+
+    expect bad_field_of(post_round(chief, auction, "11:00:00", [(east, 165)]))
+      == "400 limits[0].max_kw"
+    expect post_round(chief, auction, "11:00:00").int_at("open_round") == 3
+    expect offer(ann, auction, "a1", [(15, 4)]).status() == 200
+    wait_until("11:00:00")
+    expect award_lines(ann, auction, ["cut_kw", "rate", "parts.0.round", "parts.1.round"])
+      == ["40.000 4.00 1 3"]
+  })
+}
+
+test "a round that's refused as not needed lowers no limit, and its limits may be empty" {
+  with_server(() => {
+    chief = furnish().chief
+    auction = noon_auction(chief, [("building", 400)])
+    wait_until("10:00:00")
+    expect refusal_of(post_round(chief, auction, "11:00:00", [("building", 300)]))
+      == "409 nothing_missing"
+    expect chief.get(auction).json_at("zones.0.max_kw") == "400.000"
+    for limits in ["[]", "null"] {
+      body = `{"closes_at":"2027-03-01T11:00:00Z","max_price":0,"limits":` + limits + "}"
+      expect refusal_of(chief.post("{auction}/rounds", body)) == "409 nothing_missing"
+    }
+  })
+}
+
 test "opening a round is refused for the first reason that applies" {
   with_server(() => {
     site = furnish()

@@ -5,7 +5,8 @@ import time
 import server/http { Created, Request, Response, Staff }
 import server/verbs { Verbs }
 import ./access
-import ./auctions { bad_field }
+import ./auctions { Limit, bad_field }
+import ./loads { Load }
 import ./state { Auction, State, database }
 import ./terms { Round, Terms, max_rounds }
 import ./units { Price }
@@ -14,7 +15,7 @@ pub fn add_routes(edit router: http.Router<Text>) {
   router.write("POST /auctions/:id/rounds", open)
 }
 
-data NewRound is Json { closes_at: Moment, max_price: Price }
+data NewRound is Json { closes_at: Moment, max_price: Price, limits: List<Limit>? }
 
 fn NewRound.round(self, terms: Terms, now: Moment) -> Round {
   if @closes_at <= now { fail bad_field("closes_at", "must be in the future") }
@@ -28,12 +29,37 @@ fn NewRound.round(self, terms: Terms, now: Moment) -> Round {
   Round { status: :open, closes_at: @closes_at, max_price: @max_price }
 }
 
+// Returns the loads with these limits in place of their own.
+fn lowered(loads: [Load], limits: [Limit]) -> List<Load> {
+  // Each zone has the limit that was sent for it, and the rest keep theirs.
+  claim if succeeds {
+    result.size == loads.size and every i, load in loads {
+      (every limit in limits {
+        if limit.zone == load.zone { result[i].max_kw == limit.max_kw }
+      }) and (result[i] == load or limits.any(limit => limit.zone == load.zone))
+    }
+  }
+
+  wanted = auctions.by_zone(limits)
+  current = Map.of(loads, load => (load.zone, load.max_kw))
+  for at, limit in limits {
+    some(some(most)) = current.get(limit.zone)
+      else fail bad_field("limits[{at}].zone", "has no limit in this auction")
+    if limit.max_kw > most {
+      fail bad_field("limits[{at}].max_kw", "can't raise the zone's limit")
+    }
+  }
+
+  loads.map(load => Load { ..load, max_kw: wanted.get(load.zone) else load.max_kw })
+}
+
 fn open(caller: Staff<Text>, request: Request, id: Str, new: NewRound) -> Response {
   database.write(request, caller, (state, tx) => {
     viewer = access.writer_for(tx)
     auction = access.auction(state, viewer, id)
     check_takes_round(state, id, auction, tx.now)
     round = new.round(auction.terms, tx.now)
+    state.loads.put(id, lowered(state.loads_of(id), new.limits else []))
     if state.loads_left(id).all(load => load.excess_after(0) == 0) {
       fail error.conflict("Every limit is already met.", code: "nothing_missing")
     }

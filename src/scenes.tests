@@ -46,7 +46,7 @@ pub fn furnish() -> Building {
   site
 }
 
-data Limit is json.Json { zone: Text, max_kw: Int }
+data Limit is json.Json { zone: Text, max_kw: Kw }
 
 // These need 10 kW from east/1, 15 from the east room and 30 from the building.
 pub const nested_limits: List<(Text, Int)> = [
@@ -72,7 +72,7 @@ pub fn post_auction(
     .put("closes_at", from + closes)
     .put("starts_at", from + starts)
     .put("ends_at", from + ends)
-    .put("limits", limits.map(((zone, max_kw)) => Limit { zone, max_kw }))
+    .put("limits", limits.map(((zone, max_kw)) => Limit { zone, max_kw: Kw(max_kw) }))
   by.post("/auctions", body.finish())
 }
 
@@ -99,8 +99,12 @@ pub fn at(clock: Str) -> Moment {
 // The last second lets the server close what came due.
 pub fn wait_until(clock: Str) { wait(at(clock) + 1s - Clock.now()) }
 
-pub fn post_round(by: TestClient, auction: Str, closes: Str) -> Reply {
-  body = json.object().put("closes_at", at(closes)).put("max_price", 20)
+pub fn post_round(by: TestClient, auction: Str, closes: Str, limits: [(Text, Kw)] = []) -> Reply {
+  var body = json.object().put("closes_at", at(closes)).put("max_price", 20)
+  if not limits.is_empty() {
+    body = body.put("limits", limits.map(((zone, max_kw)) => Limit { zone, max_kw }))
+  }
+
   by.post("{auction}/rounds", body.finish())
 }
 

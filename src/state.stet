@@ -121,7 +121,7 @@ pub data Offer { blocks: Blocks, arrival: Text }
 pub type State {
   pub meters: store.Table<Text, Meter, store.InMemory, MeterIndexes> = store.Table(),  // by name
   pub auctions: store.Table<Text, Auction, store.InMemory, AuctionIndexes> = store.Table(),
-  pub loads: store.Table<Text, List<Load>> = store.Table(),  // by auction
+  pub loads: store.Table<Text, List<Load>> = store.Table(),  // by auction, with the latest limits
 
   // Each meter as it was when the auction was posted, so that an edit can't change what a tenant
   // agreed to.
@@ -341,13 +341,22 @@ pub State is saved_state.Stored {
       tx.keeps_rule("a new auction ends by the year 9999", has_readable_times)
     proved require kept_has_readable_times
 
-    as_posted = loads.all_changes(before.loads, (id, _, _) => is_new(before, after, id))
-      and posted_meters.all_changes(before.posted_meters, ((id, name), _, meter) => {
-        is_new(before, after, id) and meter == meters.get(name)
-      })
+    as_posted = posted_meters.all_changes(before.posted_meters, ((id, name), _, meter) => {
+      is_new(before, after, id) and meter == meters.get(name)
+    })
 
-    kept_as_posted = tx.keeps_rule("limits and normal use stay as they were posted", as_posted)
+    kept_as_posted = tx.keeps_rule("an auction's meters stay as they were posted", as_posted)
     proved require kept_as_posted
+
+    only_lowered = loads.all_changes(before.loads, (id, was, now) => {
+      is_new(before, after, id) or (gains_round(before, after, id) and lowers_limits(was, now))
+    })
+
+    kept_only_lowered = tx.keeps_rule(
+      "loads stay as posted, but for the limits that a new round lowers",
+      only_lowered,
+    )
+    proved require kept_only_lowered
 
     // Checking this would do the work of posting again, so it's proved and never runs.
     proved require tx.skips_proof or every id: Text {
@@ -482,6 +491,11 @@ pub proof fn starts_with_capped_offers() { claim State {}.has_capped_offers() }
 
 fn is_new(before: State, after: State, id: Str) -> Bool {
   not before.auctions.has(id) and after.auctions.has(id)
+}
+
+fn gains_round(before: State, after: State, id: Str) -> Bool {
+  before.auctions.get(id) is some(was)
+    and after.auctions.get(id)?.latest_round() == was.latest_round() + 1
 }
 
 // The number of the auction's round that the change closes.

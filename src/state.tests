@@ -334,6 +334,20 @@ test "a round opens only after the last has ended, and changes no other" {
   ]))
 }
 
+test "a limit is only lowered, and only as a round opens" {
+  (before, opens, at) = (with_auction(:closed), each(true, false), each(0, 1))
+  (max_kw, normal_kw) = (each(none, some(Power(69)), some(Power(71))), Kw(each(100, 99)))
+  var loads = before.loads_of("x")
+  loads[at] = Load { ..loads[at], max_kw, normal_kw }
+  is_allowed = technician.after(1h).may(before, state => {
+    if opens { state.set_rounds([second_round]) }
+    state.loads.put("x", loads)
+  })
+
+  expect is_allowed
+    == (normal_kw == 100 and if at == 0 { max_kw is none } else { opens and max_kw == 69 })
+}
+
 test "a later round closes or is missed in its time, and keeps its terms" {
   (from, to) = (each(RoundStatus.all), each(RoundStatus.all))
   (at, max_price) = (each(90m - 1us, 90m, 2h + 60s, 2h + 60s + 1us), Price(each(60, 61)))

@@ -1,4 +1,4 @@
-// The steps that an auction, its rounds and its awards may take, for `State.rules`.
+// The steps that an auction, its rounds, its limits and its awards may take, for `State.rules`.
 part of state
 
 fn is_next_step(before: Auction?, after: Auction?, now: Moment, by_technician: Bool) -> Bool {
@@ -42,6 +42,20 @@ fn ends_round(was: Auction, rounds: [Round], now: Moment) -> Bool {
   now >= open.closes_at
     and rounds.last() == Round { ..open, status }
     and rounds[..rounds.size - 1] == was.later_rounds[..was.later_rounds.size - 1]
+}
+
+// No limit is raised, added or removed, and nothing else changes.
+fn lowers_limits(before: List<Load>?, after: List<Load>?) -> Bool {
+  (some(was), some(loads)) = (before, after) else return false
+  loads.size == was.size and every i, load in loads {
+    load.zone == was[i].zone
+      and load.normal_kw == was[i].normal_kw
+      and match (load.max_kw, was[i].max_kw) {
+        (some(limit), some(most)) => limit <= most
+        (none, none) => true
+        else => false
+      }
+  }
 }
 
 // The award has the parts that it had, and then one for that round.
