@@ -1078,6 +1078,62 @@ test "an auction that was saved with times past the year 9999 still opens, and c
   })
 }
 
+fn with_old_short_auction(starts_at: Moment, scene: fn()) {
+  scenarios.run(main, autostart: false, settings: scenes.admin_settings, () => {
+    old_data.save_short(Terms {
+      title: "Pump",
+      closes_at: at("08:00:00"),
+      starts_at,
+      ends_at: starts_at + 4h,
+      max_price: 10,
+    })
+
+    start([])
+    scene()
+  })
+}
+
+test "a saved auction has one round and takes another, and canceling cancels both" {
+  with_old_short_auction(at("12:00:00"), () => {
+    (chief, ann, bo, auction) = (log_in("chief"), log_in("ann"), log_in("bo"), "/auctions/old")
+    saved = ann.get(auction)
+    expect saved.int_at("rounds.size") == 1 and saved.text_at("rounds.0.status") == "closed"
+    expect saved.json_at("rounds.0.prices.1.price") == "4.00"
+    expect saved.json_at("unmet_limits") == east_misses_20
+    expect award_lines(ann, auction, ["parts"]) == [`[{round:1,cut_kw:30.000,rate:4.00}]`]
+    expect post_round(chief, auction, "11:00:00").int_at("open_round") == 2
+    expect ann.get("{auction}/offers?round=1").json_at("offers.0.blocks.0.kw") == "30.000"
+    expect offer(bo, auction, "b1", [(40, 15)]).status() == 200
+
+    // It's canceled before the round closes, or else after.
+    if each(false, true) {
+      wait_until("11:00:00")
+      expect award_lines(chief, auction) == ["a1 30.000 4.00", "b1 20.000 15.00"]
+    }
+
+    canceled = chief.post("{auction}/cancel", "")
+    expect canceled.json_at("open_round") == "null"
+    for i in 0..2 {
+      expect canceled.text_at("rounds.{i}.status") == "canceled"
+      expect canceled.json_at("rounds.{i}.prices") == "null"
+    }
+
+    for _ in 0..2 {
+      expect refusal_of(offer(bo, auction, "b1", [(1, 1)])) == "409 not_open"
+      expect refusal_of(post_round(chief, auction, "11:30:00")) == "409 canceled"
+      expect award_lines(chief, auction).is_empty() and chief.get(auction).body == canceled.body
+      wait(2h)
+    }
+  })
+}
+
+test "a round can't close past the year 9999, even if its saved auction starts later" {
+  with_old_short_auction(at("12:00:00") + 9_000 * 365 * 24h, () => {
+    body = `{"closes_at":"9999-12-31T23:00:00-05:00","max_price":20}`
+    expect bad_field_of(log_in("chief").post("/auctions/old/rounds", body)) == "400 closes_at"
+  })
+}
+
 test "uncounted load that was saved earlier stays, but can't be saved again" {
   with_old_data(normal_kw: 500, () => {
     chief = log_in("chief")
