@@ -11,7 +11,7 @@ import ./scenes {
   open_auction, post_auction, post_on_last_day, put_meter, put_readings, sign_up,
 }
 import ./terms { Terms }
-import ./units { Kw, Power }
+import ./units { Kw, Money, Power }
 
 with scenarios
 
@@ -411,6 +411,7 @@ test "before closing, not even a technician can tell that Ann has made an offer"
 
     for outsider in [bo, chief] {
       _ = put_readings(outsider, auction, "a1", [90])
+      _ = post_round(outsider, auction, "10:30:00")
       _ = outsider.post("{auction}/settle", "")
     }
 
@@ -1045,6 +1046,100 @@ test "the rules on meter changes cover a later round's offers and awards" {
   })
 }
 
+test "when two technicians open a round, only one succeeds, and only its limit applies" {
+  with_server(() => {
+    site = furnish()
+    auction = short_auction(site)
+    wait_until("10:00:00")
+    statuses = simulate(only: [], () => tasks.map_index(2, i => {
+      post_round(site.chief, auction, "11:00:00", [("building/east", Kw(140 + i))]).status()
+    }))
+
+    limit = site.chief.get(auction).json_at("zones.1.max_kw")
+    expect "{statuses[0]} {statuses[1]} {limit}" is "201 409 140.000" | "409 201 141.000"
+  })
+}
+
+type SmallKw = Int where 0 <= it <= 60
+data RoundPlan { lower_by: [SmallKw; 3], kw: [SmallKw; 3], prices: [Pick; 3] }
+
+data Won is json.Json { meter: Text, zone: Text, parts: List<WonPart> }
+data WonPart { round: Int, cut_kw: Kw, rate: Money }
+data WonList is json.Json { awards: List<Won> }
+
+// This adds up the awards that tenants are shown, and calls none of the server's calculations.
+test "over five rounds, parts are kept, fit their offers, and explain what's missing" (
+  plans: [RoundPlan; 5],
+) {
+  set_time_limit(120s)
+  with_server(() => {
+    Building { chief, ann, bo, .. } = furnish()
+    (names, tenants) = (["a1", "b1", "b2"], [ann, bo, bo])
+    (zones, normal) = (["building", "building/east", "building/east/1"], [300, 200, 100])
+    var limits = List.filled_by(3, i => normal[i] - plans[0].lower_by[i]), earlier = List<Won>()
+    auction = noon_auction(chief, List.filled_by(3, i => (zones[i], limits[i])))
+    var round = 0
+    for step, plan in plans {
+      closes = "10:{step}0:00"
+      if step > 0 {
+        wanted = List.filled_by(3, i => max(limits[i] - plan.lower_by[i], 0))
+        reply =
+          post_round(chief, auction, closes, List.filled_by(3, i => (zones[i], Kw(wanted[i]))))
+        if every i in 0..3 { Kw(normal[i] - wanted[i]) <= won_in(zones[i], earlier) } {
+          expect refusal_of(reply) == "409 nothing_missing"
+          continue
+        }
+
+        expect reply.status() == 201
+        limits = wanted
+      }
+
+      round += 1
+      for i, name in names {
+        is_valid = 0 < Kw(plan.kw[i]) <= 100 - parts_of(name, earlier).sum(it => it.cut_kw)
+        expect offer(tenants[i], auction, name, [(Kw(plan.kw[i]), Money(plan.prices[i]))]).status()
+          == if is_valid { 200 } else { 400 }
+      }
+
+      wait_until(closes)
+      won = json.decode<WonList>(chief.get("{auction}/awards").body).awards
+      for i, name in names {
+        parts = parts_of(name, won)
+        expect parts.filter(it => it.round != round) == parts_of(name, earlier)
+        expect parts.sum(it => it.cut_kw) <= 100
+        for new in parts.filter(it => it.round == round) {
+          expect new.cut_kw <= Kw(plan.kw[i]) and new.rate >= Money(plan.prices[i])
+        }
+      }
+
+      shown = chief.get(auction)
+      for i, zone in zones {
+        cut_kw = won_in(zone, won)
+        expect shown.json_at("zones.{i}.cut_kw") == "{cut_kw}"
+        expect shown.json_at("zones.{i}.missing_kw")
+          == "{max(Kw(normal[i] - limits[i]) - cut_kw, 0)}"
+      }
+
+      // Whatever the round bought is in a zone that has nothing to spare.
+      for award in won.filter(it => it.parts.last()?.round == round) {
+        expect any i in 0..3 {
+          award.zone.starts_with(zones[i]) and won_in(zones[i], won) <= Kw(normal[i] - limits[i])
+        }
+      }
+
+      earlier = won
+    }
+  })
+}
+
+fn parts_of(meter: Str, awards: [Won]) -> List<WonPart> {
+  awards.filter(it => it.meter == meter).flat_map(it => it.parts)
+}
+
+fn won_in(zone: Str, awards: [Won]) -> Kw {
+  awards.filter(it => it.zone.starts_with(zone)).flat_map(it => it.parts).sum(it => it.cut_kw)
+}
+
 // ## Data from an earlier release
 
 // The saved auction has no max_price. It closes after `closes`, and its cuts then last three hours.
@@ -1153,6 +1248,7 @@ fn pry(outsiders: [TestClient], auction: Str, meter: Str) {
     _ = offer(outsider, auction, meter, [(104, 1)])
     _ = outsider.delete("{auction}/offers/{meter}")
     _ = put_readings(outsider, auction, meter, [90])
+    _ = post_round(outsider, auction, "10:30:00")
     _ = outsider.post("{auction}/settle", "")
     _ = outsider.post("{auction}/cancel", "")
   }
@@ -1209,6 +1305,27 @@ test "nobody else can tell that an offer was made in a missed auction" {
     stay_down_for(3h)
     expect bo.get(auction).text_at("status") == "missed"
     pry([bo, chief], auction, "a1")
+  })
+}
+
+// Both of Ann's offers come to 5 kW more for her, at Bo's price.
+test "a later round's offer is sealed, while it's open and once it has closed" {
+  set_time_limit(5m)
+  is_closed = each(false, true)
+  two_worlds.run(with_server, worlds => {
+    site = furnish()
+    auction = in_second_round(site)
+    expect offer(site.bo, auction, "b1", [(40, 15)]).status() == 200
+    _ = worlds.secretly_either(
+      owner: site.ann,
+      outsiders: [site.bo, site.chief, anonymous()],
+      () => offer(site.ann, auction, "a1", [(5, 12)]),
+      () => offer(site.ann, auction, "a1", [(2, 1), (3, 7), (50, 19)]),
+    )
+
+    if is_closed { wait_until("11:00:00") }
+    worlds.also_get(["{auction}/offers?round=1", "{auction}/offers?round=2"])
+    pry([site.bo, site.chief], auction, "a1")
   })
 }
 
@@ -1313,7 +1430,33 @@ test "whatever fails, an acknowledged correction is kept, and the payment fits t
   })
 }
 
-// Makes a tenant with an award and readings in one auction, and an offer in another that's open.
+test "whatever fails, a round opens with its limits or not at all, and adds its part once" {
+  set_time_limit(120s)
+  with_server(() => {
+    site = furnish()
+    (chief, auction) = (site.chief, short_auction(site))
+    wait_until("10:00:00")
+    (opened, offered) = simulate(() => {
+      round = post_round(chief, auction, "10:00:04", [("building/east", 145)])
+      sent = offer(site.ann, auction, "a1", [(40, 9)])
+      wait(4s)
+      (round, sent)
+    })
+
+    wait(2m)
+    shown = chief.get(auction)
+    has_round = shown.int_at("rounds.size") == 2
+    if opened.end is :status(201) { expect has_round }
+    expect shown.json_at("zones.1.max_kw") == if has_round { "145.000" } else { "150.000" }
+    has_offer = has_round and site.ann.get("{auction}/offers").int_at("offers.size") == 1
+    if offered.end is :status(200) { expect has_offer }
+    expect award_lines(chief, auction)
+      == [if has_offer { "a1 55.000 null" } else { "a1 30.000 4.00" }]
+  })
+}
+
+// Makes a tenant with an award of two parts and readings in one auction, and an offer in another
+// that's open. Two more have closed short, and one of those has a second round that's open.
 fn set_up_customer(name: Str) -> Customer {
   (chief, tenant, technician) = (log_in("chief"), sign_up(name), sign_up("{name}-tech"))
   expect chief.put("/technicians/{technician.id}", "").status() == 204
@@ -1322,9 +1465,16 @@ fn set_up_customer(name: Str) -> Customer {
   row = "{chief.get("/meters").int_at("meters.size") + 1}"
   expect put_meter(chief, name, tenant.id, "east", row, 10).status() == 200
 
-  ended = "/auctions/{post_auction(chief, [("building", 5)], 2s, 2s, 3s).text_at("id")}"
+  ended = "/auctions/{post_auction(chief, [("building", 5)], 2s, 5s, 6s).text_at("id")}"
   expect offer(tenant.client, ended, name, [(2, 1), (2, 2)]).status() == 200
-  wait(3s)
+  wait(2100ms)
+  round = json.object()
+    .put("closes_at", Clock.now() + 2s)
+    .put("max_price", 3)
+    .put("limits", [scenes.Limit { zone: "building", max_kw: 4 }])
+  expect chief.post("{ended}/rounds", round.finish()).status() == 201
+  expect offer(tenant.client, ended, name, [(2, 3)]).status() == 200
+  wait(4s)
   expect put_readings(chief, ended, name, [7]).status() == 204
 
   day = 24h * chief.get("/auctions").int_at("auctions.size")  // Each customer needs its own.
@@ -1333,6 +1483,16 @@ fn set_up_customer(name: Str) -> Customer {
   expect offer(tenant.client, open, name, [(2, 1)]).status() == 200
   expect tenant.client.delete("{open}/offers/{name}").status() == 204
   expect offer(tenant.client, open, name, [(2, 1)]).status() == 200
+
+  short = [2h, 3h].map(starts => {
+    post_auction(chief, [("building/east/{row}", 5)], 2s, day + starts, day + starts + 1h)
+      .text_at("id")
+  })
+
+  wait(3s)
+  later = json.object().put("closes_at", Clock.now() + day).put("max_price", 3)
+  expect chief.post("/auctions/{short[0]}/rounds", later.finish()).status() == 201
+  expect offer(tenant.client, "/auctions/{short[0]}", name, [(2, 1)]).status() == 200
 
   password = "{name}-tech password"
   passwords = json.object().put("old_password", password).put("new_password", password)

@@ -46,7 +46,7 @@ pub fn furnish() -> Building {
   site
 }
 
-data Limit is json.Json { zone: Text, max_kw: Kw }
+pub data Limit is json.Json { zone: Text, max_kw: Kw }
 
 // These need 10 kW from east/1, 15 from the east room and 30 from the building.
 pub const nested_limits: List<(Text, Int)> = [

@@ -1,5 +1,6 @@
 // Takes the largest allowed auction through the built server, with a kill at the end: 2,000 meters
-// in rooms of their own, 20,000 blocks, 1,000 limits and the longest names.
+// in rooms of their own, 1,000 limits, the longest names, and five rounds, of which the first and
+// the last have 20,000 blocks.
 // It runs in an empty folder, with the program's path in PROGRAM, and its address in URL.
 import exec
 import json { Json }
@@ -46,7 +47,7 @@ fn enter(path: Url, name: Str) -> (Text, web.Client) {
 }
 
 data Member is Json { id: Text, token: Text }
-data Auction is Json { id: Text, status: Text, unmet_limits: List<json.RawJson> = [] }
+data Auction is Json { id: Text, open_round: Int?, unmet_limits: List<json.RawJson> = [] }
 data Statement is Json { awards: List<json.RawJson>, total_amount: F64 }
 
 fn put(client: web.Client, path: Url, body: json.Whole) {
@@ -62,20 +63,48 @@ fn put_meters(chief: web.Client, tenant_id: Str, normal_kw: Int) {
   })
 }
 
-fn post_auction(chief: web.Client, closes_at: Moment) -> Text {
-  var limits = List.filled_by(limit_count - 1, i => {
-    Limit { zone: "building/{name_of(i)}/{name_of(i)}", max_kw: 5 }
+fn limits(row_kw: Int) -> List<Limit> {
+  rows = List.filled_by(limit_count - 1, i => {
+    Limit { zone: "building/{name_of(i)}/{name_of(i)}", max_kw: row_kw }
   })
 
-  limits.push(Limit { zone: "building", max_kw: 0 })
+  rows + [Limit { zone: "building", max_kw: 0 }]
+}
+
+fn post_auction(chief: web.Client, closes_at: Moment, starts_at: Moment) -> Text {
   body = json.object()
     .put("title", "Every chiller")
     .put("max_price", 10)
-    .put("limits", limits)
+    .put("limits", limits(5))
     .put("closes_at", closes_at)
-    .put("starts_at", closes_at)
-    .put("ends_at", closes_at + 900ms)
+    .put("starts_at", starts_at)
+    .put("ends_at", starts_at + 900ms)
   chief.post_json<Auction>("/auctions", body.finish()).id
+}
+
+fn open_round(chief: web.Client, id: Str, closes_at: Moment, row_kw: Int) {
+  body =
+    json.object().put("closes_at", closes_at).put("max_price", 10).put("limits", limits(row_kw))
+  _ = chief.post_json<Auction>("/auctions/{id}/rounds", body.finish())
+}
+
+fn put_offers(tenant: web.Client, id: Str, closes_at: Moment, block_kw: Int) {
+  blocks = List.filled_by(10, i => Block { kw: block_kw, price: i + 1 })
+  _ = tasks.map_index(meter_count, 32, i => {
+    put(tenant, "/auctions/{id}/offers/{name_of(i)}", json.object().put("blocks", blocks).finish())
+  })
+
+  Log.line("the offers were in with {closes_at - Clock.now()} to spare")
+}
+
+fn await_closing(chief: web.Client, id: Str, closes_at: Moment) {
+  _ = Timer.sleep(closes_at - Clock.now())
+  while chief.get_json<Auction>("/auctions/{id}").open_round is not none {
+    if Clock.now() > closes_at + 20s { panic("the round didn't close") }
+    _ = Timer.sleep(100ms)
+  }
+
+  Log.line("closing took {Clock.now() - closes_at}")
 }
 
 fn main() {
@@ -85,19 +114,20 @@ fn main() {
   put_meters(chief, tenant_id, 100)
 
   closes_at = Clock.now() + open_for
-  id = post_auction(chief, closes_at)
-  blocks = List.filled_by(10, i => Block { kw: 10, price: i + 1 })
-  _ = tasks.map_index(meter_count, 32, i => {
-    put(tenant, "/auctions/{id}/offers/{name_of(i)}", json.object().put("blocks", blocks).finish())
-  })
+  starts_at = closes_at + 2 * open_for
+  id = post_auction(chief, closes_at, starts_at)
+  put_offers(tenant, id, closes_at, 6)
+  await_closing(chief, id, closes_at)
 
-  Log.line("the offers were in with {closes_at - Clock.now()} to spare")
-  while chief.get_json<Auction>("/auctions/{id}").status == "open" {
-    if Clock.now() > closes_at + 20s { panic("the auction didn't close") }
-    _ = Timer.sleep(100ms)
+  for row_kw in [4, 3, 2] {
+    soon = Clock.now() + 1s
+    open_round(chief, id, soon, row_kw)
+    await_closing(chief, id, soon)
   }
 
-  Log.line("closing took {Clock.now() - closes_at}")
+  open_round(chief, id, starts_at, 1)
+  put_offers(tenant, id, starts_at, 4)
+  await_closing(chief, id, starts_at)
   if not chief.get_json<Auction>("/auctions/{id}").unmet_limits.is_empty() {
     panic("a limit isn't met")
   }
@@ -125,7 +155,7 @@ fn main() {
   }
 
   // Each of these changes has to be checked against all the limits.
-  _ = post_auction(chief, Clock.now() + 1h)
+  _ = post_auction(chief, Clock.now() + 1h, Clock.now() + 2h)
   put_meters(chief, tenant_id, 99)
 
   if exec.stop(server, :term, 10s) is not :exited(0) { panic("the server didn't stop cleanly") }
