@@ -142,17 +142,21 @@ pub fn view(state: State, viewer: Viewer, id: Str) -> AuctionView {
     zones.push(zone_view(viewer, load, outcomes.map(all => all[at])))
   }
 
+  saved = state.outcomes_of(id)
+  var rounds = List<RoundView>()
+  for i in 0..auction.latest_round() { rounds.push(round_view(auction, i + 1, saved[i])) }
+
   AuctionView {
     ..summary(id, auction),
     unmet_limits: outcomes.map(all => unmet_limits(all)),
     zones,
-    rounds: List.filled_by(auction.latest_round(), i => round_view(state, id, auction, i + 1)),
+    rounds,
   }
 }
 
-fn round_view(state: State, id: Str, auction: Auction, number: Int) -> RoundView {
+fn round_view(auction: Auction, number: Int, saved: List<Outcome>?) -> RoundView {
   round = auction.round(number) else panic("each round up to the latest is there")
-  outcomes = if auction.status.is_void() { none } else { state.outcomes.get((id, number)) }
+  outcomes = if auction.status.is_void() { none } else { saved }
   RoundView {
     round: number,
     status: round.status,

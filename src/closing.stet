@@ -8,7 +8,9 @@ import ./access
 import ./awards
 import ./clearing { Bid }
 import ./parts { Award, Part }
-import ./state { State, database }
+import ./state { MeterKey, State, database }
+import ./units { Price }
+import ./zones { Row }
 
 // How long after `starts_at` a round may still close.
 const grace_period = 60s
@@ -50,14 +52,71 @@ fn buy(edit state: State, id: Str, round: Int) {
     every _, won in decision.awards { won.rate <= most }
   }
 
-  for (meter, _), won in decision.awards {
+  // And this is for the rule on normal use: a cut is no more than its meter's offer.
+  prove every key, won in decision.awards {
+    won.kw.units <= state.watts_on_offer((id, round, key.0))
+  } by {
+    is_within_offer(state, id, round, bids, key, won.rate)
+  }
+
+  add_parts(edit state, id, round, decision.awards)
+  state.outcomes.insert((id, round), decision.outcomes)
+}
+
+fn add_parts(edit state: State, id: Str, round: Int, cuts: awards.Awards) {
+  claim identical(state, State { ..old state, awards: state.awards })
+  claim every key, won in cuts {
+    state.awards.row((id, key.0))?.parts
+      == (old state).parts_of((id, key.0)) + [Part { round, kw: won.kw, rate: won.rate }]
+  }
+
+  claim every other: MeterKey {
+    state.awards.row(other) == (old state).awards.row(other)
+      or (other.0 == id and any key, _ in cuts { key.0 == other.1 })
+  }
+
+  entries = cuts.entry_list()
+  for done, entry in entries {
+    invariant every i in 0..done {
+      state.awards.row((id, entries[i].key.0))?.parts
+        == (old state).parts_of((id, entries[i].key.0))
+          + [Part { round, kw: entries[i].value.kw, rate: entries[i].value.rate }]
+    }
+
+    invariant every other: MeterKey {
+      state.awards.row(other) == (old state).awards.row(other)
+        or (other.0 == id and any i in 0..done { entries[i].key.0 == other.1 })
+    }
+
+    (meter, won) = (entry.key.0, entry.value)
     earlier = state.awards.get((id, meter))?.parts else []
+    if earlier.last()?.round == round { panic("a meter wins once in a round") }
     state.awards.put((id, meter), Award {
       parts: earlier + [Part { round, kw: won.kw, rate: won.rate }],
     })
   }
+}
 
-  state.outcomes.insert((id, round), decision.outcomes)
+proof fn is_within_offer(
+  state: State,
+  id: Str,
+  round: Int,
+  bids: [Bid],
+  key: (Text, Row),
+  rate: Price,
+) {
+  require every bid: Bid { bids.count_of(bid) == times_offered(state, id, round, bid) }
+  claim awards.watts_willing(bids, key, rate) <= state.watts_on_offer((id, round, key.0))
+
+  own = bids.filter(bid => (bid.meter, bid.row) == key)
+  prove awards.watts_willing(bids, key, rate) <= own.sum(bid => bid.kw.units)
+  if own.size > 0 {
+    prove times_offered(state, id, round, own[0]) > 0
+    offered = state.blocks_of((id, round, key.0))
+      .map(block => Bid { meter: key.0, row: key.1, kw: block.kw, price: block.price })
+    prove every bid: Bid { own.count_of(bid) == offered.count_of(bid) }
+    permutation_sum(own, offered, bid => bid.kw.units)
+  }
 }
 
 // How many blocks like this one are on offer. An offer has lapsed if its tenant no longer holds the

@@ -64,7 +64,7 @@ fn withdraw(caller: SignedIn<Text>, request: Request, id: Str, meter: Str) -> Re
 
 fn round_taking_offers(auction: Auction, now: Moment) -> Round {
   round = auction.round(auction.latest_round()) else panic("the latest round is there")
-  if round.status is not :open or now >= round.closes_at {
+  if auction.open_round() is none or now >= round.closes_at {
     fail error.conflict("This auction no longer takes offers.", code: "not_open")
   }
 

@@ -13,12 +13,25 @@ pub Payment is Json
 
 const watt_micros_per_kwh = 1_000 * 3_600_000_000
 
+// How far the readings are below `from` in all, counting no more than `most` watts for each.
+spec fn credit(readings: [Power], from: Int, most: Int) -> Int {
+  readings.sum(kw => min(max(from - kw.units, 0), most))
+}
+
+proof fn credits_add_up(readings: [Power], from: Int, first: Int, second: Int) {
+  require first >= 0, second >= 0
+  claim credit(readings, from, first) + credit(readings, from - first, second)
+    == credit(readings, from, first + second)
+
+  if readings.size > 0 {
+    credits_add_up(readings[..readings.size - 1], from, first, second)
+  }
+}
+
 // What the award's part `i` delivered on average, which is the cut beyond the parts before it.
 spec fn watts_delivered(award: Award, i: Int, normal_kw: Power, readings: Readings) -> Int {
   own = award.parts.get(i) else return 0
-  earlier = watts_in(award.parts[..i])
-  readings.sum(kw => min(max(normal_kw.units - earlier - kw.units, 0), own.kw.units))
-    / readings.size
+  credit(readings, normal_kw.units - watts_in(award.parts[..i]), own.kw.units) / readings.size
 }
 
 // The rate for so many watts, rounded up to a cent.
@@ -43,7 +56,7 @@ pub fn pay(award: Award, normal_kw: Power, readings: Readings, length: Duration)
 
   // No kilowatt is credited to two parts: together they get no more than was really cut.
   claim result.delivered_kw.units * readings.size
-    <= readings.sum(kw => min(max(normal_kw.units - kw.units, 0), watts_in(award.parts)))
+    <= credit(readings, normal_kw.units, watts_in(award.parts))
 
   // A tenant who kept their promise isn't short, and one who cut nothing isn't paid.
   claim if every kw in readings { kw.units <= normal_kw.units - watts_in(award.parts) } {
@@ -53,8 +66,21 @@ pub fn pay(award: Award, normal_kw: Power, readings: Readings, length: Duration)
   claim if every kw in readings { kw >= normal_kw } { result.amount == 0 }
 
   var total = Payment { delivered_kw: 0, shortfall_kw: 0, amount: 0 }, from_kw: Kw = normal_kw
-  for won in award.parts {
+  for done, won in award.parts {
+    invariant from_kw.units == normal_kw.units - watts_in(award.parts[..done])
+    invariant total.delivered_kw.units + total.shortfall_kw.units == watts_in(award.parts[..done])
+    invariant total.delivered_kw.units
+      == range_list(0, done).sum(i => watts_delivered(award, i, normal_kw, readings))
+    invariant total.amount.units == range_list(0, done).sum(i => {
+      cents_for(watts_delivered(award, i, normal_kw, readings), award.parts[i].rate, length)
+    })
+
+    invariant total.delivered_kw.units * readings.size
+      <= credit(readings, normal_kw.units, watts_in(award.parts[..done]))
+
     paid = pay_part(won, from_kw, readings, length)
+    prove paid.delivered_kw.units == watts_delivered(award, done, normal_kw, readings)
+    proof credits_add_up(readings, normal_kw.units, watts_in(award.parts[..done]), won.kw.units)
     total.delivered_kw += paid.delivered_kw
     total.shortfall_kw += paid.shortfall_kw
     total.amount += paid.amount
@@ -69,8 +95,7 @@ pub fn pay(award: Award, normal_kw: Power, readings: Readings, length: Duration)
 fn pay_part(won: Part, from_kw: Kw, readings: Readings, length: Duration) -> Payment {
   require 0s < length <= longest_repair
   claim result.delivered_kw + result.shortfall_kw == won.kw
-  claim result.delivered_kw.units
-    == readings.sum(kw => min(max(from_kw.units - kw.units, 0), won.kw.units)) / readings.size
+  claim result.delivered_kw.units == credit(readings, from_kw.units, won.kw.units) / readings.size
   claim result.amount.units == cents_for(result.delivered_kw.units, won.rate, length)
   claim if every kw in readings { kw <= from_kw - won.kw } { result.shortfall_kw == 0 }
   claim if every kw in readings { kw >= from_kw } { result.amount == 0 }

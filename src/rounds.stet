@@ -40,8 +40,19 @@ fn lowered(loads: [Load], limits: [Limit]) -> List<Load> {
     }
   }
 
+  // None is raised or added.
+  claim if succeeds {
+    every i, load in loads {
+      result[i] == Load { ..load, max_kw: result[i].max_kw }
+        and if result[i] != load {
+          load.max_kw is some(most) and result[i].max_kw is some(limit) and limit <= most
+        }
+    }
+  }
+
   wanted = auctions.by_zone(limits)
   current = Map.of(loads, load => (load.zone, load.max_kw))
+  if current.size < loads.size { panic("a zone has just one load") }
   for at, limit in limits {
     some(some(most)) = current.get(limit.zone)
       else fail bad_field("limits[{at}].zone", "has no limit in this auction")

@@ -116,6 +116,9 @@ pub fn statement(state: State, viewer: Viewer, id: Str) -> Statement {
     }
   })
 
+  // The proof takes a long search without these steps.
+  prove rows.all_distinct(row => row.0)
+  prove awards.all_distinct(shown => shown.meter)
   if status is not :settled { return Statement { status, awards } }
   total_amount =
     awards.sum(award => award.payment?.amount else panic("settling needs every payment"))

@@ -6,12 +6,12 @@ import server/private_rows { Private }
 import server/saved_state { Tx }
 import server/store
 import ./access
-import ./awards { Decision, Outcome, decide }
+import ./awards { Decision, Outcome, decide, watts_over }
 import ./closing
 import ./loads { Load, Meter, is_survey_of }
 import ./parts { Award, Part, watts_in }
 import ./payments { Payment, Readings, pay }
-import ./terms { Blocks, Round, RoundStatus, Terms, max_rounds }
+import ./terms { Block, Blocks, Round, RoundStatus, Terms, max_rounds }
 import ./units { Kw }
 import ./zones { Zone }
 
@@ -428,11 +428,16 @@ pub State is saved_state.Stored {
 
     tx.guard_rule("nobody has to cut more than their normal use", within_normal_use)
 
-    // A rate comes from an offer that an earlier change saved, so the proof has to carry that
-    // along.
+    // A rate and a cut come from an offer that an earlier change saved, so the proofs have to carry
+    // along what was checked then.
     if not tx.skips_proof {
       proved require if before.has_capped_offers() { after.has_capped_offers() }
       proved require if before.has_capped_offers() { within_max_price }
+      proved require if before.has_capped_offers() and before.has_fitting_offers() {
+        after.has_fitting_offers()
+      }
+
+      proved require if before.has_fitting_offers() { within_normal_use }
     }
 
     until_settled = readings.all_changes(
@@ -487,7 +492,28 @@ pub spec fn State.has_capped_offers(self) -> Bool {
   }
 }
 
-pub proof fn starts_with_capped_offers() { claim State {}.has_capped_offers() }
+pub spec fn State.blocks_of(self, key: OfferKey) -> [Block] {
+  sealed = @offers.row(key) else return []
+  sealed.read(private_rows.read_as(sealed.owner))?.blocks else []
+}
+
+pub spec fn State.watts_on_offer(self, key: OfferKey) -> Int {
+  @blocks_of(key).sum(block => block.kw.units)
+}
+
+// Every offer in an open round could be accepted in full, on top of what its meter has won.
+spec fn State.has_fitting_offers(self) -> Bool {
+  every key: OfferKey {
+    if @offers.has(key) and @auctions.row(key.0)?.open_round() == key.1 {
+      @posted_meters.row((key.0, key.2)) is some(meter)
+        and @watts_on_offer(key) + watts_in(@parts_of((key.0, key.2))) <= meter.normal_kw.units
+    }
+  }
+}
+
+pub proof fn starts_with_valid_offers() {
+  claim State {}.has_capped_offers() and State {}.has_fitting_offers()
+}
 
 fn is_new(before: State, after: State, id: Str) -> Bool {
   not before.auctions.has(id) and after.auctions.has(id)
