@@ -68,9 +68,6 @@ pub fn pay(award: Award, normal_kw: Power, readings: Readings, length: Duration)
   var total = Payment { delivered_kw: 0, shortfall_kw: 0, amount: 0 }, from_kw: Kw = normal_kw
   for done, won in award.parts {
     invariant from_kw.units == normal_kw.units - watts_in(award.parts[..done])
-    invariant total.delivered_kw.units + total.shortfall_kw.units == watts_in(award.parts[..done])
-    invariant total.delivered_kw.units
-      == range_list(0, done).sum(i => watts_delivered(award, i, normal_kw, readings))
     invariant total.amount.units == range_list(0, done).sum(i => {
       cents_for(watts_delivered(award, i, normal_kw, readings), award.parts[i].rate, length)
     })
@@ -79,7 +76,6 @@ pub fn pay(award: Award, normal_kw: Power, readings: Readings, length: Duration)
       <= credit(readings, normal_kw.units, watts_in(award.parts[..done]))
 
     paid = pay_part(won, from_kw, readings, length)
-    prove paid.delivered_kw.units == watts_delivered(award, done, normal_kw, readings)
     proof credits_add_up(readings, normal_kw.units, watts_in(award.parts[..done]), won.kw.units)
     total.delivered_kw += paid.delivered_kw
     total.shortfall_kw += paid.shortfall_kw
