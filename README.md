@@ -2,8 +2,9 @@
 
 An HTTP service that buys power cuts from a data center's tenants, so that cooling equipment can be
 taken down for repair. Technicians post limits for rows, rooms and the building, and tenants make
-sealed offers. At closing, the service accepts the cheapest that meet every limit. Afterward it
-works out payments and shortfalls from meter readings.
+sealed offers. At closing, the service accepts the cheapest that meet every limit, and further
+rounds can buy what's still missing. Afterward it works out payments and shortfalls from meter
+readings.
 
 ## Running it
 
@@ -11,7 +12,10 @@ works out payments and shortfalls from meter readings.
     ADMIN_NAME=chief ADMIN_PASSWORD='a long password' tmp/main
 
 It listens on `HOST` and `PORT` (127.0.0.1:8080), and keeps its data in the folder `DATA` (data/).
-Set `HOSTS` to the names that it's reached by. This takes a ten-second repair from start to finish:
+Set `HOSTS` to the names that it's reached by. Back up data from a release without rounds before you
+start on it, since that release can't open it afterward.
+
+This takes a ten-second repair from start to finish:
 
 ```sh
 call() { curl -s -X "$2" "127.0.0.1:8080$3" -H "Authorization: Bearer $1" ${4:+--json "$4"}; echo; }
@@ -48,12 +52,20 @@ call $chief POST /auctions/$id/settle  # She averaged 24 kW, was 6 kW short, and
 - Each row buys the cheapest blocks that it needs, or parts of them. Then each room buys what it
   still lacks, and then the building does. Any limit that's still unmet is in `unmet_limits`.
 - A zone's price is that of the dearest block that it, or a zone around it, had to buy. All of a
-  meter's accepted kilowatts earn one **rate**, which is its row's price.
+  meter's kilowatts that a round accepts earn one **rate**, which is its row's price.
+- The first bidding is **round** 1. While a closed auction is short and its cuts haven't started, a
+  technician can open another, up to five in all, and may lower limits for good as they do. Each has
+  its own `closes_at`, `max_price`, offers and prices, and buys only what's still lacking. A meter
+  can offer its normal use less what it has won.
+- A meter has one **award**, with a **part** for each round that it won in. An auction's own
+  `closes_at`, `max_price` and zone prices are round 1's, and its other figures count every round.
 - If the service only comes to close an auction more than 60 seconds after its `starts_at`, as after
-  an outage, the auction is **missed** for good, and awards nothing. One that has closed stands.
+  an outage, the auction is **missed** for good, and awards nothing. One that has closed stands,
+  and a later round that's as late is missed by itself.
 - **Readings** are a meter's average kilowatts in equal parts of the repair, such as its quarter
-  hours. Each is credited with how far it's below normal use, up to the award. The payment is the
-  average credit × the rate × the hours, and the rest of the award is the **shortfall**.
+  hours. Each is credited with how far it's below normal use, up to the award, and fills the
+  earliest part first. Each part pays its average credit × its rate × the hours, and the rest of
+  the award is the **shortfall**.
 
 ## Routes
 
@@ -68,13 +80,14 @@ Bodies are JSON, and errors look like `{"error": "not_open", "message": "…"}`.
 | `PUT` or `DELETE /meters/:meter` | technician | `tenant` (their id), `room`, `row`, `normal_kw` |
 | `GET /meters` | both\* | Today's meters |
 | `POST /auctions` | technician | `title`, `closes_at`, `starts_at`, `ends_at`, `max_price`, `limits` |
-| `GET /auctions?limit=&from=` | both\* | Newest first. Pass a page's `next` as `from` |
-| `GET /auctions/:id` | both\* | Its `status` and `zones`, and after closing their prices and `unmet_limits` |
+| `GET /auctions?limit=&from=` | both\* | Newest first, each with its `open_round` or null. Pass a page's `next` as `from` |
+| `GET /auctions/:id` | both\* | Its `status`, `open_round`, `rounds` and `zones`, and after closing their prices and `unmet_limits` |
 | `GET /auctions/:id/meters` | both\* | The meters as they were when it was posted |
-| `PUT` or `DELETE /auctions/:id/offers/:meter` | its tenant | `blocks`, until closing |
-| `GET /auctions/:id/offers` | tenant | Your own offers |
-| `POST /auctions/:id/cancel` | technician | Until the cuts start |
-| `GET /auctions/:id/awards` | both\* | Each meter's `cut_kw`, `max_kw` and `rate`, and once it's settled, its `payment` |
+| `POST /auctions/:id/rounds` | technician | `closes_at`, `max_price`, and any `limits` to lower |
+| `PUT` or `DELETE /auctions/:id/offers/:meter` | its tenant | `blocks`, until the open round closes |
+| `GET /auctions/:id/offers?round=` | tenant | Your own offers in that round, or else the latest |
+| `POST /auctions/:id/cancel` | technician | Cancels every round, until the cuts start |
+| `GET /auctions/:id/awards` | both\* | Each meter's `cut_kw`, `max_kw`, `parts` and `rate` (null if theirs differ), and once it's settled, its `payment` |
 | `PUT /auctions/:id/readings/:meter` | technician | `kw`, after the repair. The award then has a `provisional_payment` |
 | `GET /auctions/:id/readings/:meter` | both\* | What was entered |
 | `POST /auctions/:id/settle` | technician | Makes the payments final |
@@ -82,8 +95,12 @@ Bodies are JSON, and errors look like `{"error": "not_open", "message": "…"}`.
 
 \* A technician sees them all. A tenant sees their own, and the auctions that they have a meter in.
 
-The largest auction has 2,000 meters, 10 blocks for each and 1,000 limits, and closes in about a
-second. NOTES.md has the finer rules, and the open questions.
+A new round gets 409 with the first that applies of the auction's status unless it's `closed`,
+`started`, `round_open` and `too_many_rounds`, then 400 for a bad time or limit, and last 409
+`nothing_missing`. While a later round is open, readings and settling get 409 `round_open`.
+
+The largest auction has 2,000 meters, 1,000 limits and five rounds of 10 blocks for each meter, and
+each round closes within about a second. NOTES.md has the finer rules.
 
 ## Limits of the service
 
@@ -91,7 +108,8 @@ second. NOTES.md has the finer rules, and the open questions.
 - There's no password reset, and an admin can't be removed.
 - The log needs a cap on its size, since anyone who signs up can add to it with refused writes.
 - A tenant may be able to work out a neighbor's normal use, though it's never shown. If a zone gets
-  no offers, say, its limit plus its missing kilowatts is its normal use.
+  no offers, say, its limit plus its missing kilowatts is its normal use. Likewise, the fall in a
+  zone's missing kilowatts shows what a later round bought there.
 
 ## What's proved, and what isn't
 
@@ -99,7 +117,8 @@ The proofs trust the library's sign-in, roles and store, and the machine's clock
 work that finishes, and don't show that it does. A request that panics saves nothing. The rules are
 about new changes, and don't undo a meter change or an award that an earlier release saved.
 
-**Proved of the calculations,** for every input (src/awards.stet, payments.stet and terms.stet):
+**Proved of the calculations,** for every input (src/awards.stet, payments.stet and terms.stet). The
+first six are about one round, given what the earlier ones bought:
 - With the awarded cuts, each zone is within its limit, or is over by exactly what's reported as
   missing. It would be over by as much if every offer were accepted.
 - No other choice of blocks that does as well for every limit costs less, at the prices asked.
@@ -110,42 +129,52 @@ about new changes, and don't undo a meter change or an award that an earlier rel
 - No meter has to cut more than it offered at or below its rate, which is its row's price. A block
   that's cheaper than that price is accepted in full, and one that's dearer isn't accepted.
 - Each accepted kilowatt is in just one award, and a zone's cut is the total of the awards in it.
-- A payment follows the formula above, and what's delivered and what's short add up to the award.
-  A tenant who kept their promise isn't short, and one who cut nothing isn't paid.
+- Each part is paid by the formula above, and what's delivered and what's short add up to the award.
+  The parts together are credited with no more than was really cut. A tenant who kept their promise
+  isn't short, and one who cut nothing isn't paid.
 - An offer's blocks pass just when their prices rise, none is over `max_price`, and they add up to
-  no more than normal use.
+  no more than the meter has left.
 
 **Proved of what's saved,** by any route or job (`State.rules` in src/state.stet):
 - An auction is posted with every meter as it then is, and its zones' normal use adds up from them.
-  Its terms, limits and meters never change, and no two auctions pay for the same time.
-- Every new auction has a `max_price`, and no award's rate is above its auction's.
-- No new auction has a time past the year 9999 in UTC.
-- Only a meter's tenant changes its offer, only before closing, and only to blocks that pass.
-- Closing saves just the awards, prices and missing kilowatts that the calculation gives for the
-  posted limits and the standing offers, with each block counted once. They never change.
+  Its terms and meters never change, and no two auctions pay for the same time.
+- Only a technician opens a round, and only of a closed auction, before its cuts start, while no
+  other is open, and up to five. A limit only changes then, and only to a lower one.
+- Every new auction and round has a `max_price`, and no part's rate is above its round's.
+- No new auction or round has a time past the year 9999 in UTC.
+- Only a meter's tenant changes its offer, only in the open round before it closes, and only to
+  blocks that pass, given what the meter has won.
+- Closing a round saves just the parts, prices and cuts that the calculation gives for the latest
+  limits, the earlier rounds' cuts and that round's standing offers, with each block counted once.
+  They never change, so a later round leaves each cut and rate that's been won as it is.
+- An award's parts add up to no more than its meter's posted normal use.
 - A payment is what its award, its readings and the posted normal use come to. A settled auction has
-  one for every award, and they never change.
+  one for every award, and they never change. Nothing is measured or settled while a round is open,
+  and no round opens once there are readings.
 - Nothing closes or settles early, or is canceled once its cuts have started. Only technicians post,
   cancel, settle, enter readings and change meters, and none is given a meter.
 - Nothing closes or is awarded more than 60 seconds after its cuts were to start. Only an auction
-  that's still open by then is missed, and it stays so, with no awards or payments.
+  or a later round that's still open by then is missed, and it stays so. It awards and pays
+  nothing.
 - Until a repair ends, is canceled or is missed, no change gives a meter more normal use in one of
   its limited zones than the meter had there at posting.
 - A meter with an award isn't given to another tenant until its repair ends or is canceled.
 
 **Proved of what's shown,** as far as the record that a route sends (src/auctions.stet,
 settling.stet and privacy.stet):
-- An auction shows the saved prices and missing kilowatts, and every unmet limit. Its list of awards
-  has each of the caller's once, with the saved cut, rate and final payment. An award's `max_kw` is
-  normal use less its cut, and `total_amount` adds up the payments.
+- An auction shows each round's saved prices. Each zone's missing kilowatts are just what all the
+  rounds' cuts leave it over its latest limit, and every unmet limit is named.
+- Its list of awards has each of the caller's once, with the saved parts, their total cut, their
+  rate if they share one, and the final payment. An award's `max_kw` is normal use less its cut, and
+  `total_amount` adds up the payments.
 - A canceled or missed auction shows none of those, and no cuts.
 - A stored offer can only be opened for its tenant, or by the job that closes auctions.
 - A tenant's lists of meters have only their own, and they aren't shown a zone's normal use, need
   or cut.
 - When you read an auction, or its meters, offers, awards or readings, neither the reply nor a
-  refusal depends on anyone else's stored offer. For a tenant, nor do they depend on a neighbor's
-  stored award, readings or payment. This leaves out what closing announces: prices, missing
-  kilowatts and awards do say something about offers and normal use (see the limits above).
+  refusal depends on anyone else's stored offer, in any round. For a tenant, nor do they depend on a
+  neighbor's stored award, readings or payment. This leaves out what closing announces: prices,
+  missing kilowatts and awards do say something about offers and normal use (see the limits above).
 
 **Checked on every change,** which isn't saved otherwise: nobody who holds a meter, or had one in an
 auction, becomes a technician. There are at most 2,000 meters. The rules on technicians are about
@@ -154,8 +183,10 @@ accounts, and one person can have several.
 **Only tested:**
 - That valid requests are accepted, that what's saved is what was sent, and that closing runs on
   time.
-- That each route passes on its real caller, and the rest of each reply, such as a zone's `cut_kw`.
+- That each route passes on its real caller, and the rest of each reply, such as a zone's `cut_kw`
+  and a round's `status`.
 - Which refusal a request gets, and that a limited zone's meters add up to no more than was counted.
+- That a round only opens if a zone is short.
 - Ties, surviving crashes and races, and starting on what an earlier release saved.
 - That no other route, and no write, gives away an offer before or after closing, or a neighbor's
   award or readings; that no other reply shows a tenant a neighbor's normal use; and that someone

@@ -1,9 +1,10 @@
 // Buys power cuts from a data center's tenants, so that cooling can be taken down for repair.
 //
 // The calculations use no storage: loads.stet finds what each zone has to cut, clearing.stet
-// chooses the bids, awards.stet totals them by meter, and payments.stet works out what each earned.
-// state.stet has the stored data and its rules, access.stet says who may see what, privacy.stet
-// proves what stays hidden, and the modules that `add_routes` names serve it all.
+// chooses a round's bids, awards.stet totals them by meter, parts.stet keeps what a meter won in
+// each round, and payments.stet works out what that earned. state.stet has the stored data and its
+// rules, access.stet says who may see what, privacy.stet proves what stays hidden, and the modules
+// that `add_routes` names serve it all.
 
 import cores
 import settings
