@@ -49,6 +49,19 @@ pub data Auction { terms: Terms, status: Status, later_rounds: List<Round> = [] 
 pub fn Auction.latest_round(self) -> Int { @later_rounds.size + 1 }
 
 pub fn Auction.round(self, number: Int) -> Round? {
+  // Routes and rules both call this, so only these claims would notice a mistake in it.
+  claim (result is not none) == (1 <= number <= @later_rounds.size + 1)
+  claim if number == 1 {
+    result?.closes_at == @terms.closes_at and result?.max_price == @terms.max_price
+  }
+
+  claim every i, saved in @later_rounds {
+    if number == i + 2 {
+      result
+        == Round { ..saved, status: if @status is :canceled { :canceled } else { saved.status } }
+    }
+  }
+
   if not 1 <= number <= @latest_round() { return none }
   if number == 1 {
     return Round {
