@@ -277,10 +277,7 @@ fn post(caller: Staff<Text>, request: Request, new: NewAuction) -> Response {
   database.write(request, caller, (state, tx) => {
     id = tx.new_id()
     terms = new.terms(tx.now)
-    if state.has_overlap(id, terms) {
-      fail error.conflict("Another auction covers some of that time.", code: "overlap")
-    }
-
+    check_time_is_free(state, id, terms)
     state.auctions.insert(id, Auction { terms, status: :open })
     state.loads.insert(id, new.loads(state))
     for (name, meter) in state.meters.all().to_list() {
@@ -309,6 +306,12 @@ fn cancel(caller: Staff<Text>, request: Request, id: Str) -> Response {
 }
 
 // ## Refusals that other routes share
+
+pub fn check_time_is_free(state: State, id: Str, terms: Terms) {
+  if state.has_overlap(id, terms) {
+    fail error.conflict("Another auction covers some of that time.", code: "overlap")
+  }
+}
 
 pub fn check_is_closed(auction: Auction) {
   if auction.status is not :closed {

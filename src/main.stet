@@ -19,6 +19,7 @@ import ./access
 import ./accounts
 import ./auctions
 import ./closing
+import ./extending
 import ./meters
 import ./offers
 import ./privacy
@@ -36,6 +37,7 @@ fn add_routes(edit router: http.Router<Text>) {
   meters.add_routes(edit router)
   auctions.add_routes(edit router)
   rounds.add_routes(edit router)
+  extending.add_routes(edit router)
   offers.add_routes(edit router)
   settling.add_routes(edit router)
   closing.add_job(edit router)

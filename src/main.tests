@@ -7,8 +7,8 @@ import server/scenarios { Reply, TestClient, anonymous, kill, start, wait }
 import server/two_worlds
 import ./old_data
 import ./scenes {
-  Building, Stage, at, post_round, wait_until, award_lines, furnish, furnish_for_ann, log_in, offer,
-  open_auction, post_auction, post_on_last_day, put_meter, put_readings, sign_up,
+  Building, Stage, at, post_round, wait_until, award_lines, extend, furnish, furnish_for_ann,
+  log_in, offer, open_auction, post_auction, post_on_last_day, put_meter, put_readings, sign_up,
 }
 import ./terms { Terms }
 import ./units { Kw, Money, Power }
@@ -1140,6 +1140,203 @@ fn won_in(zone: Str, awards: [Won]) -> Kw {
   awards.filter(it => it.zone.starts_with(zone)).flat_map(it => it.parts).sum(it => it.cut_kw)
 }
 
+// ## Extending
+
+// Ann wins 30 kW at 4.00 at 10:00, for a repair from 12:00 to 16:00.
+fn covered_auction(site: Building) -> Text {
+  auction = noon_auction(site.chief, [("building/east", 170)])
+  expect offer(site.ann, auction, "a1", [(40, 4)]).status() == 200
+  auction
+}
+
+// Enters a1's readings and settles. Returns the total that's paid.
+fn settle_with(chief: TestClient, auction: Str, kw: List<Kw>) -> Text {
+  expect put_readings(chief, auction, "a1", kw).status() == 204
+  chief.post("{auction}/settle", "").json_at("total_amount")
+}
+
+test "extending changes only the end, and readings and payments then cover the longer repair" {
+  with_server(() => {
+    site = furnish()
+    (chief, ann, auction) = (site.chief, site.ann, covered_auction(site))
+    wait_until("15:00:00")
+    before = chief.get(auction).body
+    extended = extend(chief, auction, at("18:00:00"))
+    expect extended.status() == 200 and extended.text_at("status") == "closed"
+    expect extended.body == before.replace("T16:00:00", "T18:00:00")
+
+    if each(false, true) { stay_down_for(1s) }
+    expect ann.get(auction).text_at("ends_at") == "2027-03-01T18:00:00.000Z"
+    expect ann.get("/auctions").text_at("auctions.0.ends_at") == "2027-03-01T18:00:00.000Z"
+    expect award_lines(ann, auction, ["cut_kw", "max_kw", "rate"]) == ["30.000 70.000 4.00"]
+
+    wait_until("17:00:00")
+    expect refusal_of(put_readings(chief, auction, "a1", [70])) == "409 not_ended"
+    expect refusal_of(chief.post("{auction}/settle", "")) == "409 not_ended"
+    wait_until("18:00:00")
+    expect settle_with(chief, auction, [70]) == "720.00"
+  })
+}
+
+test "a tenant who stops cutting at the old end has a shortfall, and no fine" {
+  with_server(() => {
+    site = furnish()
+    auction = covered_auction(site)
+    wait_until("15:00:00")
+    expect extend(site.chief, auction, at("18:00:00")).status() == 200
+    wait_until("18:00:00")
+    expect settle_with(site.chief, auction, [70, 70, 100]) == "480.00"
+    expect award_lines(site.ann, auction, ["payment"])
+      == [`{delivered_kw:20.000,shortfall_kw:10.000,amount:480.00}`]
+  })
+}
+
+test "an open auction keeps its offers when it's extended, and can be extended again" {
+  with_server(() => {
+    site = furnish()
+    (chief, auction) = (site.chief, covered_auction(site))
+    expect extend(chief, auction, at("17:00:00")).text_at("status") == "open"
+    wait_until("10:00:00")
+    expect award_lines(site.ann, auction) == ["a1 30.000 4.00"]
+    wait_until("16:30:00")
+    expect extend(chief, auction, at("17:30:00")).status() == 200
+    wait_until("17:30:00")
+    expect settle_with(chief, auction, [70]) == "660.00"
+  })
+}
+
+test "a repair can be extended after its old end, and is paid as one stretch" {
+  with_server(() => {
+    site = furnish()
+    (chief, auction) = (site.chief, covered_auction(site))
+    wait_until("16:10:00")
+    expect bad_field_of(extend(chief, auction, at("16:05:00"))) == "400 ends_at"
+    expect extend(chief, auction, at("17:00:00")).status() == 200
+    wait_until("16:20:00")
+    expect refusal_of(put_readings(chief, auction, "a1", [70])) == "409 not_ended"
+    wait_until("17:00:00")
+    expect settle_with(chief, auction, [70]) == "600.00"
+  })
+}
+
+test "extending leaves a later round open, and each part earns its own rate for all the hours" {
+  with_server(() => {
+    site = furnish()
+    (chief, auction) = (site.chief, covered_auction(site))
+    wait_until("10:15:00")
+    opened = post_round(chief, auction, "11:00:00", [("building/east", 160)])
+    expect offer(site.ann, auction, "a1", [(10, 15)]).status() == 200
+    wait_until("10:30:00")
+    extended = extend(chief, auction, at("18:00:00"))
+    expect extended.status() == 200 and extended.int_at("open_round") == 2
+    expect extended.body == opened.body.replace("T16:00:00", "T18:00:00")
+
+    wait_until("11:00:00")
+    expect award_lines(site.ann, auction, ["parts"])
+      == [`[{round:1,cut_kw:30.000,rate:4.00},{round:2,cut_kw:10.000,rate:15.00}]`]
+    wait_until("18:00:00")
+    expect settle_with(chief, auction, [60]) == "1620.00"
+  })
+}
+
+test "only a technician extends a repair, to a later end within 31 days of its start" {
+  with_server(() => {
+    site = furnish()
+    (chief, auction, latest) = (site.chief, covered_auction(site), at("12:00:00") + 31 * 24h)
+    wait_until("15:00:00")
+    before = chief.get(auction).body
+    expect extend(site.ann, auction, at("18:00:00")).status() == 403
+    expect extend(chief, "/auctions/none", at("18:00:00")).status() == 404
+    expect bad_field_of(chief.post("{auction}/extend", `{}`)) == "400 ends_at"
+    for ends_at in [at("15:30:00"), at("16:00:00"), latest + 1s] {
+      expect bad_field_of(extend(chief, auction, ends_at)) == "400 ends_at"
+    }
+
+    expect chief.get(auction).body == before
+    expect extend(chief, auction, latest).text_at("ends_at") == "2027-04-01T12:00:00.000Z"
+  })
+}
+
+const ends_past_9999 = `{"ends_at":"9999-12-31T19:00:00-05:00"}`
+
+test "a repair can't be extended past the year 9999 in UTC" {
+  with_server(() => {
+    chief = furnish_for_ann().chief
+    id = post_on_last_day(chief, "00:00:00Z", "12:00:00Z", "13:00:00Z").text_at("id")
+    expect bad_field_of(chief.post("/auctions/{id}/extend", ends_past_9999)) == "400 ends_at"
+    last = chief.post("/auctions/{id}/extend", `{"ends_at":"9999-12-31T18:59:59.999999-05:00"}`)
+    expect last.text_at("ends_at") == "9999-12-31T23:59:59.999999Z"
+  })
+}
+
+// Checks that this refusal comes first, whether or not the new end is valid.
+fn expect_no_extension(chief: TestClient, auction: Str, refusal: Str) {
+  before = chief.get(auction).body
+  expect refusal_of(extend(chief, auction, at("18:00:00"))) == refusal
+  expect refusal_of(extend(chief, auction, at("08:00:00"))) == refusal
+  expect refusal_of(chief.post("{auction}/extend", ends_past_9999)) == refusal
+  expect chief.get(auction).body == before
+}
+
+test "a repair can't be extended once it has readings, or is settled" {
+  with_server(() => {
+    site = furnish()
+    (chief, auction) = (site.chief, covered_auction(site))
+    wait_until("16:05:00")
+    expect put_readings(chief, auction, "a1", [70]).status() == 204
+    expect_no_extension(chief, auction, "409 has_readings")
+    expect award_lines(site.ann, auction, ["provisional_payment.amount"]) == ["480.00"]
+    expect chief.post("{auction}/settle", "").status() == 200
+    expect_no_extension(chief, auction, "409 settled")
+  })
+}
+
+test "a canceled or missed auction can't be extended" {
+  with_server(() => {
+    site = furnish()
+    canceled = covered_auction(site)
+    expect site.chief.post("{canceled}/cancel", "").status() == 200
+    expect_no_extension(site.chief, canceled, "409 canceled")
+
+    missed = covered_auction(site)
+    stay_down_for(4h)
+    expect_no_extension(site.chief, missed, "409 missed")
+  })
+}
+
+// Posts an auction that closes at 16:30, for a repair from 17:00 to 19:00.
+fn post_evening_auction(chief: TestClient) -> Reply {
+  post_auction(chief, [("building/east", 170)], 30m, 1h, 3h, at("16:00:00"))
+}
+
+test "a repair can be extended up to the next one, or over one that's canceled, and keeps that time" {
+  with_server(() => {
+    site = furnish()
+    (chief, auction) = (site.chief, covered_auction(site))
+    next = "/auctions/{post_evening_auction(chief).text_at("id")}"
+    for ends_at in [at("17:00:00") + 1us, at("20:00:00")] {
+      expect refusal_of(extend(chief, auction, ends_at)) == "409 overlap"
+    }
+
+    expect bad_field_of(extend(chief, auction, at("12:00:00") + 32 * 24h)) == "400 ends_at"
+    expect extend(chief, auction, at("17:00:00")).status() == 200
+    expect chief.post("{next}/cancel", "").status() == 200
+    expect extend(chief, auction, at("18:00:00")).status() == 200
+    expect refusal_of(post_evening_auction(chief)) == "409 overlap"
+  })
+}
+
+test "a repair can't be extended over a later one that's already settled" {
+  with_server(() => {
+    site = furnish()
+    (chief, auction) = (site.chief, covered_auction(site))
+    next = "/auctions/{post_evening_auction(chief).text_at("id")}"
+    wait_until("19:00:00")
+    expect chief.post("{next}/settle", "").status() == 200
+    expect refusal_of(extend(chief, auction, at("20:00:00"))) == "409 overlap"
+  })
+}
+
 // ## Data from an earlier release
 
 // The saved auction has no max_price. It closes after `closes`, and its cuts then last three hours.
@@ -1219,6 +1416,19 @@ test "a saved auction has one round and takes another, and canceling cancels bot
       expect award_lines(chief, auction).is_empty() and chief.get(auction).body == canceled.body
       wait(2h)
     }
+  })
+}
+
+test "a saved auction can be extended, and pays for the longer repair" {
+  with_old_short_auction(at("12:00:00"), () => {
+    (chief, ann, auction) = (log_in("chief"), log_in("ann"), "/auctions/old")
+    wait_until("15:00:00")
+    expect extend(chief, auction, at("18:00:00")).status() == 200
+    stay_down_for(2h)
+    expect ann.get(auction).text_at("ends_at") == "2027-03-01T18:00:00.000Z"
+    expect refusal_of(put_readings(chief, auction, "a1", [70])) == "409 not_ended"
+    wait_until("18:00:00")
+    expect settle_with(chief, auction, [70]) == "720.00"
   })
 }
 

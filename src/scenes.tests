@@ -108,6 +108,10 @@ pub fn post_round(by: TestClient, auction: Str, closes: Str, limits: [(Text, Kw)
   by.post("{auction}/rounds", body.finish())
 }
 
+pub fn extend(by: TestClient, auction: Str, ends_at: Moment) -> Reply {
+  by.post("{auction}/extend", json.object().put("ends_at", ends_at).finish())
+}
+
 data Block is json.Json { kw: Kw, price: Money }
 
 pub fn offer(by: TestClient, auction: Str, meter: Str, blocks: [(Kw, Money)]) -> Reply {

@@ -189,7 +189,7 @@ pub fn State.has_tenant(self, member_id: Str) -> Bool {
 
 // Whether an auction other than `id` pays for any of the same time.
 pub fn State.has_overlap(self, id: Str, terms: Terms) -> Bool {
-  // Posting and its rule both call this, so only this claim would notice a mistake in it.
+  // Routes and their rule both call this, so only this claim would notice a mistake in it.
   claim result == any other_id: Text {
     other_id != id
       and @auctions.row(other_id) is some(other)
@@ -319,8 +319,10 @@ pub State is saved_state.Stored {
       is_next_step(was, auction, tx.now, by_technician)
     })
 
-    kept_moves_forward =
-      tx.keeps_rule("an auction keeps its terms, and takes each step in its time", moves_forward)
+    kept_moves_forward = tx.keeps_rule(
+      "an auction keeps its terms, but for a later end, and takes each step in its time",
+      moves_forward,
+    )
     proved require kept_moves_forward
 
     // Readings are paid by the award as it stands, so a clock that's set back mustn't add to it.
@@ -331,8 +333,17 @@ pub State is saved_state.Stored {
     kept_before_readings = tx.keeps_rule("no round opens once there are readings", before_readings)
     proved require kept_before_readings
 
+    // A payment is worked out as its readings are entered, for the repair's length at that time.
+    keeps_length = auctions.all_changes(before.auctions, (id, _, _) => {
+      not moves_end(before, after, id) or readings.count_under(id) == 0
+    })
+
+    kept_length = tx.keeps_rule("no repair is extended once there are readings", keeps_length)
+    proved require kept_length
+
     stays_apart = auctions.all_changes(before.auctions, (id, was, auction) => {
-      was is not none or (auction is some(posted) and not after.has_overlap(id, posted.terms))
+      auction is some(saved)
+        and (was?.terms == saved.terms or not after.has_overlap(id, saved.terms))
     })
 
     kept_stays_apart = tx.keeps_rule("no two auctions pay for the same time", stays_apart)
@@ -347,11 +358,12 @@ pub State is saved_state.Stored {
 
     // RFC 3339 has no later years.
     has_readable_times = auctions.all_changes(before.auctions, (_, was, auction) => {
-      was is not none or (auction is some(posted) and posted.terms.ends_at.ms() <= time.max_millis)
+      auction is some(saved)
+        and (was?.terms == saved.terms or saved.terms.ends_at.ms() <= time.max_millis)
     })
 
     kept_has_readable_times =
-      tx.keeps_rule("a new auction ends by the year 9999", has_readable_times)
+      tx.keeps_rule("a new or extended auction ends by the year 9999", has_readable_times)
     proved require kept_has_readable_times
 
     as_posted = posted_meters.all_changes(before.posted_meters, ((id, name), _, meter) => {
@@ -535,6 +547,11 @@ fn is_new(before: State, after: State, id: Str) -> Bool {
 fn gains_round(before: State, after: State, id: Str) -> Bool {
   before.auctions.get(id) is some(was)
     and after.auctions.get(id)?.latest_round() == was.latest_round() + 1
+}
+
+fn moves_end(before: State, after: State, id: Str) -> Bool {
+  before.auctions.get(id) is some(was)
+    and after.auctions.get(id)?.terms.ends_at != was.terms.ends_at
 }
 
 // The number of the auction's round that the change closes.

@@ -411,3 +411,60 @@ test "nothing is measured or settled while a round is open, and none opens after
   expect tess.may(before, state => state.set_rounds([second], :settled)) == (status is :missed)
   expect not technician.after(1h).may(before, state => state.set_rounds([second, second_round]))
 }
+
+// ## Extending
+
+fn State.set_end(edit self, ends: Duration) {
+  expect @auctions.update("x", auction => { auction.terms.ends_at = Moment.epoch() + ends })
+}
+
+test "a technician moves the end of an open or closed auction, to a later time in the future" {
+  (actor, status) = (each(technician, ann), each(Status.all))
+  (at, ends) = (each(0h, 6h - 1us, 6h), each(5h - 1us, 5h + 1us, 6h))
+  expect actor.after(at).may(with_auction(status), state => state.set_end(ends))
+    == (actor == technician and status is :open | :closed and ends > 5h and ends > at)
+}
+
+test "extending changes nothing else" {
+  (tess, before) = (technician.after(1h), with_award(:closed))
+  terms = Terms { ..standard_terms, ends_at: Moment.epoch() + 6h }
+  extended = Auction { terms, status: :closed }
+  saved = each(
+    extended,
+    Auction { ..extended, status: :canceled },
+    Auction { ..extended, later_rounds: [second_round] },
+    Auction { ..extended, terms: Terms { ..terms, max_price: 1 } },
+    Auction { ..extended, terms: Terms { ..terms, starts_at: terms.starts_at + 1h } },
+  )
+  award = each(first_award(10, 2), first_award(9, 2), first_award(10, 1))
+  is_allowed = tess.may(before, state => {
+    state.auctions.put("x", saved)
+    state.awards.put(key, award)
+  })
+
+  expect is_allowed == (saved == extended and award == first_award(10, 2))
+}
+
+test "no repair is extended once there are readings" {
+  var measured = with_award(:closed)
+  measured.measure()
+  expect not technician.after(5h).may(measured, state => state.set_end(6h))
+}
+
+test "no repair is extended into another auction's time" {
+  (status, ends) = (each(Status.all), each(6h, 6h + 1us, 8h))
+  var before = with_auction(:closed)
+  terms = Terms { ..standard_terms, starts_at: Moment.epoch() + 6h, ends_at: Moment.epoch() + 7h }
+  before.auctions.put("y", Auction { terms, status })
+  expect technician.may(before, state => state.set_end(ends))
+    == (ends == 6h or status is :canceled | :missed)
+}
+
+test "no repair is extended past the year 9999" {
+  last = time.parse("9999-12-31T23:59:59.999999Z") else panic("it's a valid time")
+  var before = with_auction(:open)
+  terms = Terms { ..standard_terms, starts_at: last - 2h, ends_at: last - 1h }
+  before.auctions.put("x", Auction { terms, status: :open })
+  expect technician.may(before, state => state.set_end(last - Moment.epoch()))
+  expect not technician.may(before, state => state.set_end(last - Moment.epoch() + 1us))
+}

@@ -4,7 +4,7 @@ part of state
 fn is_next_step(before: Auction?, after: Auction?, now: Moment, by_technician: Bool) -> Bool {
   auction = after else return false
   was = before else return by_technician and auction.status is :open
-  if auction.terms != was.terms { return false }
+  if auction.terms != was.terms { return by_technician and extends_repair(was, auction, now) }
   if auction.later_rounds != was.later_rounds {
     return was.status is :closed
       and auction.status is :closed
@@ -25,6 +25,15 @@ fn is_next_step(before: Auction?, after: Auction?, now: Moment, by_technician: B
       and now >= was.terms.ends_at
     :canceled => by_technician and was.status is :open | :closed and now < was.terms.starts_at
   }
+}
+
+// The repair ends later, and nothing else changes.
+fn extends_repair(was: Auction, auction: Auction, now: Moment) -> Bool {
+  Terms { starts_at, ends_at, .. } = auction.terms
+  was.status is :open | :closed
+    and ends_at > max(was.terms.ends_at, now)
+    and starts_at == was.terms.starts_at
+    and auction == Auction { ..was, terms: Terms { ..was.terms, ends_at } }
 }
 
 fn opens_round(was: Auction, rounds: [Round], now: Moment) -> Bool {

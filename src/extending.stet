@@ -1,0 +1,56 @@
+// The route that moves a repair's end, when it overruns.
+import error
+import json { Json }
+import time
+import server/http { Request, Response, Staff }
+import server/verbs { Verbs }
+import ./access
+import ./auctions { bad_field }
+import ./state { Auction, State, database }
+import ./terms { Terms, longest_repair }
+
+pub fn add_routes(edit router: http.Router<Text>) {
+  router.write("POST /auctions/:id/extend", extend)
+}
+
+data Extension is Json { ends_at: Moment }
+
+fn Extension.applied_to(self, terms: Terms, now: Moment) -> Terms {
+  // Every valid end is taken, and no other.
+  claim succeeds
+    == (max(now, terms.ends_at) < @ends_at
+      and @ends_at - terms.starts_at <= 31 * 24h
+      and @ends_at.ms() <= time.max_millis)
+  claim if succeeds { result.ends_at == @ends_at }
+
+  if @ends_at <= now { fail bad_field("ends_at", "must be in the future") }
+  if @ends_at <= terms.ends_at {
+    fail bad_field("ends_at", "must be later than the present end")
+  }
+
+  if @ends_at - terms.starts_at > longest_repair {
+    fail bad_field("ends_at", "can't be more than 31 days after starts_at")
+  }
+
+  if @ends_at.ms() > time.max_millis {
+    fail bad_field("ends_at", "can't be past the year 9999 in UTC")
+  }
+
+  Terms { ..terms, ends_at: @ends_at }
+}
+
+fn extend(caller: Staff<Text>, request: Request, id: Str, extension: Extension) -> Response {
+  database.write(request, caller, (state, tx) => {
+    viewer = access.writer_for(tx)
+    auction = access.auction(state, viewer, id)
+    if auction.status is not :open { auctions.check_is_closed(auction) }
+    if state.readings.count_under(id) > 0 {
+      fail error.conflict("A meter already has readings for this repair.", code: "has_readings")
+    }
+
+    terms = extension.applied_to(auction.terms, tx.now)
+    auctions.check_time_is_free(state, id, terms)
+    state.auctions.put(id, Auction { ..auction, terms })
+    http.json_of(200, auctions.view(state, viewer, id))
+  })
+}
