@@ -50,7 +50,22 @@ fn extend(caller: Staff<Text>, request: Request, id: Str, extension: Extension) 
 
     terms = extension.applied_to(auction.terms, tx.now)
     auctions.check_time_is_free(state, id, terms)
+    if tx.now >= auction.terms.ends_at { check_meters_still_fit(state, id) }
     state.auctions.put(id, Auction { ..auction, terms })
     http.json_of(200, auctions.view(state, viewer, id))
   })
+}
+
+// Meters were free to change once the repair had ended.
+fn check_meters_still_fit(state: State, id: Str) {
+  // These texts are safe to log, since the server made the id, and meters and zones have Names.
+  if state.handed_over_meter(id) is some(name) {
+    message = error.any_text("Meter {name} has an award, and has since gone to another tenant.")
+    fail error.conflict(message, code: "has_award")
+  }
+
+  if state.undercounted_meter(id) is some((name, zone)) {
+    message = error.any_text("Auction {id} limits {zone}, where meter {name} has uncounted load.")
+    fail error.conflict(message, code: "under_limit")
+  }
 }

@@ -1337,6 +1337,72 @@ test "a repair can't be extended over a later one that's already settled" {
   })
 }
 
+test "the rules on meter changes hold until the new end" {
+  with_server(() => {
+    site = furnish()
+    (chief, auction) = (site.chief, covered_auction(site))
+    wait_until(each("15:00:00", "16:10:00"))
+    expect extend(chief, auction, at("18:00:00")).status() == 200
+    wait_until("17:59:00")
+    expect refusal_of(put_meter(chief, "a1", site.bo_id, "east", "1", 100)) == "409 has_award"
+    expect is_under_limit(put_meter(chief, "b1", site.bo_id, "east", "2", 101))
+    wait_until("18:00:00")
+    expect put_meter(chief, "a1", site.bo_id, "east", "1", 101).status() == 200
+  })
+}
+
+test "a handover after the old end stops an extension, until the meter is put back or deleted" {
+  with_server(() => {
+    site = furnish()
+    (chief, auction) = (site.chief, covered_auction(site))
+    wait_until("16:05:00")
+    expect put_meter(chief, "a1", site.bo_id, "east", "1", Kw(each(100, 500))).status() == 200
+    refusal = extend(chief, auction, at("18:00:00"))
+    expect refusal_of(refusal) == "409 has_award" and refusal.contains("Meter a1 ")
+    expect bad_field_of(extend(chief, auction, at("16:01:00"))) == "400 ends_at"
+    expect chief.get(auction).text_at("ends_at") == "2027-03-01T16:00:00.000Z"
+
+    if each(false, true) {
+      expect chief.delete("/meters/a1").status() == 204
+    } else {
+      expect put_meter(chief, "a1", site.ann_id, "east", "1", 100).status() == 200
+    }
+
+    expect extend(chief, auction, at("18:00:00")).status() == 200
+  })
+}
+
+test "uncounted load after the old end stops an extension, until it's gone from the limited zone" {
+  with_server(() => {
+    site = furnish()
+    (chief, auction) = (site.chief, covered_auction(site))
+    wait_until("16:05:00")
+
+    // A meter is raised, moved in or added.
+    (name, normal_kw) = each(("b1", 101), ("b2", 100), ("b3", 1))
+    expect put_meter(chief, name, site.bo_id, "east", "2", Kw(normal_kw)).status() == 200
+    expect is_under_limit(extend(chief, auction, at("18:00:00")))
+    expect chief.get(auction).text_at("ends_at") == "2027-03-01T16:00:00.000Z"
+
+    // It won nothing, so it may change hands too.
+    expect put_meter(chief, name, site.ann_id, "west", "1", 500).status() == 200
+    expect extend(chief, auction, at("18:00:00")).status() == 200
+  })
+}
+
+test "an extension's refusal names the zone and the meter in full, however long their names are" {
+  with_server(() => {
+    Building { chief, ann_id, .. } = furnish_for_ann()
+    (name, room, row) = ("m".repeat(40), "e".repeat(40), "1".repeat(40))
+    expect put_meter(chief, name, ann_id, room, row, 100).status() == 200
+    auction = noon_auction(chief, [("building/{room}/{row}", 70)])
+    wait_until("16:00:00")
+    expect put_meter(chief, name, ann_id, room, row, 101).status() == 200
+    message = extend(chief, auction, at("18:00:00")).text_at("message")
+    expect message.contains(name) and message.contains("building/{room}/{row}")
+  })
+}
+
 // ## Data from an earlier release
 
 // The saved auction has no max_price. It closes after `closes`, and its cuts then last three hours.
@@ -1447,6 +1513,16 @@ test "uncounted load that was saved earlier stays, but can't be saved again" {
     expect chief.get("/meters").json_at("meters.0.normal_kw") == "500.000"
     expect is_under_limit(put_meter(chief, "a1", ann_id, "east", "1", 400))
     expect put_meter(chief, "a1", ann_id, "east", "1", 100).status() == 200
+  })
+}
+
+test "uncounted load that was saved earlier only stops an extension once the repair has ended" {
+  with_old_data(normal_kw: 500, () => {
+    chief = log_in("chief")
+    wait_until("10:00:00")  // A longer wait would jump over its minute for closing.
+    expect extend(chief, "/auctions/old", at("16:00:00")).status() == 200
+    wait_until("16:00:00")
+    expect is_under_limit(extend(chief, "/auctions/old", at("18:00:00")))
   })
 }
 

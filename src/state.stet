@@ -218,6 +218,26 @@ pub fn State.is_awarded_to_other(self, name: Str, tenant: Str, now: Moment) -> B
   })
 }
 
+// Finds a meter that has another tenant than the one who has its award in this auction.
+pub fn State.handed_over_meter(self, id: Str) -> Text? {
+  // Extending and its rule both call this, so only these claims would notice a mistake in it.
+  claim if result is some(name) { @is_handed_over(id, name) }
+  claim if result is none {
+    every name: Text { not @is_handed_over(id, name) }
+  }
+
+  meters = @meters.all().to_list()
+  meters.first_where(((name, meter)) => {
+    @awards.has((id, name)) and @posted_meters.get((id, name))?.tenant != meter.tenant
+  })?.0
+}
+
+spec fn State.is_handed_over(self, id: Str, name: Str) -> Bool {
+  @awards.has((id, name))
+    and @meters.row(name) is some(meter)
+    and @posted_meters.row((id, name))?.tenant != meter.tenant
+}
+
 // The auction's limit on `zone` is in force, and the meter draws more there than it was counted
 // for.
 spec fn State.undercounts(
@@ -231,7 +251,11 @@ spec fn State.undercounts(
   @auctions.row(id) is some(auction)
     and auction.status is not :canceled | :missed
     and now < auction.terms.ends_at
-    and @loads.row(id) is some(loads)
+    and @exceeds_count(id, zone, name, meter)
+}
+
+spec fn State.exceeds_count(self, id: Str, zone: Zone, name: Str, meter: Meter) -> Bool {
+  @loads.row(id) is some(loads)
     and loads.any(load => load.zone == zone and load.max_kw is not none)
     and zone.has(meter.row)
     and meter.normal_kw > 0
@@ -260,6 +284,34 @@ pub fn State.undercounted_limit(self, name: Str, meter: Meter, now: Moment) -> (
     found = @loads.read(id, loads => meter.grown_under_limit(posted, loads))
       else panic("an auction is posted with its loads")
     if found is some(zone) { return (id, zone) }
+  }
+
+  none
+}
+
+// Finds a meter that has uncounted load under one of this auction's limits, and that limit's zone.
+pub fn State.undercounted_meter(self, id: Str) -> (Text, Zone)? {
+  // Extending and its rule both call this, so only these claims would notice a mistake in it.
+  claim if result is some((name, zone)) {
+    @meters.row(name) is some(meter) and @exceeds_count(id, zone, name, meter)
+  }
+
+  claim if result is none {
+    every name: Text {
+      every zone: Zone {
+        if @meters.row(name) is some(meter) { not @exceeds_count(id, zone, name, meter) }
+      }
+    }
+  }
+
+  (meters, loads) = (@meters.all().to_list(), @loads_of(id))
+  for done, (name, meter) in meters {
+    invariant every i in 0..done {
+      every zone: Zone { not @exceeds_count(id, zone, meters[i].0, meters[i].1) }
+    }
+
+    posted = @posted_meters.get((id, name))
+    if meter.grown_under_limit(posted, loads) is some(zone) { return (name, zone) }
   }
 
   none
@@ -340,6 +392,19 @@ pub State is saved_state.Stored {
 
     kept_length = tx.keeps_rule("no repair is extended once there are readings", keeps_length)
     proved require kept_length
+
+    // The rules on meters lapse when a repair ends, so what they'd have refused may have happened.
+    meters_still_fit = auctions.all_changes(before.auctions, (id, was, _) => {
+      has_ended = was is some(earlier) and tx.now >= earlier.terms.ends_at
+      not (has_ended and moves_end(before, after, id))
+        or (after.handed_over_meter(id) is none and after.undercounted_meter(id) is none)
+    })
+
+    kept_meters_still_fit = tx.keeps_rule(
+      "a repair that has ended is only extended if its meters still fit it",
+      meters_still_fit,
+    )
+    proved require kept_meters_still_fit
 
     stays_apart = auctions.all_changes(before.auctions, (id, was, auction) => {
       auction is some(saved)

@@ -468,3 +468,19 @@ test "no repair is extended past the year 9999" {
   expect technician.may(before, state => state.set_end(last - Moment.epoch()))
   expect not technician.may(before, state => state.set_end(last - Moment.epoch() + 1us))
 }
+
+test "a repair that has ended is only extended if its meters still fit it" {
+  (at, has_award, tenant) = (each(5h - 1us, 5h), each(true, false), each("ann", "bo"))
+  (name, room, normal_kw) = (each("m", "new"), each("east", "west"), each(0, 100, 101))
+  var before = if has_award { with_award(:closed) } else { with_auction(:closed) }
+  before.meters.put(name, Meter {
+    tenant,
+    row: Row { room, name: "2" },
+    normal_kw: Power(normal_kw),
+  })
+
+  keeps_tenant = tenant == "ann" or name == "new" or not has_award
+  is_counted = room == "west" or normal_kw <= if name == "m" { 100 } else { 0 }
+  expect technician.after(at).may(before, state => state.set_end(6h))
+    == (at < 5h or (keeps_tenant and is_counted))
+}
