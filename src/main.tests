@@ -413,10 +413,11 @@ test "before closing, not even a technician can tell that Ann has made an offer"
       _ = put_readings(outsider, auction, "a1", [90])
       _ = post_round(outsider, auction, "10:30:00")
       _ = outsider.post("{auction}/settle", "")
+      _ = extend(outsider, auction, at("14:30:00"))
     }
 
     // A new id mustn't count the offers that came before it.
-    expect post_auction(chief, starts: 5h, ends: 6h).status() == 201
+    expect post_auction(chief, starts: 6h, ends: 7h).status() == 201
   })
 }
 
@@ -1403,6 +1404,54 @@ test "an extension's refusal names the zone and the meter in full, however long 
   })
 }
 
+// A request that races with an extension, its status if it's first, and what the loser then gets.
+table Rival | status: Int | if_first: Str  | if_second: Str {
+  readings  | 204         | "has_readings" | "not_ended"
+  posting   | 201         | "overlap"      | "overlap"
+  handover  | 200         | "has_award"    | "has_award"
+  new_load  | 200         | "under_limit"  | "under_limit"
+}
+
+test "when extending races with a request that it rules out, just one succeeds" {
+  set_time_limit(120s)
+  with_server(() => {
+    site = furnish()
+    (chief, auction) = (site.chief, covered_auction(site))
+    wait_until("16:00:00")
+    (rival, extender) = (each(Rival.all), each(0, 1))
+    replies = simulate(only: [], () => tasks.map_index(2, i => {
+      if i == extender { return extend(chief, auction, at("18:00:00")) }
+      match rival {
+        :readings => put_readings(chief, auction, "a1", [70])
+        :posting => post_evening_auction(chief)
+        :handover => put_meter(chief, "a1", site.bo_id, "east", "1", 100)
+        :new_load => put_meter(chief, "b1", site.bo_id, "east", "2", 101)
+      }
+    }))
+
+    (extended, other) = (replies[extender], replies[1 - extender])
+    if chief.get(auction).text_at("ends_at") == "2027-03-01T18:00:00.000Z" {
+      expect extended.status() == 200 and refusal_of(other) == "409 {rival.if_second}"
+    } else {
+      expect other.status() == rival.status and refusal_of(extended) == "409 {rival.if_first}"
+    }
+  })
+}
+
+test "when two technicians extend a repair, the later end stands" {
+  with_server(() => {
+    site = furnish()
+    auction = covered_auction(site)
+    later = each(0, 1)
+    statuses = simulate(only: [], () => tasks.map_index(2, i => {
+      extend(site.chief, auction, at(if i == later { "18:00:00" } else { "17:00:00" })).status()
+    }))
+
+    expect statuses[later] == 200 and statuses[1 - later] is 200 | 400
+    expect site.ann.get(auction).text_at("ends_at") == "2027-03-01T18:00:00.000Z"
+  })
+}
+
 // ## Data from an earlier release
 
 // The saved auction has no max_price. It closes after `closes`, and its cuts then last three hours.
@@ -1536,6 +1585,7 @@ fn pry(outsiders: [TestClient], auction: Str, meter: Str) {
     _ = put_readings(outsider, auction, meter, [90])
     _ = post_round(outsider, auction, "10:30:00")
     _ = outsider.post("{auction}/settle", "")
+    _ = extend(outsider, auction, at("18:00:00"))
     _ = outsider.post("{auction}/cancel", "")
   }
 }
@@ -1741,6 +1791,21 @@ test "whatever fails, a round opens with its limits or not at all, and adds its 
   })
 }
 
+test "whatever fails, an acknowledged extension is kept, and the payment fits the end that's shown" {
+  set_time_limit(120s)
+  with_server(() => {
+    site = furnish()
+    (chief, auction) = (site.chief, covered_auction(site))
+    wait_until("16:00:00")
+    reply = simulate(() => extend(chief, auction, at("16:01:00")))
+
+    wait(2m)
+    was_saved = site.ann.get(auction).text_at("ends_at") == "2027-03-01T16:01:00.000Z"
+    if reply.end is :status(200) { expect was_saved }
+    expect settle_with(chief, auction, [70]) == if was_saved { "482.00" } else { "480.00" }
+  })
+}
+
 // Makes a tenant with an award of two parts and readings in one auction, and an offer in another
 // that's open. Two more have closed short, and one of those has a second round that's open.
 fn set_up_customer(name: Str) -> Customer {
@@ -1761,11 +1826,14 @@ fn set_up_customer(name: Str) -> Customer {
   expect chief.post("{ended}/rounds", round.finish()).status() == 201
   expect offer(tenant.client, ended, name, [(2, 3)]).status() == 200
   wait(4s)
+  expect extend(chief, ended, Clock.now() + 1s).status() == 200
+  wait(1100ms)
   expect put_readings(chief, ended, name, [7]).status() == 204
 
   day = 24h * chief.get("/auctions").int_at("auctions.size")  // Each customer needs its own.
-  posted = post_auction(chief, [("building/east/{row}", 5)], day, day + 1h, day + 2h)
+  posted = post_auction(chief, [("building/east/{row}", 5)], day, day + 1h, day + 90m)
   open = "/auctions/{posted.text_at("id")}"
+  expect extend(chief, open, Clock.now() + day + 2h).status() == 200
   expect offer(tenant.client, open, name, [(2, 1)]).status() == 200
   expect tenant.client.delete("{open}/offers/{name}").status() == 204
   expect offer(tenant.client, open, name, [(2, 1)]).status() == 200

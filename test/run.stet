@@ -1,6 +1,6 @@
 // Takes the largest allowed auction through the built server, with a kill at the end: 2,000 meters
 // in rooms of their own, 1,000 limits, the longest names, and five rounds, of which the first and
-// the last have 20,000 blocks.
+// the last have 20,000 blocks. Its repair is extended once it has ended.
 // It runs in an empty folder, with the program's path in PROGRAM, and its address in URL.
 import exec
 import json { Json }
@@ -136,7 +136,16 @@ fn main() {
   _ = tenant.get("/auctions/{id}/meters")
   _ = tenant.get("/auctions/{id}/offers")
 
+  // The repair has ended, so extending it has to check every meter against all the limits.
   _ = Timer.sleep(1s)
+  lengths = (Clock.now() + 3s - starts_at).ms().ceil_div(900)
+  ends_at = starts_at + 900ms * lengths
+  _ = chief.post_json<Auction>(
+    "/auctions/{id}/extend",
+    json.object().put("ends_at", ends_at).finish(),
+  )
+
+  _ = Timer.sleep(ends_at + 100ms - Clock.now())
   readings = json.object().put("kw", List.filled(3_000, 0)).finish()
   _ = tasks.map_index(
     meter_count,
@@ -148,9 +157,9 @@ fn main() {
   _ = exec.stop(server, :kill, 0s)
   server = start()
 
-  // Each meter cut 100 kW for 0.9 s, at 10.00 for a kilowatt-hour.
+  // Each meter cut 100 kW for `lengths` times 0.9 s, at 10.00 for a kilowatt-hour.
   statement = tenant.get_json<Statement>("/auctions/{id}/awards")
-  if statement.awards.size != meter_count or statement.total_amount != 500.0 {
+  if statement.awards.size != meter_count or statement.total_amount != 500.0 * F64(lengths) {
     panic("the payments are wrong")
   }
 
