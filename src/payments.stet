@@ -39,6 +39,17 @@ spec fn cents_for(watts: Int, rate: Price, length: Duration) -> Int {
   (rate.units * watts * length.micros()).ceil_div(3_600_000_000_000)
 }
 
+pub spec fn cents_earned(
+  award: Award,
+  normal_kw: Power,
+  readings: Readings,
+  length: Duration,
+) -> Int {
+  range_list(0, award.parts.size).sum(i => {
+    cents_for(watts_delivered(award, i, normal_kw, readings), award.parts[i].rate, length)
+  })
+}
+
 // Each reading's credit fills the earliest part first, so nobody can skip a cheap promise to earn
 // on a dearer one.
 pub fn pay(award: Award, normal_kw: Power, readings: Readings, length: Duration) -> Payment {
@@ -50,9 +61,7 @@ pub fn pay(award: Award, normal_kw: Power, readings: Readings, length: Duration)
     == range_list(0, award.parts.size).sum(i => watts_delivered(award, i, normal_kw, readings))
 
   // Each part earns its own rate for what it delivered.
-  claim result.amount.units == range_list(0, award.parts.size).sum(i => {
-    cents_for(watts_delivered(award, i, normal_kw, readings), award.parts[i].rate, length)
-  })
+  claim result.amount.units == cents_earned(award, normal_kw, readings, length)
 
   // No kilowatt is credited to two parts: together they get no more than was really cut.
   claim result.delivered_kw.units * readings.size

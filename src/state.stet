@@ -10,7 +10,7 @@ import ./awards { Decision, Outcome, decide, watts_over }
 import ./closing
 import ./loads { Load, Meter, is_survey_of }
 import ./parts { Award, Part, watts_in }
-import ./payments { Payment, Readings, pay }
+import ./payments { Payment, Readings, cents_earned, pay }
 import ./terms { Block, Blocks, Round, RoundStatus, Terms, max_rounds }
 import ./units { Kw }
 import ./zones { Zone }
@@ -493,6 +493,11 @@ pub State is saved_state.Stored {
       tx.keeps_rule("an award keeps its parts, and gains one as a round closes", only_grows)
     proved require kept_only_grows
 
+    // Whatever those rules allow, extending changes no cut or rate that's been won.
+    proved require tx.skips_proof or every key: MeterKey {
+      if moves_end(before, after, key.0) { awards.row(key) == before.awards.row(key) }
+    }
+
     // Checking this would double the time that closing takes, so it's proved and never runs.
     proved require tx.skips_proof or every id: Text {
       if closed_round(before, after, id) is some(number) {
@@ -549,6 +554,11 @@ pub State is saved_state.Stored {
     kept_as_measured =
       tx.keeps_rule("a payment is what its award and readings come to", as_measured)
     proved require kept_as_measured
+
+    // That only looks at the payments that change, and extending mustn't leave the rest behind.
+    proved require tx.skips_proof or every key: MeterKey {
+      if before.has_current_payment(key) { after.has_current_payment(key) }
+    }
 
     pays_everyone = auctions.all_changes(before.auctions, (id, _, auction) => {
       auction?.status != :settled or after.unmeasured_awards(id).is_empty()
@@ -641,3 +651,22 @@ fn State.pays_as_measured(self, key: MeterKey) -> Bool {
   terms = @auctions.get(key.0)?.terms else return false
   @payments.get(key) == pay(award, meter.normal_kw, readings, terms.ends_at - terms.starts_at)
 }
+
+// Any payment is for the award and the repair's length as they now stand, and no round can add to
+// it.
+spec fn State.has_current_payment(self, key: MeterKey) -> Bool {
+  payment = @payments.row(key) else return true
+  @auctions.row(key.0) is some(auction)
+    and auction.open_round() is none
+    and @awards.row(key) is some(award)
+    and @posted_meters.row(key) is some(meter)
+    and @readings.row(key) is some(readings)
+    and payment.amount.units == cents_earned(
+      award,
+      meter.normal_kw,
+      readings,
+      auction.terms.ends_at - auction.terms.starts_at,
+    )
+}
+
+pub proof fn starts_with_current_payments(key: MeterKey) { claim State {}.has_current_payment(key) }
