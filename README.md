@@ -62,6 +62,8 @@ call $chief POST /auctions/$id/settle  # She averaged 24 kW, was 6 kW short, and
 - If the service only comes to close an auction more than 60 seconds after its `starts_at`, as after
   an outage, the auction is **missed** for good, and awards nothing. One that has closed stands,
   and a later round that's as late is missed by itself.
+- A technician can **extend** a repair that overruns, even after its old end, until any meter has
+  readings. It's then one stretch from `starts_at` to the new `ends_at`, at the same cuts and rates.
 - **Readings** are a meter's average kilowatts in equal parts of the repair, such as its quarter
   hours. Each is credited with how far it's below normal use, up to the award, and fills the
   earliest part first. Each part pays its average credit × its rate × the hours, and the rest of
@@ -86,6 +88,7 @@ Bodies are JSON, and errors look like `{"error": "not_open", "message": "…"}`.
 | `POST /auctions/:id/rounds` | technician | `closes_at`, `max_price`, and any `limits` to lower |
 | `PUT` or `DELETE /auctions/:id/offers/:meter` | its tenant | `blocks`, until the open round closes |
 | `GET /auctions/:id/offers?round=` | tenant | Your own offers in that round, or else the latest |
+| `POST /auctions/:id/extend` | technician | A later `ends_at`, in the future and within 31 days of `starts_at` |
 | `POST /auctions/:id/cancel` | technician | Cancels every round, until the cuts start |
 | `GET /auctions/:id/awards` | both\* | Each meter's `cut_kw`, `max_kw`, `parts` and `rate` (null if theirs differ), and once it's settled, its `payment` |
 | `PUT /auctions/:id/readings/:meter` | technician | `kw`, after the repair. The award then has a `provisional_payment` |
@@ -99,6 +102,12 @@ A new round gets 409 with the first that applies of the auction's status unless 
 `started`, `round_open` and `too_many_rounds`, then 400 for a bad time or limit, and last 409
 `nothing_missing`. While a later round is open, readings and settling get 409 `round_open`.
 
+An extension gets 409 with the auction's status unless it's `open` or `closed`, then 409
+`has_readings`, 400 for a bad `ends_at`, and 409 `overlap` if another auction has some of the time.
+Last, once the old end has passed, it gets 409 `has_award` if a meter with an award has gone to
+another tenant, and 409 `under_limit` if a limited zone has uncounted load. Those two name a meter
+to put back or delete first.
+
 The largest auction has 2,000 meters, 1,000 limits and five rounds of 10 blocks for each meter, and
 each round closes within about a second. NOTES.md has the finer rules.
 
@@ -106,6 +115,8 @@ each round closes within about a second. NOTES.md has the finer rules.
 
 - Anyone may sign up, so technicians are trusted not to give meters to their own second accounts.
 - There's no password reset, and an admin can't be removed.
+- Tenants aren't notified of an extension, and only see it by reading the auction. If it comes after
+  the old end, one who had stopped cutting has a shortfall for the time in between.
 - The log needs a cap on its size, since anyone who signs up can add to it with refused writes.
 - A tenant may be able to work out a neighbor's normal use, though it's never shown. If a zone gets
   no offers, say, its limit plus its missing kilowatts is its normal use. Likewise, the fall in a
@@ -134,23 +145,29 @@ first six are about one round, given what the earlier ones bought:
   isn't short, and one who cut nothing isn't paid.
 - An offer's blocks pass just when their prices rise, none is over `max_price`, and they add up to
   no more than the meter has left.
+- A new `ends_at` passes just when it's in the future, later than the present one, within 31 days of
+  the start and not past the year 9999 (src/extending.stet).
 
 **Proved of what's saved,** by any route or job (`State.rules` in src/state.stet):
 - An auction is posted with every meter as it then is, and its zones' normal use adds up from them.
-  Its terms and meters never change, and no two auctions pay for the same time.
+  Its meters never change, nor do its terms but for its end, and no two auctions pay for the same
+  time.
+- Only a technician moves a repair's end, only to a later time in the future, and only while the
+  auction is open or closed and has no readings. That changes nothing else about the auction, and no
+  cut or rate that's been won.
 - Only a technician opens a round, and only of a closed auction, before its cuts start, while no
   other is open, and up to five. A limit only changes then, and only to a lower one.
 - Every new auction and round has a `max_price`, and no part's rate is above its round's.
-- No new auction or round has a time past the year 9999 in UTC.
+- No new auction, round or extension has a time past the year 9999 in UTC.
 - Only a meter's tenant changes its offer, only in the open round before it closes, and only to
   blocks that pass, given what the meter has won.
 - Closing a round saves just the parts, prices and cuts that the calculation gives for the latest
   limits, the earlier rounds' cuts and that round's standing offers, with each block counted once.
   They never change, so a later round leaves each cut and rate that's been won as it is.
 - An award's parts add up to no more than its meter's posted normal use.
-- A payment is what its award, its readings and the posted normal use come to. A settled auction has
-  one for every award, and they never change. Nothing is measured or settled while a round is open,
-  and no round opens once there are readings.
+- A payment is what its award, its readings and the posted normal use come to, over the repair's
+  whole length as last extended. A settled auction has one for every award, and they never change.
+  Nothing is measured or settled while a round is open, and no round opens once there are readings.
 - Nothing closes or settles early, or is canceled once its cuts have started. Only technicians post,
   cancel, settle, enter readings and change meters, and none is given a meter.
 - Nothing closes or is awarded more than 60 seconds after its cuts were to start. Only an auction
@@ -159,6 +176,8 @@ first six are about one round, given what the earlier ones bought:
 - Until a repair ends, is canceled or is missed, no change gives a meter more normal use in one of
   its limited zones than the meter had there at posting.
 - A meter with an award isn't given to another tenant until its repair ends or is canceled.
+- Once a repair has ended, it's only extended if no meter then breaks either of those last two
+  rules. A change that was made after the old end, and undone before extending, isn't noticed.
 
 **Proved of what's shown,** as far as the record that a route sends (src/auctions.stet,
 settling.stet and privacy.stet):
