@@ -124,89 +124,106 @@ each round closes within about a second. NOTES.md has the finer rules.
 
 ## What's proved, and what isn't
 
-The proofs trust the library's sign-in, roles and store, and the machine's clock. They're about
-work that finishes, and don't show that it does. A request that panics saves nothing. The rules are
-about new changes, and don't undo a meter change or an award that an earlier release saved.
+These gaps apply throughout:
+- The proofs trust the library's sign-in, roles and store, the machine's clock, and the figures that
+  technicians enter.
+- An auction goes by its meters as they were at posting. If one is then lowered, moved or deleted,
+  its old normal use still counts toward cuts, missing kilowatts and payments.
+- The proofs don't show that a request or a closing finishes. One that panics saves nothing.
+- The rules cover new changes. They don't undo a meter change or an award that an earlier release
+  saved.
+- Secrecy is only about the service's replies. Anyone who can read its data folder can read the
+  offers, and its log says who offered at which meter.
 
-**Proved of the calculations,** for every input (src/awards.stet, payments.stet and terms.stet). The
-first six are about one round, given what the earlier ones bought:
+**Proved of each round's result,** given what earlier rounds bought (src/awards.stet):
 - With the awarded cuts, each zone is within its limit, or is over by exactly what's reported as
   missing. It would be over by as much if every offer were accepted.
-- No other choice of blocks that does as well for every limit costs less, at the prices asked.
+- At the prices asked, no cheaper choice of blocks would do as well for every limit.
 - Nothing extra is bought. With a watt less in any award, a zone would be over its limit, or further
   over it.
 - A zone's price is that of the dearest block that it, or a zone around it, had to buy, or else 0.
-  No rate is above every offer.
-- No meter has to cut more than it offered at or below its rate, which is its row's price. A block
-  that's cheaper than that price is accepted in full, and one that's dearer isn't accepted.
+- A meter's rate is its row's price, and is never below the price of a block that it has to cut.
+- A block that's cheaper than its row's price is accepted in full, and a dearer one isn't accepted.
 - Each accepted kilowatt is in just one award, and a zone's cut is the total of the awards in it.
-- Each part is paid by the formula above, and what's delivered and what's short add up to the award.
-  The parts together are credited with no more than was really cut. A tenant who kept their promise
-  isn't short, and one who cut nothing isn't paid.
-- An offer's blocks pass just when their prices rise, none is over `max_price`, and they add up to
-  no more than the meter has left.
-- A new `ends_at` passes just when it's in the future, later than the present one, within 31 days of
-  the start and not past the year 9999 (src/extending.stet).
+
+**Proved of the other calculations** (src/payments.stet, terms.stet and extending.stet):
+- Each part of an award pays its average credit × its rate × the hours. The credit is rounded down
+  to a watt, and the money up to a cent.
+- What's delivered and what's short add up to the award, and what's delivered is no more than the
+  readings show.
+- A meter whose readings all show the full cut isn't short, and one whose readings show no cut isn't
+  paid.
+- An offer's blocks are valid exactly when their prices rise, none is over `max_price`, and they add
+  up to no more than the meter has left to cut.
+- An extension's `ends_at` is valid exactly when it's in the future, later than the present end,
+  within 31 days of the start and not past the year 9999.
 
 **Proved of what's saved,** by any route or job (`State.rules` in src/state.stet):
-- An auction is posted with every meter as it then is, and its zones' normal use adds up from them.
-  Its meters never change, nor do its terms but for its end, and no two auctions pay for the same
-  time.
-- Only a technician moves a repair's end, only to a later time in the future, and only while the
-  auction is open or closed and has no readings. That changes nothing else about the auction, and no
-  cut or rate that's been won.
-- Only a technician opens a round, and only of a closed auction, before its cuts start, while no
-  other is open, and up to five. A limit only changes then, and only to a lower one.
-- Every new auction and round has a `max_price`, and no part's rate is above its round's.
+- Only technicians change meters, post or cancel auctions, open rounds, extend repairs, enter
+  readings and settle. No technician is given a meter.
+- An auction keeps a copy of every meter as it was at posting, and its zones' normal use adds up
+  from those.
+- An auction's title, times and `max_price` never change, except that its end can be extended. No two
+  auctions pay for the same time.
+- A repair's end only moves to a later time in the future, and only while the auction is open or
+  closed and has no readings. That changes nothing else about the auction, and no cut or rate that's
+  been won.
+- A later round only opens in a closed auction, before its cuts start, with no other round open and
+  no readings. There are at most five rounds.
+- A limit only changes as a round opens, and only to a lower one.
+- Every new auction and round has a `max_price`, and no rate is above its own round's.
 - No new auction, round or extension has a time past the year 9999 in UTC.
-- Only a meter's tenant changes its offer, only in the open round before it closes, and only to
-  blocks that pass, given what the meter has won.
-- Closing a round saves just the parts, prices and cuts that the calculation gives for the latest
-  limits, the earlier rounds' cuts and that round's standing offers, with each block counted once.
-  They never change, so a later round leaves each cut and rate that's been won as it is.
-- An award's parts add up to no more than its meter's posted normal use.
-- A payment is what its award, its readings and the posted normal use come to, over the repair's
-  whole length as last extended. A settled auction has one for every award, and they never change.
-  Nothing is measured or settled while a round is open, and no round opens once there are readings.
-- Nothing closes or settles early, or is canceled once its cuts have started. Only technicians post,
-  cancel, settle, enter readings and change meters, and none is given a meter.
-- Nothing closes or is awarded more than 60 seconds after its cuts were to start. Only an auction
-  or a later round that's still open by then is missed, and it stays so. It awards and pays
-  nothing.
+- Only a meter's tenant makes, changes or withdraws its offer, and only before the round closes. A
+  saved offer's blocks are valid.
+- Closing a round saves the result described above, for the latest limits and that round's offers.
+  Each block counts once, unless its tenant no longer holds the meter.
+- A closed round's prices, cuts and rates never change, though canceling the auction voids them.
+- An award's parts add up to no more than its meter's normal use.
+- A payment is worked out from its award, its readings and normal use, over the repair's whole
+  length as last extended. A settled auction has one for every award, and they never change.
+- No round closes early. Readings and settling wait until the repair has ended and no round is open.
+  An auction isn't canceled once its cuts have started.
+- No round closes more than 60 seconds after the cuts were to start. Only an auction or a round
+  that's still open by then can be missed. It stays missed, and awards and pays nothing.
 - Until a repair ends, is canceled or is missed, no change gives a meter more normal use in one of
   its limited zones than the meter had there at posting.
 - A meter with an award isn't given to another tenant until its repair ends or is canceled.
-- Once a repair has ended, it's only extended if no meter then breaks either of those last two
-  rules. A change that was made after the old end, and undone before extending, isn't noticed.
+- A repair that has ended isn't extended if a meter with an award now has another tenant, or a
+  limited zone has uncounted load. A change that was made after the old end, and undone before
+  extending, isn't noticed.
 
-**Proved of what's shown,** as far as the record that a route sends (src/auctions.stet,
+**Proved of what's shown,** up to the point where a reply is turned into JSON (src/auctions.stet,
 settling.stet and privacy.stet):
-- An auction shows each round's saved prices. Each zone's missing kilowatts are just what all the
-  rounds' cuts leave it over its latest limit, and every unmet limit is named.
-- Its list of awards has each of the caller's once, with the saved parts, their total cut, their
-  rate if they share one, and the final payment. An award's `max_kw` is normal use less its cut, and
-  `total_amount` adds up the payments.
-- A canceled or missed auction shows none of those, and no cuts.
-- A stored offer can only be opened for its tenant, or by the job that closes auctions.
+- An auction shows each round's saved prices. A zone's missing kilowatts are exactly how far it's
+  over its latest limit after all the rounds' cuts, and every unmet limit is named.
+- The list of awards has each of the caller's awards once, with its saved parts, their total cut,
+  their rate if they share one, and the final payment. An award's `max_kw` is normal use less its
+  cut, and `total_amount` adds up the listed payments.
+- A canceled or missed auction shows no prices, cuts, missing kilowatts, awards or payments.
+- The service only opens a stored offer for its tenant, or to close its round.
 - A tenant's lists of meters have only their own, and they aren't shown a zone's normal use, need
   or cut.
-- When you read an auction, or its meters, offers, awards or readings, neither the reply nor a
-  refusal depends on anyone else's stored offer, in any round. For a tenant, nor do they depend on a
-  neighbor's stored award, readings or payment. This leaves out what closing announces: prices,
-  missing kilowatts and awards do say something about offers and normal use (see the limits above).
+- When you read an auction, or its meters, offers, awards or readings, the reply doesn't depend on
+  anyone else's stored offer. A tenant's reply doesn't depend on a neighbor's stored award, readings
+  or payment either. But the prices, missing kilowatts and awards that closing announces do say
+  something about offers and normal use (see the limits above).
 
-**Checked on every change,** which isn't saved otherwise: nobody who holds a meter, or had one in an
-auction, becomes a technician. There are at most 2,000 meters. The rules on technicians are about
-accounts, and one person can have several.
+**Checked on every change,** and a change that fails the check isn't saved:
+- No account that holds a meter, or had one in an auction, becomes a technician. One person can have
+  several accounts, though.
+- There are at most 2,000 meters.
 
 **Only tested:**
 - That valid requests are accepted, that what's saved is what was sent, and that closing runs on
   time.
-- That each route passes on its real caller, and the rest of each reply, such as a zone's `cut_kw`
-  and a round's `status`.
+- That each route acts for the person who really called it.
+- The rest of each reply. That includes the `starts_at` and `ends_at` that tenants are shown, each
+  `status`, a zone's `cut_kw` and an award's `provisional_payment`.
 - Which refusal a request gets, and that a limited zone's meters add up to no more than was counted.
 - That a round only opens if a zone is short.
-- Ties, surviving crashes and races, and starting on what an earlier release saved.
-- That no other route, and no write, gives away an offer before or after closing, or a neighbor's
-  award or readings; that no other reply shows a tenant a neighbor's normal use; and that someone
-  with no meter can't tell that there's an auction. How long a reply takes isn't tested.
+- Who wins a tie, surviving crashes and races, and starting on what an earlier release saved.
+- That no other route, and no write, gives away an offer, or a neighbor's award, readings or normal
+  use.
+- That someone with no meter can't tell that there's an auction.
+
+Whether the time that a reply takes gives anything away is neither proved nor tested.
