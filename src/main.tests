@@ -349,6 +349,57 @@ test "when a new meter races with posting, it's either counted or refused" {
   })
 }
 
+// ## Meters that an auction counted
+
+fn is_in_auction(reply: Reply, auction: Str) -> Bool {
+  reply.status() == 409
+    and reply.text_at("error") == "in_auction"
+    and reply.text_at("message").contains(auction.trim_prefix("/auctions/"))
+}
+
+test "a counted meter keeps its place and normal use until the repair ends or is canceled" {
+  with_server(() => {
+    site = furnish()
+    (chief, auction) = (site.chief, covered_auction(site))
+    (is_canceled, as_posted) = (each(false, true), chief.get("/meters").body)
+    for clock in ["09:30:00", "13:00:00"] {
+      wait_until(clock)
+      expect is_in_auction(put_meter(chief, "a1", site.ann_id, "east", "1", 10), auction)
+      expect is_in_auction(put_meter(chief, "a1", site.ann_id, "west", "1", 500), auction)
+      expect is_in_auction(put_meter(chief, "a1", site.ann_id, "east", "2", 100), auction)
+      expect is_in_auction(put_meter(chief, "b1", site.bo_id, "east", "2", 99.999), auction)
+      expect is_under_limit(put_meter(chief, "a1", site.ann_id, "east", "1", 101))
+      expect chief.get("/meters").body == as_posted
+      if is_canceled { break }
+    }
+
+    if is_canceled {
+      expect chief.post("{auction}/cancel", "").status() == 200
+    } else {
+      wait_until("16:00:00")
+    }
+
+    expect put_meter(chief, "a1", site.ann_id, "east", "1", 10).status() == 200
+  })
+}
+
+test "a counted meter can be handed over, or deleted and put back, and other meters are free" {
+  with_server(() => {
+    site = furnish()
+    (chief, cy, auction) = (site.chief, sign_up("cy"), covered_auction(site))
+    wait_until("09:30:00")
+    expect put_meter(chief, "a1", site.ann_id, "east", "1", 100).status() == 200
+    expect put_meter(chief, "b1", cy.id, "east", "2", 100).status() == 200
+    expect chief.delete("/meters/b1").status() == 204
+    expect is_in_auction(put_meter(chief, "b1", cy.id, "east", "2", 50), auction)
+    expect put_meter(chief, "b1", cy.id, "east", "2", 100).status() == 200
+
+    for (row, normal_kw) in [("1", 10), ("1", 500), ("2", 500)] {
+      expect put_meter(chief, "b2", site.bo_id, "west", row, Kw(normal_kw)).status() == 200
+    }
+  })
+}
+
 // ## Offering
 
 test "a tenant replaces and withdraws an offer until closing" {
