@@ -90,3 +90,15 @@ pub fn Meter.grown_under_limit(self, posted: Meter?, loads: [Load]) -> Zone? {
 fn Meter.use_in(self, zone: Zone) -> Power {
   if zone.has(@row) { @normal_kw } else { 0 }
 }
+
+// Whether the two have the same place and normal use, whoever holds them.
+pub fn Meter.draws_like(self, other: Meter?) -> Bool {
+  // Saving a meter and its rule both call this, so only this claim would notice a mistake in it.
+  claim result == (other is some(meter) and self == Meter { ..meter, tenant: @tenant })
+
+  other?.row == @row and other?.normal_kw == @normal_kw
+}
+
+pub fn Meter.is_under_limit(self, loads: [Load]) -> Bool {
+  loads.any(load => load.max_kw is not none and load.zone.has(@row))
+}

@@ -317,6 +317,40 @@ pub fn State.undercounted_meter(self, id: Str) -> (Text, Zone)? {
   none
 }
 
+// The auction's limits are in force, and it counted the meter under one of them, in another place
+// or with another normal use.
+spec fn State.miscounts(self, id: Text, name: Str, meter: Meter, now: Moment) -> Bool {
+  @auctions.row(id) is some(auction)
+    and auction.status is not :canceled | :missed
+    and now < auction.terms.ends_at
+    and @posted_meters.row((id, name)) is some(posted)
+    and (posted.row != meter.row or posted.normal_kw != meter.normal_kw)
+    and @loads.row(id) is some(loads)
+    and loads.any(load => load.max_kw is not none and load.zone.has(posted.row))
+}
+
+// Finds an auction that relies on other figures for this meter.
+pub fn State.miscounting_auction(self, name: Str, meter: Meter, now: Moment) -> Text? {
+  // Saving a meter and its rule both call this, so only these claims would notice a mistake in it.
+  claim if result is some(id) { @miscounts(id, name, meter, now) }
+  claim if result is none {
+    every id: Text { not @miscounts(id, name, meter, now) }
+  }
+
+  unfinished = @auctions.all_by(it => it.ends).after(now).keys()
+  for done, id in unfinished {
+    invariant every i in 0..done { not @miscounts(unfinished[i], name, meter, now) }
+
+    posted = @posted_meters.get((id, name)) else continue
+    if meter.draws_like(posted) { continue }
+    is_counted = @loads.read(id, loads => posted.is_under_limit(loads))
+      else panic("an auction is posted with its loads")
+    if is_counted { return id }
+  }
+
+  none
+}
+
 pub State is saved_state.Stored {
   keeps_members = true
 
@@ -357,6 +391,16 @@ pub State is saved_state.Stored {
     kept_all_counted =
       tx.keeps_rule("no limited zone is given load that its auction didn't count", all_counted)
     proved require kept_all_counted
+
+    // Cuts are awarded and paid by the posted figures, so those have to stay true.
+    stays_as_counted = meters.all_changes(before.meters, (name, was, meter) => {
+      saved = meter else return true
+      saved.draws_like(was) or after.miscounting_auction(name, saved, tx.now) is none
+    })
+
+    kept_stays_as_counted =
+      tx.keeps_rule("a counted meter keeps its posted place and normal use", stays_as_counted)
+    proved require kept_stays_as_counted
 
     // This one is only checked, since a proof can't tell which roles a change has set.
     appointed = tx.members.new_roles().filter(new => new.role >= technician_role)
