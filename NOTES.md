@@ -36,6 +36,8 @@ The ticket on extending doesn't mention these cases. Each would break a rule bel
 18. Only a technician moves a repair's end, and only to a later time.
 19. Extending never changes a cut or a rate that I've won.
 20. My payment counts the repair's whole length, as last extended.
+21. Until a repair ends, is canceled or is missed, no change gives a meter counted in its limited
+    zones a place or normal use other than the posted one.
 
 ## Other rules
 - Part of a block may be accepted.
@@ -48,7 +50,10 @@ The ticket on extending doesn't mention these cases. Each would break a rule bel
 - Auctions can't overlap, so two repairs at once need one auction with the limits of both.
 - Limits apply to metered load, so technicians subtract any other heat before they post one.
 - For `under_limit`, each meter is judged alone, so spare room under a limit, or another meter's
-  removal, makes no difference. Every other refusal comes first, and deleting is always allowed.
+  removal, makes no difference. Every refusal but `in_auction` comes first, and deleting is always
+  allowed.
+- A meter of 0 kW in a limited zone is counted too. One that already differs from its posted figures,
+  as after a late extension, may be sent as it is or handed over.
 - Uncounted load that an earlier release saved stays. A `PUT` that would keep any of it in the
   limited zone gets `under_limit`.
 - Anyone may sign up, but sees nothing until a technician gives them a meter.

@@ -47,6 +47,10 @@ call $chief POST /auctions/$id/settle  # She averaged 24 kW, was 6 kW short, and
 - From an auction's posting until its `ends_at`, unless it's canceled or missed, no meter can be
   given more normal use in a zone that it limits than it counted for that meter there, which is 0 if
   the meter wasn't there. That gets 409 `under_limit`, whose message names the auction and the zone.
+- For that same time, a meter that the auction counted in a limited zone keeps its room, row and
+  `normal_kw`. Changing any of them, or adding the meter again after deleting it, gets 409
+  `in_auction`, unless that restores all three as posted. The message names the auction, and every
+  other refusal comes first. A deleted meter still counts, and new figures need a new auction.
 - Kilowatts have up to three decimal places. A **price** has two, and is for one kilowatt cut for
   one hour.
 - Each row buys the cheapest blocks that it needs, or parts of them. Then each room buys what it

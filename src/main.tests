@@ -243,9 +243,9 @@ test "a meter may draw what was counted for it, whatever room there is under the
     Building { chief, ann_id, bo_id, .. } = furnish_for_ann()
     expect post_auction(chief, [("building/east", 500)]).status() == 201
     expect is_under_limit(put_meter(chief, "a1", ann_id, "east", "1", 100.001))
-    expect put_meter(chief, "a1", ann_id, "east", "1", 90).status() == 200
+    expect refusal_of(put_meter(chief, "a1", ann_id, "east", "1", 90)) == "409 in_auction"
     expect put_meter(chief, "a1", ann_id, "east", "1", 100).status() == 200
-    expect put_meter(chief, "a1", ann_id, "east", "2", 100).status() == 200
+    expect refusal_of(put_meter(chief, "a1", ann_id, "east", "2", 100)) == "409 in_auction"
     expect chief.delete("/meters/a1").status() == 204
     expect is_under_limit(put_meter(chief, "b1", bo_id, "east", "1", 1))
     expect put_meter(chief, "b1", bo_id, "east", "1", 0).status() == 200
@@ -255,8 +255,8 @@ test "a meter may draw what was counted for it, whatever room there is under the
 
 test "the refusal names an auction that counted less and its zone, and has_award comes first" {
   with_server(() => {
-    Building { chief, ann, ann_id, bo_id, .. } = furnish_for_ann()
-    monday = post_auction(chief, [("building", 70)]).text_at("id")
+    Building { chief, ann, ann_id, bo_id, .. } = furnish()
+    expect post_auction(chief, [("building/west", 70)]).status() == 201
     expect put_meter(chief, "a1", ann_id, "east", "1", 80).status() == 200
     tuesday = post_auction(chief, [("building", 70)], 25h, 26h, 29h).text_at("id")
     refusal = put_meter(chief, "a1", ann_id, "east", "1", 90)
@@ -264,9 +264,10 @@ test "the refusal names an auction that counted less and its zone, and has_award
     expect refusal.text_at("message")
       == "Auction {tuesday} limits building and counted less than that for this meter there."
 
-    expect offer(ann, "/auctions/{monday}", "a1", [(40, 4)]).status() == 200
-    wait(1h)
+    expect offer(ann, "/auctions/{tuesday}", "a1", [(40, 4)]).status() == 200
+    wait(25h)
     expect put_meter(chief, "a1", bo_id, "east", "1", 200).text_at("error") == "has_award"
+    expect put_meter(chief, "a1", bo_id, "east", "1", 10).text_at("error") == "has_award"
   })
 }
 
@@ -293,7 +294,7 @@ test "the 2,001st meter is refused as one too many, even in a limited zone" {
     refusal = put_meter(chief, "b1", ann_id, "east", "1", 1)
     expect refusal.status() == 409
     expect refusal.body == `{"error":"conflict","message":"There can be at most 2,000 meters."}`
-    expect put_meter(chief, "a1", ann_id, "east", "1", 99).status() == 200
+    expect put_meter(chief, "a1", ann_id, "east", "1", 100).status() == 200
   })
 }
 
@@ -397,6 +398,38 @@ test "a counted meter can be handed over, or deleted and put back, and other met
     for (row, normal_kw) in [("1", 10), ("1", 500), ("2", 500)] {
       expect put_meter(chief, "b2", site.bo_id, "west", row, Kw(normal_kw)).status() == 200
     }
+  })
+}
+
+test "a meter that was lowered before a late extension can be kept, handed over or restored" {
+  with_server(() => {
+    site = furnish()
+    (chief, auction) = (site.chief, covered_auction(site))
+    wait_until("16:05:00")
+    expect put_meter(chief, "b1", site.bo_id, "east", "3", 10).status() == 200
+    expect extend(chief, auction, at("18:00:00")).status() == 200
+    expect put_meter(chief, "b1", site.ann_id, "east", "3", 10).status() == 200
+    expect is_in_auction(put_meter(chief, "b1", site.ann_id, "east", "3", 100), auction)
+    expect is_in_auction(put_meter(chief, "b1", site.ann_id, "east", "2", 10), auction)
+    expect put_meter(chief, "b1", site.ann_id, "east", "2", 100).status() == 200
+    expect is_in_auction(put_meter(chief, "b1", site.ann_id, "east", "3", 10), auction)
+  })
+}
+
+test "when lowering a meter races with posting, it's either counted or refused" {
+  with_server(() => {
+    Building { chief, ann_id, .. } = furnish_for_ann()
+    poster = each(0, 1)
+    replies = simulate(only: [], () => tasks.map_index(2, i => {
+      if i == poster {
+        post_auction(chief, [("building", 70)])
+      } else {
+        put_meter(chief, "a1", ann_id, "east", "1", 10)
+      }
+    }))
+
+    counted = replies[poster].json_at("zones.0.normal_kw")
+    expect "{replies[1 - poster].status()} {counted}" is "200 10.000" | "409 100.000"
   })
 }
 
@@ -551,7 +584,8 @@ test "an offer outlasts an edit to its meter, but lapses if the tenant gives the
   with_server(() => {
     site = furnish()
     auction = site.auction_with_offers()
-    expect put_meter(site.chief, "a1", site.ann_id, "east", "1", 3).status() == 200
+    expect site.chief.delete("/meters/a1").status() == 204
+    expect put_meter(site.chief, "a1", site.ann_id, "east", "1", 100).status() == 200
     expect site.chief.delete("/meters/b2").status() == 204
     wait(1h)
     expect award_lines(site.chief, auction, ["meter", "max_kw"]) == ["a1 90.000", "b1 80.000"]
@@ -561,16 +595,18 @@ test "an offer outlasts an edit to its meter, but lapses if the tenant gives the
 test "an auction ignores meters that are moved or added, and offers to other auctions" {
   with_server(() => {
     site = furnish()
-    auction = site.auction_with_offers()
-    expect put_meter(site.chief, "a1", site.ann_id, "west", "1", 100).status() == 200
+    auction = "/auctions/{post_auction(site.chief, scenes.nested_limits[..2]).text_at("id")}"
+    expect offer(site.ann, auction, "a1", [(20, 9)]).status() == 200
+    expect offer(site.bo, auction, "b2", [(50, 1)]).status() == 200
+    expect put_meter(site.chief, "b2", site.bo_id, "east", "1", 0).status() == 200
     expect put_meter(site.chief, "a2", site.ann_id, "east", "1", 0).status() == 200
     expect offer(site.ann, auction, "a2", [(50, 0)]).status() == 404
 
     later = "/auctions/{post_auction(site.chief, starts: 5h, ends: 6h).text_at("id")}"
     expect offer(site.ann, later, "a1", [(50, 0)]).status() == 200
     wait(1h)
-    expect award_lines(site.chief, auction) == usual_awards
-    expect award_lines(site.chief, later) == ["a1 30.000 0.00"]
+    expect award_lines(site.chief, auction) == ["a1 15.000 9.00"]
+    expect award_lines(site.chief, later) == ["a1 15.000 0.00"]
   })
 }
 
@@ -595,7 +631,7 @@ test "a meter with an award can't go to another tenant until the repair ends" {
     if each(false, true) { expect chief.delete("/meters/a1").status() == 204 }
     refusal = put_meter(chief, "a1", site.bo_id, "east", "1", 100)
     expect refusal.status() == 409 and refusal.text_at("error") == "has_award"
-    expect put_meter(chief, "a1", site.ann_id, "east", "1", 99).status() == 200
+    expect put_meter(chief, "a1", site.ann_id, "east", "1", 100).status() == 200
 
     wait(5h - waited)
     expect put_meter(chief, "a1", site.bo_id, "east", "1", 100).status() == 200
@@ -744,6 +780,7 @@ test "a missed auction keeps its offers sealed, and frees its zones and its time
     expect site.bo.get("{auction}/offers").status() == 404
     expect offer(site.ann, auction, "a1", [(40, 5)]).text_at("error") == "not_open"
     expect put_meter(chief, "b1", site.bo_id, "east", "1", 5).status() == 200
+    expect put_meter(chief, "a1", site.ann_id, "east", "1", 10).status() == 200
     expect post_auction(chief, [("building/east", 70)], 13m, 28m, 238m).status() == 201
   })
 }
@@ -1398,6 +1435,7 @@ test "the rules on meter changes hold until the new end" {
     wait_until("17:59:00")
     expect refusal_of(put_meter(chief, "a1", site.bo_id, "east", "1", 100)) == "409 has_award"
     expect is_under_limit(put_meter(chief, "b1", site.bo_id, "east", "2", 101))
+    expect is_in_auction(put_meter(chief, "b1", site.bo_id, "east", "2", 99), auction)
     wait_until("18:00:00")
     expect put_meter(chief, "a1", site.bo_id, "east", "1", 101).status() == 200
   })

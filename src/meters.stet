@@ -5,7 +5,7 @@ import server/http { Request, Response, SignedIn, Staff }
 import server/verbs { Verbs }
 import ./access
 import ./loads { Meter }
-import ./state { database, max_meters }
+import ./state { State, database, max_meters }
 import ./units { Power }
 import ./zones { Name, Row }
 
@@ -55,17 +55,25 @@ fn put(caller: Staff<Text>, request: Request, meter: Str, new: NewMeter) -> Resp
 
     row = Row { room: new.room, name: new.row }
     saved = Meter { tenant: new.tenant, row, normal_kw: new.normal_kw }
-    if state.undercounted_limit(name, saved, tx.now) is some((id, zone)) {
-      // These texts are safe to log, since the server made the id, and a zone has only Names in it.
-      message = error.any_text(
-        "Auction {id} limits {zone} and counted less than that for this meter there."
-      )
-      fail error.conflict(message, code: "under_limit")
-    }
-
+    check_fits_auctions(state, name, saved, tx.now)
     state.meters.put(name, saved)
     http.json_of(200, view(name, saved))
   })
+}
+
+fn check_fits_auctions(state: State, name: Str, meter: Meter, now: Moment) {
+  // These texts are safe to log, since the server made the id, and a zone has only Names in it.
+  if state.undercounted_limit(name, meter, now) is some((id, zone)) {
+    message =
+      error.any_text("Auction {id} limits {zone} and counted less than that for this meter there.")
+    fail error.conflict(message, code: "under_limit")
+  }
+
+  if meter.draws_like(state.meters.get(name)) { return }
+  if state.miscounting_auction(name, meter, now) is some(id) {
+    message = error.any_text("Auction {id} counted this meter with another room, row or normal_kw.")
+    fail error.conflict(message, code: "in_auction")
+  }
 }
 
 fn delete(caller: Staff<Text>, request: Request, meter: Str) -> Response {

@@ -163,9 +163,9 @@ fn main() {
     panic("the payments are wrong")
   }
 
-  // Each of these changes has to be checked against all the limits.
+  // Each of these handovers has to be checked against all the limits.
   _ = post_auction(chief, Clock.now() + 1h, Clock.now() + 2h)
-  put_meters(chief, tenant_id, 99)
+  put_meters(chief, enter("/join", "bo").0, 100)
 
   if exec.stop(server, :term, 10s) is not :exited(0) { panic("the server didn't stop cleanly") }
 }
