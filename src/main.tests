@@ -8,7 +8,8 @@ import server/two_worlds
 import ./old_data
 import ./scenes {
   Building, Stage, at, post_round, wait_until, award_lines, extend, furnish, furnish_for_ann,
-  log_in, offer, open_auction, post_auction, post_on_last_day, put_meter, put_readings, sign_up,
+  log_in, offer, open_auction, post_auction, post_on_last_day, put_meter, put_readings, shorten,
+  sign_up,
 }
 import ./terms { Terms }
 import ./units { Kw, Money, Power }
@@ -1538,6 +1539,43 @@ test "when two technicians extend a repair, the later end stands" {
 
     expect statuses[later] == 200 and statuses[1 - later] is 200 | 400
     expect site.ann.get(auction).text_at("ends_at") == "2027-03-01T18:00:00.000Z"
+  })
+}
+
+// ## Shortening
+
+fn mistyped_end() -> Moment { at("12:00:00") + 30 * 24h }
+
+// The covered auction at 15:00, just after it was extended to 30 days.
+fn overlong_auction(site: Building) -> Text {
+  auction = covered_auction(site)
+  wait_until("15:00:00")
+  expect extend(site.chief, auction, mistyped_end()).status() == 200
+  auction
+}
+
+test "shortening takes an extension back, and everything then goes by the new end" {
+  with_server(() => {
+    site = furnish()
+    (chief, ann, auction) = (site.chief, site.ann, overlong_auction(site))
+    before = chief.get(auction).body
+    shortened = shorten(chief, auction, at("18:00:00"))
+    expect shortened.status() == 200
+    expect shortened.body == before.replace("03-31T12:00:00", "03-01T18:00:00")
+
+    if each(false, true) { stay_down_for(1s) }
+    expect ann.get(auction).text_at("ends_at") == "2027-03-01T18:00:00.000Z"
+    expect award_lines(ann, auction) == ["a1 30.000 4.00"]
+    expect post_auction(chief, [("building/west", 70)], 19h, 21h, 25h).status() == 201
+
+    wait_until("17:00:00")
+    expect refusal_of(put_readings(chief, auction, "a1", [70])) == "409 not_ended"
+    expect is_in_auction(put_meter(chief, "a1", site.ann_id, "east", "1", 10), auction)
+    wait_until("18:00:00")
+    expect put_meter(chief, "a1", site.bo_id, "east", "1", 101).status() == 200
+    expect put_readings(chief, auction, "a1", [70]).status() == 204
+    expect refusal_of(shorten(chief, auction, at("17:00:00"))) == "409 has_readings"
+    expect chief.post("{auction}/settle", "").json_at("total_amount") == "720.00"
   })
 }
 

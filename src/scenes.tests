@@ -112,6 +112,10 @@ pub fn extend(by: TestClient, auction: Str, ends_at: Moment) -> Reply {
   by.post("{auction}/extend", json.object().put("ends_at", ends_at).finish())
 }
 
+pub fn shorten(by: TestClient, auction: Str, ends_at: Moment) -> Reply {
+  by.post("{auction}/shorten", json.object().put("ends_at", ends_at).finish())
+}
+
 data Block is json.Json { kw: Kw, price: Money }
 
 pub fn offer(by: TestClient, auction: Str, meter: Str, blocks: [(Kw, Money)]) -> Reply {
