@@ -1579,6 +1579,47 @@ test "shortening takes an extension back, and everything then goes by the new en
   })
 }
 
+type Hour = Int where 15 <= it <= 23
+data EndStep { is_shorter: Bool, hour: Hour, waits_an_hour: Bool }
+
+test "an end moves either way, to any future time from the posted end on, and sets the payment" (
+  steps: [EndStep; 8],
+) {
+  set_time_limit(120s)
+  with_server(() => {
+    site = furnish()
+    (chief, auction) = (site.chief, covered_auction(site))
+    var now = 14, end = 16
+    wait_until("{now}:00:00")
+    for step in steps {
+      if step.waits_an_hour {
+        now += 1
+        wait_until("{now}:00:00")
+      }
+
+      wanted = at("{step.hour}:00:00")
+      reply = if step.is_shorter {
+        shorten(chief, auction, wanted)
+      } else {
+        extend(chief, auction, wanted)
+      }
+
+      goes_that_way = if step.is_shorter { step.hour < end } else { step.hour > end }
+      if goes_that_way and step.hour > now and step.hour >= 16 {
+        expect reply.status() == 200
+        end = step.hour
+      } else {
+        expect reply.status() == 400 and reply.text_at("field") == "ends_at"
+      }
+
+      expect site.ann.get(auction).text_at("ends_at") == "2027-03-01T{end}:00:00.000Z"
+    }
+
+    wait_until("23:00:00")
+    expect settle_with(chief, auction, [70]) == "{30 * 4 * (end - 12)}.00"
+  })
+}
+
 // ## Data from an earlier release
 
 // The saved auction has no max_price. It closes after `closes`, and its cuts then last three hours.
