@@ -1,14 +1,7 @@
 # Notes
 
 ## Open questions about the spec
-The ticket on extending doesn't mention these cases. Each would break a rule below, so the rule wins.
-- Should a repair be able to run into another auction's time? Both would pay for the same cut (rule
-  4), so it gets 409 `overlap`. A technician can cancel the other auction, if it hasn't started.
-- Meters can change once the old end has passed. Should the repair still be extended if a meter with
-  an award now has another tenant (rules 11 and 12), or a limited zone has uncounted load (rules 1
-  and 14)? Those get 409 `has_award` and 409 `under_limit`, until the meter is put back or deleted.
-- Is putting it back enough? It is today, since meters have no history. So technicians have to leave
-  the other tenant's use in between out of the readings.
+There are none.
 
 ## What must always hold
 1. All rounds' cuts together satisfy every limit, or we're told the zone and the exact kilowatts
@@ -33,9 +26,9 @@ The ticket on extending doesn't mention these cases. Each would break a rule bel
 15. Every new auction and round has a `max_price`, and no rate is above its round's.
 16. Over all rounds, I never have to cut more than my normal use.
 17. A limit is never raised, added or removed after posting.
-18. Only a technician moves a repair's end, and only to a later time.
-19. Extending never changes a cut or a rate that I've won.
-20. My payment counts the repair's whole length, as last extended.
+18. Only a technician moves a repair's end, and never into the past or to before its posted end.
+19. Extending or shortening never changes a cut or a rate that I've won.
+20. My payment counts the repair's whole length, up to its latest end.
 21. Until a repair ends, is canceled or is missed, no change gives a meter counted in its limited
     zones a place or normal use other than the posted one.
 
@@ -69,11 +62,13 @@ The ticket on extending doesn't mention these cases. Each would break a rule bel
 - A round's `max_price` may be above or below an earlier round's.
 - A round's `limits` may be empty, or repeat a limit as it stands. A zone that's named twice gets a
   400 for the field `limits`, as at posting.
-- A body that can't be read gets its 400 before any 409, also for a round or an extension.
+- A body that can't be read gets its 400 before any 409, also for a round or a new end.
 - A lowered limit stays even if its round buys nothing or is missed.
 - Once a meter has readings, a new round gets `started`, even if the clock has been set back.
 - Extending before the old end isn't refused for a handover or uncounted load that an earlier release
   saved. From the old end on it is, since those can't be told from newer changes.
+- Meters have no history. If one changed hands after the old end and was put back for an extension,
+  technicians have to leave the other tenant's use out of the readings.
 - A canceled or missed auction shows no awards, cuts, prices or unmet limits, pays nothing, keeps
   its offers sealed, and frees its time for another auction.
 - Canceling a missed auction, settling it or entering its readings gets 409 `missed`.

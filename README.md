@@ -68,6 +68,9 @@ call $chief POST /auctions/$id/settle  # She averaged 24 kW, was 6 kW short, and
   and a later round that's as late is missed by itself.
 - A technician can **extend** a repair that overruns, even after its old end, until any meter has
   readings. It's then one stretch from `starts_at` to the new `ends_at`, at the same cuts and rates.
+- A technician can also **shorten** it again, as far as the end that it was posted with. Cuts and
+  rates stay, and all else goes by the new end. For an auction that an earlier release saved, its
+  end as then saved counts as posted.
 - **Readings** are a meter's average kilowatts in equal parts of the repair, such as its quarter
   hours. Each is credited with how far it's below normal use, up to the award, and fills the
   earliest part first. Each part pays its average credit × its rate × the hours, and the rest of
@@ -93,6 +96,7 @@ Bodies are JSON, and errors look like `{"error": "not_open", "message": "…"}`.
 | `PUT` or `DELETE /auctions/:id/offers/:meter` | its tenant | `blocks`, until the open round closes |
 | `GET /auctions/:id/offers?round=` | tenant | Your own offers in that round, or else the latest |
 | `POST /auctions/:id/extend` | technician | A later `ends_at`, in the future and within 31 days of `starts_at` |
+| `POST /auctions/:id/shorten` | technician | An earlier `ends_at`, in the future and no earlier than the posted end |
 | `POST /auctions/:id/cancel` | technician | Cancels every round, until the cuts start |
 | `GET /auctions/:id/awards` | both\* | Each meter's `cut_kw`, `max_kw`, `parts` and `rate` (null if theirs differ), and once it's settled, its `payment` |
 | `PUT /auctions/:id/readings/:meter` | technician | `kw`, after the repair. The award then has a `provisional_payment` |
@@ -110,7 +114,7 @@ An extension gets 409 with the auction's status unless it's `open` or `closed`, 
 `has_readings`, 400 for a bad `ends_at`, and 409 `overlap` if another auction has some of the time.
 Last, once the old end has passed, it gets 409 `has_award` if a meter with an award has gone to
 another tenant, and 409 `under_limit` if a limited zone has uncounted load. Those two name a meter
-to put back or delete first.
+to put back or delete first. Shortening has just the first three of those refusals.
 
 The largest auction has 2,000 meters, 1,000 limits and five rounds of 10 blocks for each meter, and
 each round closes within about a second. NOTES.md has the finer rules.

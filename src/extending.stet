@@ -1,4 +1,4 @@
-// The route that moves a repair's end, when it overruns.
+// The routes that move a repair's end: later when it overruns, and back if that was too far.
 import error
 import json { Json }
 import time
@@ -11,6 +11,7 @@ import ./terms { Terms, longest_repair }
 
 pub fn add_routes(edit router: http.Router<Text>) {
   router.write("POST /auctions/:id/extend", extend)
+  router.write("POST /auctions/:id/shorten", shorten)
 }
 
 data Extension is Json { ends_at: Moment }
@@ -43,17 +44,49 @@ fn extend(caller: Staff<Text>, request: Request, id: Str, extension: Extension) 
   database.write(request, caller, (state, tx) => {
     viewer = access.writer_for(tx)
     auction = access.auction(state, viewer, id)
-    if auction.status is not :open { auctions.check_is_closed(auction) }
-    if state.readings.count_under(id) > 0 {
-      fail error.conflict("A meter already has readings for this repair.", code: "has_readings")
-    }
-
+    check_end_can_move(state, id, auction)
     terms = extension.applied_to(auction.terms, tx.now)
     auctions.check_time_is_free(state, id, terms)
     if tx.now >= auction.terms.ends_at { check_meters_still_fit(state, id) }
-    state.auctions.put(id, Auction { ..auction, terms })
+    state.auctions.put(id, Auction { ..auction, terms, extended_from: auction.posted_end() })
     http.json_of(200, auctions.view(state, viewer, id))
   })
+}
+
+data Shortening is Json { ends_at: Moment }
+
+fn Shortening.applied_to(self, auction: Auction, now: Moment) -> Terms {
+  // Every valid end is taken, and no other.
+  claim succeeds == (now < @ends_at and auction.posted_end() <= @ends_at < auction.terms.ends_at)
+  claim if succeeds { result.ends_at == @ends_at }
+
+  if @ends_at <= now { fail bad_field("ends_at", "must be in the future") }
+  if @ends_at >= auction.terms.ends_at {
+    fail bad_field("ends_at", "must be earlier than the present end")
+  }
+
+  if @ends_at < auction.posted_end() {
+    fail bad_field("ends_at", "can't be earlier than the posted end")
+  }
+
+  Terms { ..auction.terms, ends_at: @ends_at }
+}
+
+fn shorten(caller: Staff<Text>, request: Request, id: Str, shortening: Shortening) -> Response {
+  database.write(request, caller, (state, tx) => {
+    viewer = access.writer_for(tx)
+    auction = access.auction(state, viewer, id)
+    check_end_can_move(state, id, auction)
+    state.auctions.put(id, Auction { ..auction, terms: shortening.applied_to(auction, tx.now) })
+    http.json_of(200, auctions.view(state, viewer, id))
+  })
+}
+
+fn check_end_can_move(state: State, id: Str, auction: Auction) {
+  if auction.status is not :open { auctions.check_is_closed(auction) }
+  if state.readings.count_under(id) > 0 {
+    fail error.conflict("A meter already has readings for this repair.", code: "has_readings")
+  }
 }
 
 // Meters were free to change once the repair had ended.

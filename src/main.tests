@@ -1360,37 +1360,38 @@ test "a repair can't be extended past the year 9999 in UTC" {
 }
 
 // Checks that this refusal comes first, whether or not the new end is valid.
-fn expect_no_extension(chief: TestClient, auction: Str, refusal: Str) {
+fn expect_fixed_end(chief: TestClient, auction: Str, refusal: Str) {
   before = chief.get(auction).body
   expect refusal_of(extend(chief, auction, at("18:00:00"))) == refusal
   expect refusal_of(extend(chief, auction, at("08:00:00"))) == refusal
   expect refusal_of(chief.post("{auction}/extend", ends_past_9999)) == refusal
+  expect refusal_of(shorten(chief, auction, at("16:00:00"))) == refusal
   expect chief.get(auction).body == before
 }
 
-test "a repair can't be extended once it has readings, or is settled" {
+test "a repair can't be extended or shortened once it has readings, or is settled" {
   with_server(() => {
     site = furnish()
     (chief, auction) = (site.chief, covered_auction(site))
     wait_until("16:05:00")
     expect put_readings(chief, auction, "a1", [70]).status() == 204
-    expect_no_extension(chief, auction, "409 has_readings")
+    expect_fixed_end(chief, auction, "409 has_readings")
     expect award_lines(site.ann, auction, ["provisional_payment.amount"]) == ["480.00"]
     expect chief.post("{auction}/settle", "").status() == 200
-    expect_no_extension(chief, auction, "409 settled")
+    expect_fixed_end(chief, auction, "409 settled")
   })
 }
 
-test "a canceled or missed auction can't be extended" {
+test "a canceled or missed auction can't be extended or shortened" {
   with_server(() => {
     site = furnish()
     canceled = covered_auction(site)
     expect site.chief.post("{canceled}/cancel", "").status() == 200
-    expect_no_extension(site.chief, canceled, "409 canceled")
+    expect_fixed_end(site.chief, canceled, "409 canceled")
 
     missed = covered_auction(site)
     stay_down_for(4h)
-    expect_no_extension(site.chief, missed, "409 missed")
+    expect_fixed_end(site.chief, missed, "409 missed")
   })
 }
 
@@ -1579,6 +1580,35 @@ test "shortening takes an extension back, and everything then goes by the new en
   })
 }
 
+test "only a technician shortens a repair, to an earlier end from the posted one on" {
+  with_server(() => {
+    site = furnish()
+    (chief, auction) = (site.chief, overlong_auction(site))
+    before = chief.get(auction).body
+    expect shorten(site.ann, auction, at("18:00:00")).status() == 403
+    expect shorten(chief, "/auctions/none", at("18:00:00")).status() == 404
+    expect bad_field_of(chief.post("{auction}/shorten", `{}`)) == "400 ends_at"
+    for ends_at in [at("15:59:59"), mistyped_end(), mistyped_end() + 1s] {
+      expect bad_field_of(shorten(chief, auction, ends_at)) == "400 ends_at"
+    }
+
+    expect chief.get(auction).body == before
+    stay_down_for(1s)
+    expect shorten(chief, auction, at("16:00:00")).status() == 200
+    wait_until("16:00:00")
+    expect settle_with(chief, auction, [70]) == "480.00"
+  })
+}
+
+test "a repair can't be shortened into the past" {
+  with_server(() => {
+    site = furnish()
+    auction = overlong_auction(site)
+    wait_until("17:00:00")
+    expect bad_field_of(shorten(site.chief, auction, at("16:30:00"))) == "400 ends_at"
+  })
+}
+
 type Hour = Int where 15 <= it <= 23
 data EndStep { is_shorter: Bool, hour: Hour, waits_an_hour: Bool }
 
@@ -1653,13 +1683,13 @@ test "an auction that was saved with times past the year 9999 still opens, and c
   })
 }
 
-fn with_old_short_auction(starts_at: Moment, scene: fn()) {
+fn with_old_short_auction(starts_at: Moment, length: Duration = 4h, scene: fn()) {
   scenarios.run(main, autostart: false, settings: scenes.admin_settings, () => {
     old_data.save_short(Terms {
       title: "Pump",
       closes_at: at("08:00:00"),
       starts_at,
-      ends_at: starts_at + 4h,
+      ends_at: starts_at + length,
       max_price: 10,
     })
 
@@ -1712,6 +1742,17 @@ test "a saved auction can be extended, and pays for the longer repair" {
     expect refusal_of(put_readings(chief, auction, "a1", [70])) == "409 not_ended"
     wait_until("18:00:00")
     expect settle_with(chief, auction, [70]) == "720.00"
+  })
+}
+
+test "a saved auction's end counts as posted, even if it had been extended" {
+  with_old_short_auction(at("12:00:00"), 6h, () => {
+    (chief, auction) = (log_in("chief"), "/auctions/old")
+    wait_until("15:00:00")
+    expect bad_field_of(shorten(chief, auction, at("17:00:00"))) == "400 ends_at"
+    expect extend(chief, auction, at("20:00:00")).status() == 200
+    expect bad_field_of(shorten(chief, auction, at("17:00:00"))) == "400 ends_at"
+    expect shorten(chief, auction, at("18:00:00")).status() == 200
   })
 }
 

@@ -42,8 +42,18 @@ table Status.of_first_round(self) -> RoundStatus {
 }
 
 // Round 1 goes by `terms` and `status`. Only an auction that has closed gets `later_rounds`.
-pub data Auction { terms: Terms, status: Status, later_rounds: List<Round> = [] }
-  where later_rounds.size < max_rounds, later_rounds.is_empty() or status is not :open | :missed
+pub data Auction {
+  terms: Terms,
+  status: Status,
+  later_rounds: List<Round> = [],
+  extended_from: Moment? = none,  // the posted end, from the first time that the end is moved
+}
+  where later_rounds.size < max_rounds,
+    later_rounds.is_empty() or status is not :open | :missed,
+    if extended_from is some(posted) { terms.starts_at < posted <= terms.ends_at }
+
+// An earlier release didn't keep this, so the end that it saved counts as posted.
+pub fn Auction.posted_end(self) -> Moment { @extended_from else @terms.ends_at }
 
 // Rounds are numbered from 1.
 pub fn Auction.latest_round(self) -> Int { @later_rounds.size + 1 }
@@ -416,7 +426,7 @@ pub State is saved_state.Stored {
     })
 
     kept_moves_forward = tx.keeps_rule(
-      "an auction keeps its terms, but for a later end, and takes each step in its time",
+      "an auction keeps its terms, but for its end, and takes each step in its time",
       moves_forward,
     )
     proved require kept_moves_forward
@@ -434,8 +444,18 @@ pub State is saved_state.Stored {
       not moves_end(before, after, id) or readings.count_under(id) == 0
     })
 
-    kept_length = tx.keeps_rule("no repair is extended once there are readings", keeps_length)
+    kept_length = tx.keeps_rule("no repair's end moves once there are readings", keeps_length)
     proved require kept_length
+
+    // Tenants priced their offers for at least the posted hours.
+    keeps_posted_end = auctions.all_changes(before.auctions, (_, was, auction) => {
+      saved = auction else return false
+      posted_end = was?.posted_end() else saved.terms.ends_at
+      saved.posted_end() == posted_end and saved.terms.ends_at >= posted_end
+    })
+
+    kept_posted_end = tx.keeps_rule("no repair ends before its posted end", keeps_posted_end)
+    proved require kept_posted_end
 
     // The rules on meters lapse when a repair ends, so what they'd have refused may have happened.
     meters_still_fit = auctions.all_changes(before.auctions, (id, was, _) => {
@@ -451,8 +471,7 @@ pub State is saved_state.Stored {
     proved require kept_meters_still_fit
 
     stays_apart = auctions.all_changes(before.auctions, (id, was, auction) => {
-      auction is some(saved)
-        and (was?.terms == saved.terms or not after.has_overlap(id, saved.terms))
+      auction is some(saved) and not (gains_time(was, saved) and after.has_overlap(id, saved.terms))
     })
 
     kept_stays_apart = tx.keeps_rule("no two auctions pay for the same time", stays_apart)
@@ -468,7 +487,7 @@ pub State is saved_state.Stored {
     // RFC 3339 has no later years.
     has_readable_times = auctions.all_changes(before.auctions, (_, was, auction) => {
       auction is some(saved)
-        and (was?.terms == saved.terms or saved.terms.ends_at.ms() <= time.max_millis)
+        and (not gains_time(was, saved) or saved.terms.ends_at.ms() <= time.max_millis)
     })
 
     kept_has_readable_times =
@@ -537,7 +556,7 @@ pub State is saved_state.Stored {
       tx.keeps_rule("an award keeps its parts, and gains one as a round closes", only_grows)
     proved require kept_only_grows
 
-    // Whatever those rules allow, extending changes no cut or rate that's been won.
+    // Whatever those rules allow, moving the end changes no cut or rate that's been won.
     proved require tx.skips_proof or every key: MeterKey {
       if moves_end(before, after, key.0) { awards.row(key) == before.awards.row(key) }
     }
@@ -599,7 +618,7 @@ pub State is saved_state.Stored {
       tx.keeps_rule("a payment is what its award and readings come to", as_measured)
     proved require kept_as_measured
 
-    // That only looks at the payments that change, and extending mustn't leave the rest behind.
+    // That only looks at the payments that change, and a new end mustn't leave the rest behind.
     proved require tx.skips_proof or every key: MeterKey {
       if before.has_current_payment(key) { after.has_current_payment(key) }
     }
@@ -666,6 +685,12 @@ fn is_new(before: State, after: State, id: Str) -> Bool {
 fn gains_round(before: State, after: State, id: Str) -> Bool {
   before.auctions.get(id) is some(was)
     and after.auctions.get(id)?.latest_round() == was.latest_round() + 1
+}
+
+// Whether the repair covers any time that it didn't before.
+fn gains_time(before: Auction?, after: Auction) -> Bool {
+  was = before else return true
+  after.terms.starts_at < was.terms.starts_at or after.terms.ends_at > was.terms.ends_at
 }
 
 fn moves_end(before: State, after: State, id: Str) -> Bool {

@@ -429,10 +429,14 @@ test "nothing is measured or settled while a round is open, and none opens after
   expect not technician.after(1h).may(before, state => state.set_rounds([second, second_round]))
 }
 
-// ## Extending
+// ## Extending and shortening
 
+// Keeps the posted end, unless the new end is before it.
 fn State.set_end(edit self, ends: Duration) {
-  expect @auctions.update("x", auction => { auction.terms.ends_at = Moment.epoch() + ends })
+  auction = @auctions.get("x") else panic("there's an auction")
+  terms = Terms { ..auction.terms, ends_at: Moment.epoch() + ends }
+  extended_from = min(auction.posted_end(), terms.ends_at)
+  @auctions.put("x", Auction { ..auction, terms, extended_from })
 }
 
 test "a technician moves the end of an open or closed auction, to a later time in the future" {
@@ -442,10 +446,31 @@ test "a technician moves the end of an open or closed auction, to a later time i
     == (actor == technician and status is :open | :closed and ends > 5h and ends > at)
 }
 
+test "a technician moves an end back, but not into the past or to before the posted end" {
+  (actor, status) = (each(technician, ann), each(Status.all))
+  (at, ends) = (each(0h, 6h - 1us, 6h), each(5h - 1us, 5h, 6h))
+  var before = with_auction(status)
+  before.set_end(7h)
+  expect actor.after(at).may(before, state => state.set_end(ends))
+    == (actor == technician and status is :open | :closed and ends >= 5h and ends > at)
+}
+
+test "the posted end is the one at posting, whatever step follows" {
+  extended_from = each(none, some(Moment.epoch() + 4h), some(standard_terms.ends_at))
+  posted = Auction { terms: standard_terms, status: :open, extended_from }
+  canceled = Auction { ..posted, status: :canceled }
+  extended = Auction { ..posted, terms: Terms { ..standard_terms, ends_at: Moment.epoch() + 6h } }
+  is_kept = extended_from != Moment.epoch() + 4h
+  expect technician.may(State {}, state => state.auctions.put("x", posted)) == is_kept
+  expect technician.may(with_auction(:open), state => state.auctions.put("x", canceled)) == is_kept
+  expect technician.may(with_auction(:open), state => state.auctions.put("x", extended))
+    == (extended_from == standard_terms.ends_at)
+}
+
 test "extending changes nothing else" {
   (tess, before) = (technician.after(1h), with_award(:closed))
   terms = Terms { ..standard_terms, ends_at: Moment.epoch() + 6h }
-  extended = Auction { terms, status: :closed }
+  extended = Auction { terms, status: :closed, extended_from: standard_terms.ends_at }
   saved = each(
     extended,
     Auction { ..extended, status: :canceled },
@@ -462,10 +487,12 @@ test "extending changes nothing else" {
   expect is_allowed == (saved == extended and award == first_award(10, 2))
 }
 
-test "no repair is extended once there are readings" {
+test "no repair's end moves once there are readings" {
   var measured = with_award(:closed)
   measured.measure()
   expect not technician.after(5h).may(measured, state => state.set_end(6h))
+  measured.set_end(7h)
+  expect not technician.may(measured, state => state.set_end(6h))
 }
 
 test "no repair is extended into another auction's time" {

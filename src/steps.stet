@@ -4,7 +4,7 @@ part of state
 fn is_next_step(before: Auction?, after: Auction?, now: Moment, by_technician: Bool) -> Bool {
   auction = after else return false
   was = before else return by_technician and auction.status is :open
-  if auction.terms != was.terms { return by_technician and extends_repair(was, auction, now) }
+  if auction.terms != was.terms { return by_technician and only_moves_end(was, auction, now) }
   if auction.later_rounds != was.later_rounds {
     return was.status is :closed
       and auction.status is :closed
@@ -27,13 +27,16 @@ fn is_next_step(before: Auction?, after: Auction?, now: Moment, by_technician: B
   }
 }
 
-// The repair ends later, and nothing else changes.
-fn extends_repair(was: Auction, auction: Auction, now: Moment) -> Bool {
-  Terms { starts_at, ends_at, .. } = auction.terms
+// The repair ends at another time in the future, and nothing else changes. The posted end has a
+// rule of its own.
+fn only_moves_end(was: Auction, auction: Auction, now: Moment) -> Bool {
+  Auction { terms, status, later_rounds, extended_from: _ } = auction
   was.status is :open | :closed
-    and ends_at > max(was.terms.ends_at, now)
-    and starts_at == was.terms.starts_at
-    and auction == Auction { ..was, terms: Terms { ..was.terms, ends_at } }
+    and terms.ends_at > now
+    and terms.starts_at == was.terms.starts_at
+    and terms == Terms { ..was.terms, ends_at: terms.ends_at }
+    and status == was.status
+    and later_rounds == was.later_rounds
 }
 
 fn opens_round(was: Auction, rounds: [Round], now: Moment) -> Bool {
