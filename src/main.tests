@@ -499,6 +499,7 @@ test "before closing, not even a technician can tell that Ann has made an offer"
       _ = post_round(outsider, auction, "10:30:00")
       _ = outsider.post("{auction}/settle", "")
       _ = extend(outsider, auction, at("14:30:00"))
+      _ = shorten(outsider, auction, at("14:15:00"))
     }
 
     // A new id mustn't count the offers that came before it.
@@ -1609,6 +1610,20 @@ test "a repair can't be shortened into the past" {
   })
 }
 
+test "when two technicians shorten a repair, the earlier end stands" {
+  with_server(() => {
+    site = furnish()
+    auction = overlong_auction(site)
+    earlier = each(0, 1)
+    statuses = simulate(only: [], () => tasks.map_index(2, i => {
+      shorten(site.chief, auction, at(if i == earlier { "17:00:00" } else { "18:00:00" })).status()
+    }))
+
+    expect statuses[earlier] == 200 and statuses[1 - earlier] is 200 | 400
+    expect site.ann.get(auction).text_at("ends_at") == "2027-03-01T17:00:00.000Z"
+  })
+}
+
 type Hour = Int where 15 <= it <= 23
 data EndStep { is_shorter: Bool, hour: Hour, waits_an_hour: Bool }
 
@@ -1795,6 +1810,7 @@ fn pry(outsiders: [TestClient], auction: Str, meter: Str) {
     _ = post_round(outsider, auction, "10:30:00")
     _ = outsider.post("{auction}/settle", "")
     _ = extend(outsider, auction, at("18:00:00"))
+    _ = shorten(outsider, auction, at("17:00:00"))
     _ = outsider.post("{auction}/cancel", "")
   }
 }
@@ -2015,6 +2031,22 @@ test "whatever fails, an acknowledged extension is kept, and the payment fits th
   })
 }
 
+test "whatever fails, an acknowledged shortening is kept, and the payment fits the end that's shown" {
+  set_time_limit(120s)
+  with_server(() => {
+    site = furnish()
+    (chief, auction) = (site.chief, covered_auction(site))
+    wait_until("15:59:00")
+    expect extend(chief, auction, at("16:01:00")).status() == 200
+    reply = simulate(() => shorten(chief, auction, at("16:00:00")))
+
+    wait(2m)
+    was_saved = site.ann.get(auction).text_at("ends_at") == "2027-03-01T16:00:00.000Z"
+    if reply.end is :status(200) { expect was_saved }
+    expect settle_with(chief, auction, [70]) == if was_saved { "480.00" } else { "482.00" }
+  })
+}
+
 // Makes a tenant with an award of two parts and readings in one auction, and an offer in another
 // that's open. Two more have closed short, and one of those has a second round that's open.
 fn set_up_customer(name: Str) -> Customer {
@@ -2042,7 +2074,8 @@ fn set_up_customer(name: Str) -> Customer {
   day = 24h * chief.get("/auctions").int_at("auctions.size")  // Each customer needs its own.
   posted = post_auction(chief, [("building/east/{row}", 5)], day, day + 1h, day + 90m)
   open = "/auctions/{posted.text_at("id")}"
-  expect extend(chief, open, Clock.now() + day + 2h).status() == 200
+  expect extend(chief, open, Clock.now() + day + 110m).status() == 200
+  expect shorten(chief, open, Clock.now() + day + 100m).status() == 200
   expect offer(tenant.client, open, name, [(2, 1)]).status() == 200
   expect tenant.client.delete("{open}/offers/{name}").status() == 204
   expect offer(tenant.client, open, name, [(2, 1)]).status() == 200
@@ -2088,5 +2121,6 @@ test "each route keeps tenants apart" {
 // This sends thousands of generated requests, and fails if one breaks a rule in state.stet, causes
 // a panic or gets a 500.
 test "no sequence of requests breaks a rule" (seed: request_search.Seed) {
+  set_time_limit(120s)
   request_search.run(with_server, seed, set_up_customer)
 }

@@ -1,6 +1,6 @@
 // Takes the largest allowed auction through the built server, with a kill at the end: 2,000 meters
 // in rooms of their own, 1,000 limits, the longest names, and five rounds, of which the first and
-// the last have 20,000 blocks. Its repair is extended once it has ended.
+// the last have 20,000 blocks. Its repair is extended once it has ended, and then shortened.
 // It runs in an empty folder, with the program's path in PROGRAM, and its address in URL.
 import exec
 import json { Json }
@@ -142,6 +142,10 @@ fn main() {
   ends_at = starts_at + 900ms * lengths
   _ = chief.post_json<Auction>(
     "/auctions/{id}/extend",
+    json.object().put("ends_at", starts_at + 31 * 24h).finish(),
+  )
+  _ = chief.post_json<Auction>(
+    "/auctions/{id}/shorten",
     json.object().put("ends_at", ends_at).finish(),
   )
 
