@@ -3,7 +3,7 @@ import json
 import tasks
 import server/access_test { Customer }
 import server/request_search
-import server/scenarios { Reply, TestClient, anonymous, kill, start, wait }
+import server/scenarios { Reply, TestClient, anonymous, kill, set_disk_fault, start, wait }
 import server/two_worlds
 import ./old_data
 import ./scenes {
@@ -807,6 +807,33 @@ test "an auction that has closed stands, however long the server is then down" {
     expect award_lines(site.ann, auction) == ["a1 30.000 4.00"]
     expect put_readings(site.chief, auction, "a1", [70]).status() == 204
     expect site.chief.post("{auction}/settle", "").json_at("total_amount") == "480.00"
+  })
+}
+
+test "the health check fails while a round is over 30 seconds late, and names no auction" {
+  with_server(() => {
+    site = furnish()
+    (auction, hour) = if each(false, true) {
+      (in_second_round(site), 11)
+    } else {
+      (covered_auction(site), 10)
+    }
+
+    wait_until("{(hour - 1).zero_pad(2)}:59:00")
+    set_disk_fault(:full)
+    wait_until("{hour}:00:28")
+    expect anonymous().get("/healthz").status() == 200
+    for clock in ["{hour}:00:30", "{hour}:02:00"] {
+      wait_until(clock)
+      expect site.chief.get(auction).int_at("open_round") == hour - 9
+      health = anonymous().get("/healthz")
+      expect health.status() == 503 and not health.contains(auction.trim_prefix("/auctions/"))
+    }
+
+    set_disk_fault(:ok)
+    wait(2m)
+    expect site.chief.get(auction).text_at("rounds.{hour - 10}.status") == "closed"
+    expect anonymous().get("/healthz").status() == 200
   })
 }
 

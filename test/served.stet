@@ -60,7 +60,9 @@ pub fn put(client: web.Client, path: Url, body: json.Whole) {
 // and the longest names.
 pub type Layout = usual | largest
 
-pub fn Layout.name_of(self, i: Int) -> Text { i.zero_pad(if self is :largest { 40 } else { 1 }) }
+pub fn Layout.name_of(self, i: Int) -> Text {
+  i.zero_pad(if self is :largest { 40 } else { 1 })
+}
 
 // Each meter normally draws 100 kW.
 pub fn Layout.put_meters(self, chief: web.Client, tenant_id: Str) {
