@@ -1,4 +1,5 @@
-// Fills the built server's memory with auctions of 2,000 meters. Any that it takes has to close.
+// Fills the built server's memory with auctions of 2,000 meters. Any auction or round that it
+// takes has to close on time, with every offer that it can have.
 import json { Json }
 import web
 import ./served { Auction, Layout, Limit, await_closing, enter, meter_count, open_for }
@@ -32,37 +33,64 @@ fn post_auction(chief: web.Client, number: Int, closes_in: Duration = open_for) 
   Bidding { id: posted.id, closes_at }
 }
 
-// Posts auctions until one is refused, or there are 361. Returns the last, and cancels the others.
-fn fill(chief: web.Client) -> Bidding {
-  var last = post_auction(chief, 0) else panic("an empty server took no auction")
-  for number in 1..=360 {
-    next = post_auction(chief, number) else {
-      if number <= 150 { panic("only {number} auctions were taken") }
-      break
-    }
-
-    _ = chief.post("/auctions/{last.id}/cancel", :empty)
-    last = next
-  }
-
-  last
+fn open_round(chief: web.Client, id: Str) -> Bidding? {
+  closes_at = Clock.now() + open_for
+  body = json.object().put("closes_at", closes_at).put("max_price", 50).finish()
+  _ = try post_unless_full(chief, "/auctions/{id}/rounds", body, "/auctions/{id}")
+  Bidding { id, closes_at }
 }
 
-fn check_closes(chief: web.Client, bidding: Bidding) {
-  await_closing(chief, bidding.id, bidding.closes_at, 10s)
-  awards = chief.get_json<Statement>("/auctions/{bidding.id}/awards").awards
-  if awards != List.filled(meter_count, Award { cut_kw: 10.0, rate: 1.0 }) {
-    panic("the awards are wrong")
+// A way to fill a server, which has to take at least `least` auctions.
+table Filling | memory: Str | layout: Layout | cancels: Bool | least: Int {
+  past        | "128M"      | :usual         | true          | 151
+  largest     | "64M"       | :largest       | true          | 5
+  planned     | "48M"       | :usual         | false         | 2
+}
+
+// Posts auctions until one is refused, and returns those that are still open.
+fn Filling.fill(self, chief: web.Client) -> List<Bidding> {
+  var open = List<Bidding>(), taken = 0
+  while post_auction(chief, taken + 1) is some(next) {
+    if @cancels and open.pop() is some(last) {
+      _ = chief.post("/auctions/{last.id}/cancel", :empty)
+    }
+
+    open.push(next)
+    taken += 1
+  }
+
+  Log.line("{self}: {taken} auctions were taken")
+  if taken < @least { panic("that's too few") }
+  open
+}
+
+fn check_all_close(chief: web.Client, tenant: web.Client, layout: Layout, open: [Bidding]) {
+  for it in open { layout.put_offers(tenant, it.id, it.closes_at, 10) }
+  for it in open {
+    await_closing(chief, it.id, it.closes_at, 10s)
+    awards = chief.get_json<Statement>("/auctions/{it.id}/awards").awards
+    if awards != List.filled(meter_count, Award { cut_kw: 10.0, rate: 1.0 }) {
+      panic("the awards are wrong")
+    }
   }
 }
 
 fn main() {
-  server = served.start("128M")
-  (_, chief) = enter("/login", "chief")
-  (tenant_id, tenant) = enter("/join", "ann")
-  Layout.usual.put_meters(chief, tenant_id)
-  last = fill(chief)
-  Layout.usual.put_offers(tenant, last.id, last.closes_at, 10)
-  check_closes(chief, last)
-  served.stop(server)
+  for filling in Filling.all {
+    server = served.start(filling.memory, filling.name)
+    (_, chief) = enter("/login", "chief")
+    (tenant_id, tenant) = enter("/join", "ann")
+    filling.layout.put_meters(chief, tenant_id)
+
+    // This gets no offers, so it needs a second round once the server is full.
+    short = post_auction(chief, 0, 1s) else panic("an empty server took no auction")
+    await_closing(chief, short.id, short.closes_at)
+
+    check_all_close(chief, tenant, filling.layout, filling.fill(chief))
+    if open_round(chief, short.id) is some(round) {
+      check_all_close(chief, tenant, filling.layout, [round])
+    }
+
+    served.stop(server)
+  }
 }
