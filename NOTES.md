@@ -1,7 +1,8 @@
 # Notes
 
 ## Open questions about the spec
-There are none.
+- Should readings and sign-ups be refused when they'd use up the memory that an open round needs to
+  close? Only a new auction or round is refused today, so they can still cause one to be missed.
 
 ## What must always hold
 1. All rounds' cuts together satisfy every limit, or we're told the zone and the exact kilowatts

@@ -40,6 +40,20 @@ call $chief PUT /auctions/$id/readings/a1 '{"kw": [70, 82]}'
 call $chief POST /auctions/$id/settle  # She averaged 24 kW, was 6 kW short, and is paid 0.60.
 ```
 
+### Memory
+
+All the data is kept in memory, within `STET_MEMORY` (such as `512M`, or else the machine's or the
+container's). Each saved auction of 2,000 meters takes about 0.25 MB for good, even if it's canceled,
+or 1.2 MB with the longest names. A round's offers and awards add up to 2 MB.
+
+A new auction or round gets 507 `memory`, after any other refusal, unless this **margin** is free
+below 70% of the limit: 10 KB for each meter of the largest open round, and 1 KB for each meter of
+every open round, counting the new one. That's 22 MB for one auction of 2,000 meters, so 128M holds
+about 240 of them. Restart with more memory to post again.
+
+The margin isn't held back from other writes, so long lists of readings, sign-ups or idempotency keys
+can still use it up. Watch `/healthz`, which shows when closing is held up for any reason.
+
 ## How it decides
 
 - A **meter** is what one tenant draws in one row. A **zone** is `building`, `building/ROOM` or
@@ -102,7 +116,7 @@ Bodies are JSON, and errors look like `{"error": "not_open", "message": "…"}`.
 | `PUT /auctions/:id/readings/:meter` | technician | `kw`, after the repair. The award then has a `provisional_payment` |
 | `GET /auctions/:id/readings/:meter` | both\* | What was entered |
 | `POST /auctions/:id/settle` | technician | Makes the payments final |
-| `GET /healthz` | anyone | Whether it's up |
+| `GET /healthz` | anyone | 200, or 503 while any round is still open over 30 seconds after its `closes_at` |
 
 \* A technician sees them all. A tenant sees their own, and the auctions that they have a meter in.
 

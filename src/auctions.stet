@@ -7,6 +7,7 @@ import server/verbs { Verbs }
 import ./access { Viewer }
 import ./awards { Outcome, watts_over }
 import ./loads { Load }
+import ./memory
 import ./meters { MeterList }
 import ./state { Auction, State, Status, database }
 import ./terms { RoundStatus, Terms, Title, longest_repair }
@@ -274,12 +275,14 @@ pub fn bad_field(name: Str, problem: error.Sentence) -> error.Error {
 }
 
 fn post(caller: Staff<Text>, request: Request, new: NewAuction) -> Response {
+  spare = memory.spare_bytes()
   database.write(request, caller, (state, tx) => {
     id = tx.new_id()
     terms = new.terms(tx.now)
     check_time_is_free(state, id, terms)
-    state.auctions.insert(id, Auction { terms, status: :open })
     state.loads.insert(id, new.loads(state))
+    memory.check_room_for_round(state, state.meters.size(), spare)
+    state.auctions.insert(id, Auction { terms, status: :open })
     for (name, meter) in state.meters.all().to_list() {
       state.posted_meters.insert((id, name), meter)
     }

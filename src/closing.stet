@@ -15,10 +15,25 @@ import ./zones { Row }
 // How long after `starts_at` a round may still close.
 const grace_period = 60s
 
+// How long after `closes_at` a round may stay open before the service counts as unhealthy.
+const healthy_delay = 30s
+
 pub fn add_job(edit router: http.Router<Text>) {
   router.background(
     () => jobs.when_due(database, state => state.auctions.times(it => it.closes), close)
   )
+}
+
+pub fn is_on_time(state: State, now: Moment) -> Bool {
+  claim result == every id: Text {
+    if state.auctions.row(id) is some(auction)
+        and auction.open_round() is some(number)
+        and auction.round(number) is some(round) {
+      now - round.closes_at <= 30s
+    }
+  }
+
+  state.auctions.all_by(it => it.closes.index).before(now - healthy_delay).keys().is_empty()
 }
 
 fn close(edit state: State, edit tx: Tx, id: Str) {

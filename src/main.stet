@@ -41,7 +41,7 @@ fn add_routes(edit router: http.Router<Text>) {
   offers.add_routes(edit router)
   settling.add_routes(edit router)
   closing.add_job(edit router)
-  router.health("/healthz", () => true)
+  router.health("/healthz", () => closing.is_on_time(database.state(), Clock.now()))
 }
 
 fn sign_in(request: http.SignInRequest) -> auth.SignIn<Text> {

@@ -1,5 +1,6 @@
 // These tests run the real server on a simulated network, disk and clock.
 import json
+import runtime
 import tasks
 import server/access_test { Customer }
 import server/request_search
@@ -2071,6 +2072,29 @@ test "whatever fails, an acknowledged shortening is kept, and the payment fits t
     was_saved = site.ann.get(auction).text_at("ends_at") == "2027-03-01T16:00:00.000Z"
     if reply.end is :status(200) { expect was_saved }
     expect settle_with(chief, auction, [70]) == if was_saved { "480.00" } else { "482.00" }
+  })
+}
+
+test "short of memory, a new auction or round gets 507 after any other refusal, and saves nothing" {
+  with_server(() => {
+    site = furnish()
+    (chief, auction) = (site.chief, short_auction(site))
+    wait_until("10:00:00")
+    (retrying, now) = (chief.with_header("idempotency-key", "once"), Clock.now())
+    posted = post_auction(retrying, starts: 7h, ends: 8h, now: now)
+    before = [chief.get("/auctions").body, chief.get(auction).body]
+
+    runtime.simulate_memory_shortage(true)
+    expect refusal_of(post_auction(chief, starts: 9h, ends: 10h)) == "507 memory"
+    expect refusal_of(post_round(chief, auction, "11:00:00", [("building/east", 1)]))
+      == "507 memory"
+    expect refusal_of(post_auction(chief)) == "409 overlap"
+    expect bad_field_of(post_round(chief, auction, "13:00:00")) == "400 closes_at"
+    expect post_auction(retrying, starts: 7h, ends: 8h, now: now).body == posted.body
+    expect [chief.get("/auctions").body, chief.get(auction).body] == before
+
+    runtime.simulate_memory_shortage(false)
+    expect post_round(chief, auction, "11:00:00").status() == 201
   })
 }
 

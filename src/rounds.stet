@@ -7,6 +7,7 @@ import server/verbs { Verbs }
 import ./access
 import ./auctions { Limit, bad_field }
 import ./loads { Load }
+import ./memory
 import ./state { Auction, State, database }
 import ./terms { Round, Terms, max_rounds }
 import ./units { Price }
@@ -65,6 +66,7 @@ fn lowered(loads: [Load], limits: [Limit]) -> List<Load> {
 }
 
 fn open(caller: Staff<Text>, request: Request, id: Str, new: NewRound) -> Response {
+  spare = memory.spare_bytes()
   database.write(request, caller, (state, tx) => {
     viewer = access.writer_for(tx)
     auction = access.auction(state, viewer, id)
@@ -75,6 +77,7 @@ fn open(caller: Staff<Text>, request: Request, id: Str, new: NewRound) -> Respon
       fail error.conflict("Every limit is already met.", code: "nothing_missing")
     }
 
+    memory.check_room_for_round(state, state.posted_meters.count_under(id), spare)
     state.auctions.put(id, Auction { ..auction, later_rounds: auction.later_rounds + [round] })
     Created(auctions.view(state, viewer, id)).respond()
   })

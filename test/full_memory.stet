@@ -1,8 +1,8 @@
-// Fills the built server's memory with auctions of 2,000 meters. Any auction or round that it
-// takes has to close on time, with every offer that it can have.
+// Fills the built server's memory with auctions. Any auction or round that it takes has to close on
+// time, with every offer that it can have.
 import json { Json }
 import web
-import ./served { Auction, Layout, Limit, await_closing, enter, meter_count, open_for }
+import ./served { Auction, Layout, Limit, await_closing, enter }
 
 data Bidding { id: Text, closes_at: Moment }
 data Award { cut_kw: F64, rate: F64 }
@@ -19,13 +19,13 @@ fn post_unless_full(chief: web.Client, path: Url, body: json.Whole, shown_at: Ur
 }
 
 // Each `number` has an hour of its own for its repair.
-fn post_auction(chief: web.Client, number: Int, closes_in: Duration = open_for) -> Bidding? {
+fn Filling.post_auction(self, chief: web.Client, number: Int, closes_in: Duration) -> Bidding? {
   closes_at = Clock.now() + closes_in
   starts_at = closes_at + 1h * (number + 1)
   body = json.object()
     .put("title", "Chiller 2")
     .put("max_price", 50)
-    .put("limits", [Limit { zone: "building", max_kw: 180_000 }])
+    .put("limits", [Limit { zone: "building", max_kw: 90 * @layout.meter_count }])
     .put("closes_at", closes_at)
     .put("starts_at", starts_at)
     .put("ends_at", starts_at + 30m)
@@ -33,24 +33,26 @@ fn post_auction(chief: web.Client, number: Int, closes_in: Duration = open_for) 
   Bidding { id: posted.id, closes_at }
 }
 
-fn open_round(chief: web.Client, id: Str) -> Bidding? {
-  closes_at = Clock.now() + open_for
+fn Filling.open_round(self, chief: web.Client, id: Str) -> Bidding? {
+  closes_at = Clock.now() + @open_for
   body = json.object().put("closes_at", closes_at).put("max_price", 50).finish()
   _ = try post_unless_full(chief, "/auctions/{id}/rounds", body, "/auctions/{id}")
   Bidding { id, closes_at }
 }
 
-// A way to fill a server, which has to take at least `least` auctions.
-table Filling | memory: Str | layout: Layout | cancels: Bool | least: Int {
-  past        | "128M"      | :usual         | true          | 151
-  largest     | "64M"       | :largest       | true          | 5
-  planned     | "48M"       | :usual         | false         | 2
+// A way to fill a server, which has to take at least `least` auctions. `open_for` leaves a slow
+// machine time for the offers, of which 2,000 usually take half a second.
+table Filling | memory: Str | layout: Layout | cancels: Bool | least: Int | open_for: Duration {
+  past        | "128M"      | :usual         | true          | 151        | 5s
+  largest     | "96M"       | :largest       | true          | 5          | 5s
+  planned     | "64M"       | :usual         | false         | 2          | 10s
+  small       | "40M"       | :small         | true          | 5          | 2s
 }
 
 // Posts auctions until one is refused, and returns those that are still open.
 fn Filling.fill(self, chief: web.Client) -> List<Bidding> {
   var open = List<Bidding>(), taken = 0
-  while post_auction(chief, taken + 1) is some(next) {
+  while @post_auction(chief, taken + 1, @open_for) is some(next) {
     if @cancels and open.pop() is some(last) {
       _ = chief.post("/auctions/{last.id}/cancel", :empty)
     }
@@ -69,7 +71,7 @@ fn check_all_close(chief: web.Client, tenant: web.Client, layout: Layout, open: 
   for it in open {
     await_closing(chief, it.id, it.closes_at, 10s)
     awards = chief.get_json<Statement>("/auctions/{it.id}/awards").awards
-    if awards != List.filled(meter_count, Award { cut_kw: 10.0, rate: 1.0 }) {
+    if awards != List.filled(layout.meter_count, Award { cut_kw: 10.0, rate: 1.0 }) {
       panic("the awards are wrong")
     }
   }
@@ -83,11 +85,11 @@ fn main() {
     filling.layout.put_meters(chief, tenant_id)
 
     // This gets no offers, so it needs a second round once the server is full.
-    short = post_auction(chief, 0, 1s) else panic("an empty server took no auction")
+    short = filling.post_auction(chief, 0, 1s) else panic("an empty server took no auction")
     await_closing(chief, short.id, short.closes_at)
 
     check_all_close(chief, tenant, filling.layout, filling.fill(chief))
-    if open_round(chief, short.id) is some(round) {
+    if filling.open_round(chief, short.id) is some(round) {
       check_all_close(chief, tenant, filling.layout, [round])
     }
 

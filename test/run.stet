@@ -5,10 +5,13 @@ import exec
 import json { Json }
 import tasks
 import web
-import ./served { Auction, Layout, Limit, await_closing, enter, meter_count, open_for, put }
+import ./served { Auction, Layout, Limit, await_closing, enter, put }
 
 const layout = Layout.largest
 const limit_count = 1_000
+
+// This leaves a slow machine time to send the offers.
+const open_for = 15s
 
 data Statement is Json { awards: List<json.RawJson>, total_amount: F64 }
 
@@ -82,7 +85,7 @@ fn main() {
   _ = Timer.sleep(ends_at + 100ms - Clock.now())
   readings = json.object().put("kw", List.filled(3_000, 0)).finish()
   _ = tasks.map_index(
-    meter_count,
+    layout.meter_count,
     32,
     i => put(chief, "/auctions/{id}/readings/{layout.name_of(i)}", readings),
   )
@@ -93,7 +96,7 @@ fn main() {
 
   // Each meter cut 100 kW for `lengths` times 0.9 s, at 10.00 for a kilowatt-hour.
   statement = tenant.get_json<Statement>("/auctions/{id}/awards")
-  if statement.awards.size != meter_count or statement.total_amount != 500.0 * F64(lengths) {
+  if statement.awards.size != layout.meter_count or statement.total_amount != 500.0 * F64(lengths) {
     panic("the payments are wrong")
   }
 

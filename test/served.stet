@@ -6,11 +6,7 @@ import settings
 import tasks
 import web
 
-pub const meter_count = 2_000
 const password = "a long password"
-
-// This leaves a slow machine time to send the offers.
-pub const open_for = 15s
 
 pub data Limit is Json { zone: Text, max_kw: Int }
 pub data Auction is Json { id: Text, open_round: Int?, unmet_limits: List<json.RawJson> = [] }
@@ -58,7 +54,11 @@ pub fn put(client: web.Client, path: Url, body: json.Whole) {
 
 // A usual building has 20 rooms of 10 rows, and short names. The largest has a room for each meter,
 // and the longest names.
-pub type Layout = usual | largest
+pub table Layout | meter_count: Int {
+  small          | 200
+  usual          | 2_000
+  largest        | 2_000
+}
 
 pub fn Layout.name_of(self, i: Int) -> Text {
   i.zero_pad(if self is :largest { 40 } else { 1 })
@@ -66,7 +66,7 @@ pub fn Layout.name_of(self, i: Int) -> Text {
 
 // Each meter normally draws 100 kW.
 pub fn Layout.put_meters(self, chief: web.Client, tenant_id: Str) {
-  _ = tasks.map_index(meter_count, 32, i => {
+  _ = tasks.map_index(@meter_count, 32, i => {
     (room, row) = if self is :largest { (i, i) } else { (i / 100, i / 10 % 10) }
     meter = json.object()
       .put("tenant", tenant_id)
@@ -80,7 +80,7 @@ pub fn Layout.put_meters(self, chief: web.Client, tenant_id: Str) {
 // Each meter offers ten blocks, at prices 1 to 10.
 pub fn Layout.put_offers(self, tenant: web.Client, id: Str, closes_at: Moment, block_kw: Int) {
   blocks = List.filled_by(10, i => Block { kw: block_kw, price: i + 1 })
-  _ = tasks.map_index(meter_count, 32, i => {
+  _ = tasks.map_index(@meter_count, 32, i => {
     put(tenant, "/auctions/{id}/offers/{@name_of(i)}", json.object().put("blocks", blocks).finish())
   })
 
