@@ -1019,6 +1019,30 @@ test "each round has its own offers, within its max_price and what the meter has
   })
 }
 
+test "an offer or a withdrawal for one round doesn't land in another" {
+  with_server(() => {
+    Building { chief, ann, .. } = furnish()
+    auction = noon_auction(chief, [("building/east", 120)])
+    first = offer(ann, auction, "a1", [(40, 4)])
+    wait_until("10:15:00")
+    expect post_round(chief, auction, "11:00:00").status() == 201
+    for round in [1, 3] {
+      expect refusal_of(offer(ann, auction, "a1?round={round}", [(40, 4)])) == "409 not_open"
+    }
+
+    expect bad_field_of(offer(ann, auction, "a1?round=x", [(40, 4)])) == "400 round"
+    second = offer(ann, auction, each("a1?round=2", "a1"), [(10, 5)])
+    expect first.int_at("round") == 1 and second.int_at("round") == 2
+    expect refusal_of(ann.delete("{auction}/offers/a1?round=1")) == "409 not_open"
+
+    wait_until("11:00:00")
+    expect award_lines(ann, auction, ["parts"])
+      == [`[{round:1,cut_kw:40.000,rate:4.00},{round:2,cut_kw:10.000,rate:5.00}]`]
+    expect ann.get(auction).json_at("unmet_limits")
+      == `[{"zone":"building/east","missing_kw":30.000}]`
+  })
+}
+
 test "a later round buys only in the zones that are still short" {
   with_server(() => {
     Building { chief, ann, bo, .. } = furnish()
