@@ -1043,6 +1043,57 @@ test "an offer or a withdrawal for one round doesn't land in another" {
   })
 }
 
+const whole_numbers: List<Text> = ["1", "2", "3", "6", "0", "-1", "18446744073709551618"]
+const other_rounds: List<Text> = ["", "x", "-", "1.0", "2e0", "2x", "%202", "1&round=2"]
+
+test "in any state of the bidding, a write only ever changes the round that it names" {
+  set_time_limit(120s)
+  with_server(() => {
+    Building { chief, ann, bo, .. } = furnish()
+    auction = noon_auction(chief, [("building/east", 120)])
+    (latest, has_offer, ending) =
+      (each(1, 2), each(false, true), each("open", "closed", "canceled"))
+    if latest == 2 {
+      expect offer(ann, auction, "a1", [(40, 4)]).status() == 200
+      wait_until("10:00:00")
+      expect post_round(chief, auction, "11:00:00").status() == 201
+    }
+
+    if has_offer { expect offer(ann, auction, "a1", [(1, 1)]).status() == 200 }
+    if ending == "closed" { wait_until("11:00:00") }
+    if ending == "canceled" { expect chief.post("{auction}/cancel", "").status() == 200 }
+
+    withdraws = each(false, true)
+    for named in other_rounds + whole_numbers.reversed() {
+      (target, is_whole) = ("a1?round={named}", whole_numbers.has(named))
+      var expected = offers_by_round(ann, auction, latest)
+      [stranger, own] = [bo, ann].map(tenant => {
+        if withdraws { return tenant.delete("{auction}/offers/{target}") }
+        offer(tenant, auction, target, [(10, 5)])
+      }) else panic("each gets a reply")
+
+      expect stranger.status() == if is_whole { 404 } else { 400 }
+      if not is_whole {
+        expect bad_field_of(own) == "400 round"
+      } else if ending != "open" or named != "{latest}" {
+        expect refusal_of(own) == "409 not_open"
+      } else if withdraws {
+        expect own.status() == if has_offer { 204 } else { 404 }
+        expected[latest - 1] = "[]"
+      } else {
+        expect own.status() == 200 and own.int_at("round") == latest
+        expected[latest - 1] = `[{"meter":"a1","blocks":[{"kw":10.000,"price":5.00}]}]`
+      }
+
+      expect offers_by_round(ann, auction, latest) == expected
+    }
+  })
+}
+
+fn offers_by_round(tenant: TestClient, auction: Str, latest: Int) -> List<Text> {
+  List.filled_by(latest, i => tenant.get("{auction}/offers?round={i + 1}").json_at("offers"))
+}
+
 test "a later round buys only in the zones that are still short" {
   with_server(() => {
     Building { chief, ann, bo, .. } = furnish()
