@@ -64,6 +64,8 @@
 - A round's `limits` may be empty, or repeat a limit as it stands. A zone that's named twice gets a
   400 for the field `limits`, as at posting.
 - A body that can't be read gets its 400 before any 409, also for a round or a new end.
+- Withdrawing an offer that isn't there gets 404, unless `?round=` names a round that isn't open.
+  Zero and negative numbers count as whole numbers there.
 - A lowered limit stays even if its round buys nothing or is missed.
 - Once a meter has readings, a new round gets `started`, even if the clock has been set back.
 - Extending before the old end isn't refused for a handover or uncounted load that an earlier release

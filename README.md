@@ -107,7 +107,7 @@ Bodies are JSON, and errors look like `{"error": "not_open", "message": "…"}`.
 | `GET /auctions/:id` | both\* | Its `status`, `open_round`, `rounds` and `zones`, and after closing their prices and `unmet_limits` |
 | `GET /auctions/:id/meters` | both\* | The meters as they were when it was posted |
 | `POST /auctions/:id/rounds` | technician | `closes_at`, `max_price`, and any `limits` to lower |
-| `PUT` or `DELETE /auctions/:id/offers/:meter` | its tenant | `blocks`, until the open round closes |
+| `PUT` or `DELETE /auctions/:id/offers/:meter?round=` | its tenant | `blocks`, until the open round closes. The reply to `PUT` gives the `round` |
 | `GET /auctions/:id/offers?round=` | tenant | Your own offers in that round, or else the latest |
 | `POST /auctions/:id/extend` | technician | A later `ends_at`, in the future and within 31 days of `starts_at` |
 | `POST /auctions/:id/shorten` | technician | An earlier `ends_at`, in the future and no earlier than the posted end |
@@ -119,6 +119,10 @@ Bodies are JSON, and errors look like `{"error": "not_open", "message": "…"}`.
 | `GET /healthz` | anyone | 200, or 503 while any round is still open over 30 seconds after its `closes_at` |
 
 \* A technician sees them all. A tenant sees their own, and the auctions that they have a meter in.
+
+An offer or a withdrawal is for the open round. Send `?round=` to be sure which that is: any other
+whole number gets 409 `not_open`, after the 404 for an auction or a meter that isn't yours. Anything
+else there, even an empty value, gets 400.
 
 A new round gets 409 with the first that applies of the auction's status unless it's `closed`,
 `started`, `round_open` and `too_many_rounds`, then 400 for a bad time or limit, and last 409

@@ -1090,6 +1090,19 @@ test "in any state of the bidding, a write only ever changes the round that it n
   })
 }
 
+test "an offer that's repeated under its idempotency key says which round it was for" {
+  with_server(() => {
+    site = furnish()
+    (ann, auction) = (site.ann.with_header("idempotency-key", "once"), short_auction(site))
+    expect offer(ann, auction, "a1", [(30, 4)]).status() == 200
+    wait_until("10:00:00")
+    expect post_round(site.chief, auction, "11:00:00").status() == 201
+    expect offer(ann, auction, "a1", [(30, 4)]).int_at("round") == 1
+    expect refusal_of(offer(ann, auction, "a1?round=2", [(30, 4)])) == "409 key_reused"
+    expect site.ann.get("{auction}/offers").body == `{"offers":[]}`
+  })
+}
+
 fn offers_by_round(tenant: TestClient, auction: Str, latest: Int) -> List<Text> {
   List.filled_by(latest, i => tenant.get("{auction}/offers?round={i + 1}").json_at("offers"))
 }

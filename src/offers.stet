@@ -26,15 +26,35 @@ fn list(caller: SignedIn<Text>, request: Request, id: Str, wanted: RoundWanted) 
   })
 }
 
-data NewOffer is Json { blocks: Blocks }
+// This is a text, since one that's too long for an Int is still a whole number.
+type WholeNumber = Text where is_whole_number(it), "must be a whole number"
 
-fn put(caller: SignedIn<Text>, request: Request, id: Str, meter: Str, new: NewOffer) -> Response {
+fn is_whole_number(text: Str) -> Bool {
+  digits = text.strip_prefix("-") else text
+  not digits.is_empty() and digits.bytes.all(byte => byte.is_digit())
+}
+
+// The round that a write is for, or none for whichever is open. An empty `?round=` is refused.
+data RoundMeant { round: WholeNumber? }
+RoundMeant is http.Query { null_is_none = false }
+
+data NewOffer is Json { blocks: Blocks }
+data OfferMade is Json { meter: Text, round: Int, blocks: Blocks }
+
+fn put(
+  caller: SignedIn<Text>,
+  request: Request,
+  id: Str,
+  meter: Str,
+  meant: RoundMeant,
+  new: NewOffer,
+) -> Response {
   database.write(request, caller, (state, tx) => {
     viewer = access.writer_for(tx)
     auction = access.auction(state, viewer, id)
     posted = access.meter_to_offer(state, viewer, id, meter)
     key = (id, auction.latest_round(), meter)
-    round = round_taking_offers(auction, tx.now)
+    round = round_taking_offers(auction, meant, tx.now)
     if round.refusal(new.blocks, posted.normal_kw - state.won_kw((id, meter))) is some(refusal) {
       fail error.with_field(error.bad_request("{refusal.problem}", code: "{refusal}"), "blocks")
     }
@@ -45,27 +65,43 @@ fn put(caller: SignedIn<Text>, request: Request, id: Str, meter: Str, new: NewOf
       state.offers.put(key, Private(tx.user_id, offer))
     }
 
-    http.json_of(200, OfferView { meter, blocks: new.blocks })
+    http.json_of(200, OfferMade { meter, round: auction.latest_round(), blocks: new.blocks })
   })
 }
 
-fn withdraw(caller: SignedIn<Text>, request: Request, id: Str, meter: Str) -> Response {
+fn withdraw(
+  caller: SignedIn<Text>,
+  request: Request,
+  id: Str,
+  meter: Str,
+  meant: RoundMeant,
+) -> Response {
   database.write(request, caller, (state, tx) => {
     viewer = access.writer_for(tx)
     _ = access.own_posted_meter(state, viewer, (id, meter))
     auction = access.auction(state, viewer, id)
     key = (id, auction.latest_round(), meter)
-    _ = error.found(access.own_offer(state, viewer, key))
-    _ = round_taking_offers(auction, tx.now)
+    offer = access.own_offer(state, viewer, key)
+
+    // A missing offer gets 404 even after closing, unless the caller named a round that isn't open.
+    if offer is not none or meant.round is not none {
+      _ = round_taking_offers(auction, meant, tx.now)
+    }
+
+    _ = error.found(offer)
     state.offers.remove(key)
     http.empty(204)
   })
 }
 
-fn round_taking_offers(auction: Auction, now: Moment) -> Round {
+fn round_taking_offers(auction: Auction, meant: RoundMeant, now: Moment) -> Round {
   round = auction.round(auction.latest_round()) else panic("the latest round is there")
   if auction.open_round() is none or now >= round.closes_at {
     fail error.conflict("This auction no longer takes offers.", code: "not_open")
+  }
+
+  if meant.round is some(number) and number.to_int() != auction.open_round() {
+    fail error.conflict("That isn't the round that's open.", code: "not_open")
   }
 
   round
