@@ -4,7 +4,9 @@ import runtime
 import tasks
 import server/access_test { Customer }
 import server/request_search
-import server/scenarios { Reply, TestClient, anonymous, kill, set_disk_fault, start, wait }
+import server/scenarios {
+  Reply, TestClient, anonymous, kill, move_clock, set_disk_fault, start, wait,
+}
 import server/two_worlds
 import ./old_data
 import ./scenes {
@@ -907,6 +909,20 @@ test "a correction that races with settling is paid if it was acknowledged, and 
     amount = settled.json_at("awards.0.payment.amount")
     expect "{correction.status()} {amount}" is "204 108.00" | "409 270.00"
     expect award_lines(site.ann, auction, ["payment.amount"]) == [amount]
+  })
+}
+
+test "a repair that has readings can't be canceled, even if the clock is set back" {
+  with_server(() => {
+    site = furnish()
+    (chief, auction) = (site.chief, covered_auction(site))
+    wait_until("16:05:00")
+    expect put_readings(chief, auction, "a1", [70]).status() == 204
+    move_clock(-5h)
+    expect refusal_of(chief.post("{auction}/cancel", "")) == "409 started"
+    expect award_lines(site.ann, auction, ["provisional_payment.amount"]) == ["480.00"]
+    move_clock(5h)
+    expect chief.post("{auction}/settle", "").json_at("total_amount") == "480.00"
   })
 }
 
