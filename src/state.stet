@@ -439,6 +439,14 @@ pub State is saved_state.Stored {
     kept_before_readings = tx.keeps_rule("no round opens once there are readings", before_readings)
     proved require kept_before_readings
 
+    // Readings show that the cuts were made, whatever the clock says, so they have to be paid for.
+    still_pays = auctions.all_changes(before.auctions, (id, _, auction) => {
+      auction?.status != :canceled or readings.count_under(id) == 0
+    })
+
+    kept_still_pays = tx.keeps_rule("a repair that has readings is never canceled", still_pays)
+    proved require kept_still_pays
+
     // A payment is worked out as its readings are entered, for the repair's length at that time.
     keeps_length = auctions.all_changes(before.auctions, (id, _, _) => {
       not moves_end(before, after, id) or readings.count_under(id) == 0
@@ -618,7 +626,7 @@ pub State is saved_state.Stored {
       tx.keeps_rule("a payment is what its award and readings come to", as_measured)
     proved require kept_as_measured
 
-    // That only looks at the payments that change, and a new end mustn't leave the rest behind.
+    // That only looks at the payments that change, and nothing may outdate or void the rest.
     proved require tx.skips_proof or every key: MeterKey {
       if before.has_current_payment(key) { after.has_current_payment(key) }
     }
@@ -721,11 +729,12 @@ fn State.pays_as_measured(self, key: MeterKey) -> Bool {
   @payments.get(key) == pay(award, meter.normal_kw, readings, terms.ends_at - terms.starts_at)
 }
 
-// Any payment is for the award and the repair's length as they now stand, and no round can add to
-// it.
+// Any payment is for the award and the repair's length as they now stand. No round can add to it,
+// and its auction still pays.
 spec fn State.has_current_payment(self, key: MeterKey) -> Bool {
   payment = @payments.row(key) else return true
   @auctions.row(key.0) is some(auction)
+    and auction.status is :closed | :settled
     and auction.open_round() is none
     and @awards.row(key) is some(award)
     and @posted_meters.row(key) is some(meter)

@@ -299,6 +299,14 @@ test "a payment is what its award and readings come to" {
   expect not tess.may(measured, state => state.payments.remove(key))
 }
 
+test "a repair that has readings is never canceled" {
+  var before = with_award(:closed)
+  before.readings.put(("x2", "m"), [96])  // These are another auction's.
+  expect technician.may(before, state => state.set_status(:canceled))
+  before.measure()
+  expect not technician.may(before, state => state.set_status(:canceled))
+}
+
 test "a settled auction has a payment for every award" {
   tess = technician.after(5h)
   var closed = with_award(:closed)
