@@ -32,6 +32,7 @@
 20. My payment counts the repair's whole length, up to its latest end.
 21. Until a repair ends, is canceled or is missed, no change gives a meter counted in its limited
     zones a place or normal use other than the posted one.
+22. A repair that has readings is never canceled.
 
 ## Other rules
 - Part of a block may be accepted.

@@ -111,7 +111,7 @@ Bodies are JSON, and errors look like `{"error": "not_open", "message": "…"}`.
 | `GET /auctions/:id/offers?round=` | tenant | Your own offers in that round, or else the latest |
 | `POST /auctions/:id/extend` | technician | A later `ends_at`, in the future and within 31 days of `starts_at` |
 | `POST /auctions/:id/shorten` | technician | An earlier `ends_at`, in the future and no earlier than the posted end |
-| `POST /auctions/:id/cancel` | technician | Cancels every round, until the cuts start |
+| `POST /auctions/:id/cancel` | technician | Cancels every round, until the cuts start or any meter has readings. Then it gets 409 `started` |
 | `GET /auctions/:id/awards` | both\* | Each meter's `cut_kw`, `max_kw`, `parts` and `rate` (null if theirs differ), and once it's settled, its `payment` |
 | `PUT /auctions/:id/readings/:meter` | technician | `kw`, after the repair. The award then has a `provisional_payment` |
 | `GET /auctions/:id/readings/:meter` | both\* | What was entered |
@@ -140,6 +140,7 @@ each round closes within about a second. NOTES.md has the finer rules.
 ## Limits of the service
 
 - Anyone may sign up, so technicians are trusted not to give meters to their own second accounts.
+- A wrong clock can still close or miss an auction, or allow canceling before there are readings.
 - There's no password reset, and an admin can't be removed.
 - Tenants aren't notified of an extension, and only see it by reading the auction. If it comes after
   the old end, one who had stopped cutting has a shortfall for the time in between.

@@ -299,7 +299,7 @@ fn cancel(caller: Staff<Text>, request: Request, id: Str) -> Response {
       fail error.conflict("This auction is missed.", code: "missed")
     }
 
-    if auction.status is not :canceled and not auction.can_be_canceled(tx.now) {
+    if auction.status is not :canceled and state.has_started(id, auction, tx.now) {
       fail error.conflict("The cuts have started, so they have to be paid for.", code: "started")
     }
 

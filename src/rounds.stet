@@ -85,9 +85,7 @@ fn open(caller: Staff<Text>, request: Request, id: Str, new: NewRound) -> Respon
 
 fn check_takes_round(state: State, id: Str, auction: Auction, now: Moment) {
   auctions.check_is_closed(auction)
-
-  // Readings show that the cuts started, even if the clock has since been set back.
-  if now >= auction.terms.starts_at or state.readings.count_under(id) > 0 {
+  if state.has_started(id, auction, now) {
     fail error.conflict("The cuts have started.", code: "started")
   }
 

@@ -108,10 +108,6 @@ pub fn Auction.end_round(edit self, is_missed: Bool) {
   }
 }
 
-pub fn Auction.can_be_canceled(self, now: Moment) -> Bool {
-  @status is :open | :closed and now < @terms.starts_at
-}
-
 pub data AuctionIndexes { closes: store.Due, ends: store.Index<Moment> }
 
 pub AuctionIndexes is store.Indexes<Text, Auction> {
@@ -169,6 +165,11 @@ pub const database = saved_state.Database<State>.new()
 
 pub fn State.loads_of(self, id: Str) -> List<Load> {
   @loads.get(id) else panic("an auction is posted with its loads")
+}
+
+// Readings and settling show that the cuts started, even if the clock has since been set back.
+pub fn State.has_started(self, id: Str, auction: Auction, now: Moment) -> Bool {
+  now >= auction.terms.starts_at or auction.status is :settled or @readings.count_under(id) > 0
 }
 
 // The auction's awards that have no payment yet.
