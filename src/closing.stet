@@ -33,7 +33,9 @@ pub fn is_on_time(state: State, now: Moment) -> Bool {
     }
   }
 
-  state.auctions.all_by(it => it.closes.index).before(now - healthy_delay).keys().is_empty()
+  late = state.auctions.all_by(it => it.closes.index).before(now - healthy_delay).keys()
+  prove late.is_empty() or state.auctions.row(late[0])?.open_round() is not none
+  late.is_empty()
 }
 
 fn close(edit state: State, edit tx: Tx, id: Str) {
