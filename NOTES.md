@@ -3,6 +3,8 @@
 ## Open questions about the spec
 - Should readings and sign-ups be refused when they'd use up the memory that an open round needs to
   close? Only a new auction or round is refused today, so they can still cause one to be missed.
+- Should extending an ended repair be refused if a meter with an award was lowered or moved after the
+  old end? It's allowed today, and the tenant is then paid against the posted normal use.
 
 ## What must always hold
 1. All rounds' cuts together satisfy every limit, or we're told the zone and the exact kilowatts
@@ -48,7 +50,8 @@
   removal, makes no difference. Every refusal but `in_auction` comes first, and deleting is always
   allowed.
 - A meter of 0 kW in a limited zone is counted too. One that already differs from its posted figures,
-  as after a late extension, may be sent as it is or handed over.
+  as after a late extension, may be sent as it is or handed over. If two unfinished auctions counted
+  it with different figures, it can't be changed, or added again, until one ends or is canceled.
 - Uncounted load that an earlier release saved stays. A `PUT` that would keep any of it in the
   limited zone gets `under_limit`.
 - Anyone may sign up, but sees nothing until a technician gives them a meter.

@@ -12,8 +12,8 @@ readings.
     ADMIN_NAME=chief ADMIN_PASSWORD='a long password' tmp/main
 
 It listens on `HOST` and `PORT` (127.0.0.1:8080), and keeps its data in the folder `DATA` (data/).
-Set `HOSTS` to the names that it's reached by. Back up data from a release without rounds before you
-start on it, since that release can't open it afterward.
+Set `HOSTS` to the names that it's reached by. Back up an earlier release's data before you
+start on it, since that release may not be able to open it afterward.
 
 This takes a ten-second repair from start to finish:
 
@@ -154,8 +154,9 @@ each round closes within about a second. NOTES.md has the finer rules.
 These gaps apply throughout:
 - The proofs trust the library's sign-in, roles and store, the machine's clock, and the figures that
   technicians enter.
-- An auction goes by its meters as they were at posting. If one is then lowered, moved or deleted,
-  its old normal use still counts toward cuts, missing kilowatts and payments.
+- An auction goes by its meters as they were at posting. If one is then deleted, or is lowered or
+  moved between the repair's end and a late extension, its posted normal use still counts toward
+  cuts, missing kilowatts and payments.
 - The proofs don't show that a request or a closing finishes. One that panics saves nothing.
 - The rules cover new changes. They don't undo a meter change or an award that an earlier release
   saved.
@@ -173,7 +174,7 @@ These gaps apply throughout:
 - A block that's cheaper than its row's price is accepted in full, and a dearer one isn't accepted.
 - Each accepted kilowatt is in just one award, and a zone's cut is the total of the awards in it.
 
-**Proved of the other calculations** (src/payments.stet, terms.stet and extending.stet):
+**Proved of the other calculations** (src/payments.stet, terms.stet, extending.stet and closing.stet):
 - Each part of an award pays its average credit × its rate × the hours. The credit is rounded down
   to a watt, and the money up to a cent.
 - What's delivered and what's short add up to the award, and what's delivered is no more than the
@@ -184,17 +185,20 @@ These gaps apply throughout:
   up to no more than the meter has left to cut.
 - An extension's `ends_at` is valid exactly when it's in the future, later than the present end,
   within 31 days of the start and not past the year 9999.
+- A shortening's `ends_at` is valid exactly when it's in the future, earlier than the present end and
+  no earlier than the posted one.
+- Closing counts as late exactly when some round is open over 30 seconds after its `closes_at`.
 
 **Proved of what's saved,** by any route or job (`State.rules` in src/state.stet):
-- Only technicians change meters, post or cancel auctions, open rounds, extend repairs, enter
+- Only technicians change meters, post or cancel auctions, open rounds, move a repair's end, enter
   readings and settle. No technician is given a meter.
 - An auction keeps a copy of every meter as it was at posting, and its zones' normal use adds up
   from those.
-- An auction's title, times and `max_price` never change, except that its end can be extended. No two
+- An auction's title, times and `max_price` never change, except that its end can be moved. No two
   auctions pay for the same time.
-- A repair's end only moves to a later time in the future, and only while the auction is open or
-  closed and has no readings. That changes nothing else about the auction, and no cut or rate that's
-  been won.
+- A repair's end only moves to a time in the future that's no earlier than its posted end, and only
+  while the auction is open or closed and has no readings. That changes nothing else about the
+  auction, and no cut or rate that's been won.
 - A later round only opens in a closed auction, before its cuts start, with no other round open and
   no readings. There are at most five rounds.
 - A limit only changes as a round opens, and only to a lower one.
@@ -207,13 +211,15 @@ These gaps apply throughout:
 - A closed round's prices, cuts and rates never change, though canceling the auction voids them.
 - An award's parts add up to no more than its meter's normal use.
 - A payment is worked out from its award, its readings and normal use, over the repair's whole
-  length as last extended. A settled auction has one for every award, and they never change.
+  length to its latest end. A settled auction has one for every award, and they never change.
 - No round closes early. Readings and settling wait until the repair has ended and no round is open.
-  An auction isn't canceled once its cuts have started.
+  An auction isn't canceled once the clock says that its cuts have started, or once it has readings.
 - No round closes more than 60 seconds after the cuts were to start. Only an auction or a round
   that's still open by then can be missed. It stays missed, and awards and pays nothing.
 - Until a repair ends, is canceled or is missed, no change gives a meter more normal use in one of
   its limited zones than the meter had there at posting.
+- For that same time, no change gives a meter that was in one of those zones at posting a new room,
+  row or normal use, or adds it again, unless all three are then as posted.
 - A meter with an award isn't given to another tenant until its repair ends or is canceled.
 - A repair that has ended isn't extended if a meter with an award now has another tenant, or a
   limited zone has uncounted load. A change that was made after the old end, and undone before
@@ -243,6 +249,9 @@ settling.stet and privacy.stet):
 **Only tested:**
 - That valid requests are accepted, that what's saved is what was sent, and that closing runs on
   time.
+- That the memory margin is enough, at four limits from 40M to 128M, and that `/healthz` gives 503
+  when closing is late.
+- That an offer or a withdrawal only changes the round that it names.
 - That each route acts for the person who really called it.
 - The rest of each reply. That includes the `starts_at` and `ends_at` that tenants are shown, each
   `status`, a zone's `cut_kw` and an award's `provisional_payment`.
