@@ -1,40 +1,34 @@
 # Notes
 
-## Open questions about the spec
-- Should readings and sign-ups be refused when they'd use up the memory that an open round needs to
-  close? Only a new auction or round is refused today, so they can still cause one to be missed.
-- Should extending an ended repair be refused if a meter with an award was lowered or moved after the
-  old end? It's allowed today, and the tenant is then paid against the posted normal use.
-
 ## What must always hold
-1. All rounds' cuts together satisfy every limit, or we're told the zone and the exact kilowatts
-   missing.
-2. No cheaper choice of a round's offers would have done the same job, given the earlier rounds.
-3. No rate is below my accepted offer in its round.
-4. A kilowatt counts toward its row, room and building, but is paid for only once over all rounds.
-5. I'm paid for what I really cut, up to what was accepted, and the rest is my shortfall.
-6. Nobody else can see or change my offer, and nobody at all can change it once its round closes.
-7. Prices and payments don't change once they're announced, and a later round never changes a cut or
-   a rate that I've already won, unless it's all canceled.
-8. No round buys what no limit still needs, and a price is that of a block that had to be bought.
-9. An offer's prices rise strictly, within its round's `max_price`, and its blocks stay within
-   normal use less what the meter has already won.
-10. A technician can't hold a meter. Nobody who holds one, or had one in an auction, can become one.
-11. No other tenant is shown my normal use, awards, readings or payments.
+"I" is a tenant.
+
+1. All rounds' cuts together satisfy every limit, or the service names the zone and the exact
+   kilowatts missing.
+2. No round buys what no limit still needs, and no cheaper choice of its offers would have done the
+   same job, given the earlier rounds.
+3. A price is that of a block that had to be bought, and no rate is below my accepted offer in its
+   round.
+4. Every new auction and round has a `max_price`, and none of its offers or rates is above that. An
+   offer's prices rise strictly, and its blocks stay within normal use less what the meter has
+   already won, so over all rounds I never have to cut more than my normal use.
+5. A kilowatt counts toward its row, room and building, but is paid for only once over all rounds.
+6. I'm paid for what I really cut, up to what was accepted, over the repair's whole length to its
+   latest end. The rest is my shortfall.
+7. Prices and payments don't change once they're announced, and no later round, extension or
+   shortening changes a cut or a rate that I've won. Only canceling the whole auction voids them,
+   and a repair that has readings is never canceled.
+8. I'm never awarded a cut more than a minute after it was to start, and a missed auction or round
+   never awards or pays anything.
+9. A limit is never raised, added or removed after posting.
+10. Only a technician moves a repair's end, and never into the past or to before its posted end.
+11. Until a repair ends, is canceled or is missed, no meter change puts load in one of its limited
+    zones that its auction didn't count there, or gives a meter that it counted in them a place or
+    normal use other than the posted one.
 12. Nobody else is given my meter while I have an award there for a repair that hasn't ended.
-13. I'm never awarded a cut more than a minute after it was to start, and a missed auction or
-    round never awards or pays anything.
-14. Until a repair ends, is canceled or is missed, no meter change puts load in one of its limited
-    zones that its auction didn't count there.
-15. Every new auction and round has a `max_price`, and no rate is above its round's.
-16. Over all rounds, I never have to cut more than my normal use.
-17. A limit is never raised, added or removed after posting.
-18. Only a technician moves a repair's end, and never into the past or to before its posted end.
-19. Extending or shortening never changes a cut or a rate that I've won.
-20. My payment counts the repair's whole length, up to its latest end.
-21. Until a repair ends, is canceled or is missed, no change gives a meter counted in its limited
-    zones a place or normal use other than the posted one.
-22. A repair that has readings is never canceled.
+13. Nobody else can see or change my offer, and nobody at all can change it once its round closes.
+14. No other tenant is shown my normal use, awards, readings or payments.
+15. A technician can't hold a meter. Nobody who holds one, or had one in an auction, can become one.
 
 ## Other rules
 - Part of a block may be accepted.

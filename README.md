@@ -144,6 +144,10 @@ each round closes within about a second. NOTES.md has the finer rules.
 - There's no password reset, and an admin can't be removed.
 - Tenants aren't notified of an extension, and only see it by reading the auction. If it comes after
   the old end, one who had stopped cutting has a shortfall for the time in between.
+- A meter can be lowered or moved once its repair has ended. If the repair is then extended, its
+  tenant is still paid against the posted normal use.
+- Only a new auction or round is refused for want of memory. Other writes can use up the margin, and
+  an open round can then be missed.
 - The log needs a cap on its size, since anyone who signs up can add to it with refused writes.
 - A tenant may be able to work out a neighbor's normal use, though it's never shown. If a zone gets
   no offers, say, its limit plus its missing kilowatts is its normal use. Likewise, the fall in a
