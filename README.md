@@ -142,6 +142,15 @@ each round closes within about a second. NOTES.md has the finer rules.
 - Anyone may sign up, so technicians are trusted not to give meters to their own second accounts.
 - A wrong clock can still close or miss an auction, or allow canceling before there are readings.
 - There's no password reset, and an admin can't be removed.
+- Once a meter changes hands, its new tenant can't offer it in an auction that was already posted,
+  and nor can the old one unless it's handed back.
+- In a zone that's short, every offer is accepted, so one watt at `max_price` lifts that round's
+  rates there to `max_price`.
+- Technicians can read the rates and then cancel, at no cost, until the cuts start.
+- A stalled disk can show an award over a minute after the start, though it was decided in time.
+- Nothing more can be bought once the cuts start, even if a winner cuts nothing.
+- Readings can be corrected but not deleted, so one that's entered too soon stops an extension. A
+  wrong one is final once it's settled.
 - Tenants aren't notified of an extension, and only see it by reading the auction. If it comes after
   the old end, one who had stopped cutting has a shortfall for the time in between.
 - A meter can be lowered or moved once its repair has ended. If the repair is then extended, its
