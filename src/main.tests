@@ -36,6 +36,17 @@ test "only a technician gives out a meter, and only to a tenant" {
   })
 }
 
+test "a meter's name has at most 40 letters, and its normal use is at most 5,000,000 kW" {
+  with_server(() => {
+    Building { chief, bo_id, .. } = furnish()
+    name = "m".repeat(40)
+    expect bad_field_of(put_meter(chief, "{name}m", bo_id, "west", "1", 1)) == "400 meter"
+    expect bad_field_of(put_meter(chief, name, bo_id, "west", "1", 5_000_000.001))
+      == "400 normal_kw"
+    expect put_meter(chief, name, bo_id, "west", "1", 5_000_000).status() == 200
+  })
+}
+
 test "a tenant sees only their own meters" {
   with_server(() => {
     (chief, ann, bo) = (log_in("chief"), sign_up("ann"), sign_up("bo"))
@@ -420,6 +431,41 @@ test "a meter that was lowered before a late extension can be kept, handed over 
   })
 }
 
+test "a meter that two auctions counted differently can't change until one is canceled" {
+  with_server(() => {
+    site = furnish()
+    (chief, auction) = (site.chief, covered_auction(site))
+    wait_until("16:05:00")
+    expect put_meter(chief, "a1", site.ann_id, "east", "1", 80).status() == 200
+    next_day = post_auction(chief, [("building/east", 170)], 18h, 20h, 24h).text_at("id")
+    expect extend(chief, auction, at("18:00:00")).status() == 200
+    expect put_meter(chief, "a1", site.ann_id, "east", "1", 80).status() == 200
+    expect refusal_of(put_meter(chief, "a1", site.ann_id, "east", "1", 100)) == "409 under_limit"
+    expect refusal_of(put_meter(chief, "a1", site.ann_id, "east", "1", 50)) == "409 in_auction"
+
+    expect chief.delete("/meters/a1").status() == 204
+    expect refusal_of(put_meter(chief, "a1", site.ann_id, "east", "1", 80)) == "409 in_auction"
+    expect refusal_of(put_meter(chief, "a1", site.ann_id, "east", "1", 100)) == "409 under_limit"
+    expect chief.post("/auctions/{next_day}/cancel", "").status() == 200
+    expect put_meter(chief, "a1", site.ann_id, "east", "1", 100).status() == 200
+  })
+}
+
+test "a meter of 0 kW is counted too, unless it's added after posting" {
+  with_server(() => {
+    site = furnish()
+    (chief, bo_id) = (site.chief, site.bo_id)
+    expect put_meter(chief, "z1", bo_id, "east", "1", 0).status() == 200
+    _ = covered_auction(site)
+    wait_until("09:30:00")
+    expect refusal_of(put_meter(chief, "z1", bo_id, "east", "2", 0)) == "409 in_auction"
+    expect refusal_of(put_meter(chief, "z1", bo_id, "west", "1", 0)) == "409 in_auction"
+    expect refusal_of(put_meter(chief, "z1", bo_id, "east", "1", 0.001)) == "409 under_limit"
+    expect put_meter(chief, "z2", bo_id, "east", "1", 0).status() == 200
+    expect put_meter(chief, "z2", bo_id, "east", "2", 0).status() == 200
+  })
+}
+
 test "when lowering a meter races with posting, it's either counted or refused" {
   with_server(() => {
     Building { chief, ann_id, .. } = furnish_for_ann()
@@ -468,6 +514,30 @@ test "blocks have to rise in price, and stay within the price cap and normal use
     expect offer(ann, auction, "a1", [(0, 1)]).status() == 400
     expect offer(ann, auction, "a1", [(1, -1)]).status() == 400
     expect ann.put("{auction}/offers/a1", `{"blocks":[{"kw":1,"price":0.005}]}`).status() == 400
+  })
+}
+
+test "an offer has at most ten blocks" {
+  with_server(() => {
+    site = furnish()
+    auction = covered_auction(site)
+    blocks = List.filled_by(11, i => (Kw(1), Money(i + 1)))
+    expect bad_field_of(offer(site.ann, auction, "a1", blocks)) == "400 blocks"
+    expect offer(site.ann, auction, "a1", blocks[..10]).status() == 200
+  })
+}
+
+test "after closing, a missing offer gets 404 unless its round is named, and a read's may be empty" {
+  with_server(() => {
+    site = furnish()
+    (ann, bo, auction) = (site.ann, site.bo, covered_auction(site))
+    wait_until("10:05:00")
+    expect bo.delete("{auction}/offers/b1").status() == 404
+    expect refusal_of(bo.delete("{auction}/offers/b1?round=1")) == "409 not_open"
+    expect ann.get("{auction}/offers?round=").json_at("offers")
+      == `[{"meter":"a1","blocks":[{"kw":40.000,"price":4.00}]}]`
+    expect ann.get("{auction}/offers?round=0").status() == 404
+    expect bad_field_of(ann.get("{auction}/offers?round=x")) == "400 round"
   })
 }
 
@@ -572,6 +642,18 @@ test "each limit that can't be met is named, with the kilowatts that are missing
   })
 }
 
+test "one watt at max_price lifts a short zone's rates to it" {
+  with_server(() => {
+    Building { chief, ann, .. } = furnish()
+    auction = "/auctions/{post_auction(chief, [("building/east", 150)]).text_at("id")}"
+    expect offer(ann, auction, "a1", [(40, 4), (0.001, 50)]).status() == 200
+    wait(1h)
+    expect award_lines(ann, auction) == ["a1 40.001 50.00"]
+    expect ann.get(auction).json_at("unmet_limits")
+      == `[{"zone":"building/east","missing_kw":9.999}]`
+  })
+}
+
 test "a tie goes to the earlier offer, which keeps its place unless it's changed" {
   with_server(() => {
     Building { chief, ann, bo, .. } = furnish()
@@ -624,6 +706,23 @@ test "a meter's next tenant neither sees nor inherits the last one's offer" {
     expect site.bo.delete("{auction}/offers/a1").status() == 404
     wait(1h)
     expect award_lines(site.chief, auction) == ["b1 15.000 2.00", "b2 15.000 1.00"]
+  })
+}
+
+test "nobody can offer a meter that has changed hands, and its offer stands if it's handed back" {
+  with_server(() => {
+    site = furnish()
+    (cy, auction) = (sign_up("cy"), covered_auction(site))
+    wait_until("09:30:00")
+    expect put_meter(site.chief, "a1", cy.id, "east", "1", 100).status() == 200
+    expect cy.client.get(auction).status() == 404
+    for tenant in [cy.client, site.ann] {
+      expect offer(tenant, auction, "a1", [(5, 1)]).status() == 404
+    }
+
+    expect put_meter(site.chief, "a1", site.ann_id, "east", "1", 100).status() == 200
+    wait_until("10:00:00")
+    expect award_lines(site.ann, auction) == ["a1 30.000 4.00"]
   })
 }
 
@@ -888,6 +987,16 @@ test "readings wait for the repair to end, and can be corrected until it's settl
     expect statuses.sorted() == [200, 409]
     expect put_readings(chief, auction, "a1", [99]).text_at("error") == "settled"
     expect award_lines(ann, auction, ["payment.amount"]) == ["30.00"]
+  })
+}
+
+test "a meter has at most 3,000 readings" {
+  with_server(() => {
+    site = furnish()
+    (chief, auction) = (site.chief, covered_auction(site))
+    wait_until("16:05:00")
+    expect bad_field_of(put_readings(chief, auction, "a1", List.filled(3_001, Kw(70)))) == "400 kw"
+    expect put_readings(chief, auction, "a1", List.filled(3_000, Kw(70))).status() == 204
   })
 }
 
@@ -1597,6 +1706,20 @@ test "a handover after the old end stops an extension, until the meter is put ba
   })
 }
 
+test "a meter that's lowered before a late extension is paid against its posted use" {
+  with_server(() => {
+    site = furnish()
+    (chief, auction) = (site.chief, covered_auction(site))
+    wait_until("16:05:00")
+    expect put_meter(chief, "a1", site.ann_id, "east", "1", 10).status() == 200
+    expect extend(chief, auction, at("18:00:00")).status() == 200
+    wait_until("18:00:00")
+    expect settle_with(chief, auction, [10]) == "720.00"
+    expect award_lines(site.ann, auction, ["payment"])
+      == [`{delivered_kw:30.000,shortfall_kw:0.000,amount:720.00}`]
+  })
+}
+
 test "uncounted load after the old end stops an extension, until it's gone from the limited zone" {
   with_server(() => {
     site = furnish()
@@ -1730,6 +1853,24 @@ test "only a technician shortens a repair, to an earlier end from the posted one
     expect shorten(chief, auction, at("16:00:00")).status() == 200
     wait_until("16:00:00")
     expect settle_with(chief, auction, [70]) == "480.00"
+  })
+}
+
+test "a repair can be shortened while its first round or a later one is open" {
+  with_server(() => {
+    site = furnish()
+    (chief, auction) = (site.chief, covered_auction(site))
+    wait_until("09:30:00")
+    expect bad_field_of(shorten(chief, auction, at("15:00:00"))) == "400 ends_at"
+    expect extend(chief, auction, at("20:00:00")).status() == 200
+    expect shorten(chief, auction, at("18:00:00")).text_at("status") == "open"
+
+    wait_until("10:15:00")
+    expect post_round(chief, auction, "11:00:00", [("building/east", 160)]).status() == 201
+    expect offer(site.ann, auction, "a1", [(10, 15)]).status() == 200
+    expect shorten(chief, auction, at("17:00:00")).int_at("open_round") == 2
+    wait_until("17:00:00")
+    expect settle_with(chief, auction, [60]) == "1350.00"
   })
 }
 
