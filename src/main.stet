@@ -2,9 +2,9 @@
 //
 // The calculations use no storage: loads.stet finds what each zone has to cut, clearing.stet
 // chooses a round's bids, awards.stet totals them by meter, parts.stet keeps what a meter won in
-// each round, and payments.stet works out what that earned. state.stet has the stored data and its
-// rules, access.stet says who may see what, privacy.stet proves what stays hidden, and the modules
-// that `add_routes` names serve it all.
+// each round, and payments.stet works out what that earned. state.stet has the stored data, and
+// state/ has its rules by subject. access.stet says who may see what, privacy.stet proves what
+// stays hidden, and the modules that `add_routes` names serve it all.
 
 import cores
 import settings
