@@ -8,14 +8,14 @@ import server/scenarios {
   Reply, TestClient, anonymous, kill, move_clock, set_disk_fault, start, wait,
 }
 import server/two_worlds
-import ./old_data
+import ./old_data { with_old_data }
 import ./scenes {
-  Building, Stage, at, post_round, wait_until, award_lines, extend, furnish, furnish_for_ann,
-  log_in, offer, open_auction, post_auction, post_on_last_day, put_meter, put_readings, shorten,
-  sign_up,
+  Building, Stage, as_void, bad_field_of, east_misses_20, noon_auction, path_of, refusal_of,
+  settle_with, stay_down_for, at, post_round, wait_until, award_lines, extend, furnish,
+  furnish_for_ann, log_in, offer, open_auction, post_auction, post_on_last_day, put_meter,
+  put_readings, shorten, sign_up,
 }
-import ./terms { Terms }
-import ./units { Kw, Money, Power }
+import ./units { Kw, Money }
 
 with scenarios
 
@@ -29,10 +29,10 @@ test "only a technician gives out a meter, and only to a tenant" {
     expect put_meter(chief, "a", ann.id, "east", "1", 12.5).json_at("normal_kw") == "12.500"
     expect put_meter(ann.client, "a", ann.id, "east", "1", 99).status() == 403
     expect put_meter(anonymous(), "a", ann.id, "east", "1", 99).status() == 401
-    expect put_meter(chief, "a", "nobody", "east", "1", 10).text_at("field") == "tenant"
-    expect put_meter(chief, "A", ann.id, "east", "1", 10).text_at("field") == "meter"
-    expect put_meter(chief, "a", ann.id, "East", "1", 10).text_at("field") == "room"
-    expect put_meter(chief, "a", ann.id, "east", "1", -1).text_at("field") == "normal_kw"
+    expect bad_field_of(put_meter(chief, "a", "nobody", "east", "1", 10)) == "400 tenant"
+    expect bad_field_of(put_meter(chief, "A", ann.id, "east", "1", 10)) == "400 meter"
+    expect bad_field_of(put_meter(chief, "a", ann.id, "East", "1", 10)) == "400 room"
+    expect bad_field_of(put_meter(chief, "a", ann.id, "east", "1", -1)) == "400 normal_kw"
   })
 }
 
@@ -68,8 +68,9 @@ test "the admin appoints technicians, and nobody is a tenant as well" {
     expect tess.client.put("/technicians/{ann.id}", "").status() == 403
     expect put_meter(tess.client, "a", ann.id, "east", "1", 10).status() == 200
 
-    expect put_meter(tess.client, "t", tess.id, "east", "1", 10).status() == 409
-    expect chief.put("/technicians/{ann.id}", "").status() == 409
+    expect refusal_of(put_meter(tess.client, "t", tess.id, "east", "1", 10))
+      == "409 conflict_of_interest"
+    expect refusal_of(chief.put("/technicians/{ann.id}", "")) == "409 conflict_of_interest"
 
     staff = chief.get("/technicians")
     expect staff.int_at("technicians.size") == 2
@@ -120,7 +121,7 @@ test "an auction has the terms that it was posted with" {
     terms = `"closes_at":"2030-01-01T01:00:00.000Z","starts_at":"2030-01-01T02:00:00.000Z",`
       + `"ends_at":"2030-01-01T03:00:00.000Z","max_price":7.50`
     body = `{"title":"Pump",` + terms + `,"limits":[{"zone":"building","max_kw":0}]}`
-    shown = ann.get("/auctions/{chief.post("/auctions", body).text_at("id")}")
+    shown = ann.get(path_of(chief.post("/auctions", body)))
     expect shown.text_at("title") == "Pump" and shown.body.contains(terms)
   })
 }
@@ -128,15 +129,15 @@ test "an auction has the terms that it was posted with" {
 test "an auction with bad times or limits is refused, and the field is named" {
   with_server(() => {
     chief = furnish().chief
-    expect post_auction(chief, closes: -1ms).text_at("field") == "closes_at"
-    expect post_auction(chief, starts: 30m).text_at("field") == "starts_at"
-    expect post_auction(chief, ends: 2h).text_at("field") == "ends_at"
-    expect post_auction(chief, ends: 747h).text_at("field") == "ends_at"
-    expect post_auction(chief, []).text_at("field") == "limits"
-    expect post_auction(chief, [("building", 1), ("building", 2)]).text_at("field") == "limits"
-    expect post_auction(chief, [("east", 1)]).text_at("field") == "limits[0].zone"
-    expect post_auction(chief, [("building", 1), ("building/eats", 1)]).text_at("field")
-      == "limits[1].zone"
+    expect bad_field_of(post_auction(chief, closes: -1ms)) == "400 closes_at"
+    expect bad_field_of(post_auction(chief, starts: 30m)) == "400 starts_at"
+    expect bad_field_of(post_auction(chief, ends: 2h)) == "400 ends_at"
+    expect bad_field_of(post_auction(chief, ends: 747h)) == "400 ends_at"
+    expect bad_field_of(post_auction(chief, [])) == "400 limits"
+    expect bad_field_of(post_auction(chief, [("building", 1), ("building", 2)])) == "400 limits"
+    expect bad_field_of(post_auction(chief, [("east", 1)])) == "400 limits[0].zone"
+    expect bad_field_of(post_auction(chief, [("building", 1), ("building/eats", 1)]))
+      == "400 limits[1].zone"
     expect chief.get("/auctions").int_at("auctions.size") == 0
   })
 }
@@ -147,8 +148,7 @@ test "a new auction needs a max_price, which may be 0" {
     rest = `"title":"Pump","closes_at":"2030-01-01T01:00:00Z","starts_at":"2030-01-01T02:00:00Z",`
       + `"ends_at":"2030-01-01T03:00:00Z","limits":[{"zone":"building","max_kw":70}]}`
     for body in [`{` + rest, `{"max_price":null,` + rest] {
-      refusal = chief.post("/auctions", body)
-      expect refusal.status() == 400 and refusal.text_at("field") == "max_price"
+      expect bad_field_of(chief.post("/auctions", body)) == "400 max_price"
     }
 
     expect chief.post("/auctions", `{"max_price":0,` + rest).status() == 201
@@ -159,8 +159,8 @@ test "auctions may follow one another but not overlap, and are listed newest fir
   with_server(() => {
     (chief, now) = (furnish().chief, Clock.now())
     first = post_auction(chief, now: now).text_at("id")
-    expect post_auction(chief, starts: 4h, ends: 6h, now: now).text_at("error") == "overlap"
-    expect post_auction(chief, starts: 1h, ends: 9h, now: now).text_at("error") == "overlap"
+    expect refusal_of(post_auction(chief, starts: 4h, ends: 6h, now: now)) == "409 overlap"
+    expect refusal_of(post_auction(chief, starts: 1h, ends: 9h, now: now)) == "409 overlap"
     expect post_auction(chief, starts: 5h, ends: 6h, now: now).status() == 201
     expect post_auction(chief, starts: 1h, ends: 2h, now: now).status() == 201
 
@@ -180,9 +180,7 @@ test "a time past the year 9999 in UTC is refused, and its field is named" {
       ("closes_at", post_on_last_day(chief, far, far, far)),
     ]
 
-    for (field, refusal) in refusals {
-      expect refusal.status() == 400 and refusal.text_at("field") == field
-    }
+    for (field, refusal) in refusals { expect bad_field_of(refusal) == "400 {field}" }
 
     last = post_on_last_day(chief, "00:00:00Z", "12:00:00Z", "18:59:59.999999-05:00")
     expect last.text_at("ends_at") == "9999-12-31T23:59:59.999999Z"
@@ -217,31 +215,27 @@ test "canceling frees the time, and is refused once the cuts have started" {
 
     second = open_auction(chief)
     wait(2h)
-    expect chief.post("{second}/cancel", "").text_at("error") == "started"
+    expect refusal_of(chief.post("{second}/cancel", "")) == "409 started"
   })
 }
 
 // ## Meters under a limit
 
-fn is_under_limit(reply: Reply) -> Bool {
-  reply.status() == 409 and reply.text_at("error") == "under_limit"
-}
-
 test "a meter can't be added or moved to a limited row until the repair ends or is canceled" {
   with_server(() => {
     Building { chief, bo_id, .. } = furnish_for_ann()
-    auction = "/auctions/{post_auction(chief, [("building/east/1", 70)]).text_at("id")}"
+    auction = path_of(post_auction(chief, [("building/east/1", 70)]))
     stage = each(Stage.canceled, Stage.closed, Stage.settled)
 
     // This tries it before closing, after closing and, unless it's canceled, during the repair.
     for _ in 0..if stage is :canceled { 2 } else { 3 } {
       wait(50m)
-      expect is_under_limit(put_meter(chief, "b1", bo_id, "east", "1", 500))
+      expect refusal_of(put_meter(chief, "b1", bo_id, "east", "1", 500)) == "409 under_limit"
       expect chief.get("/meters").int_at("meters.size") == 1
     }
 
     expect put_meter(chief, "b1", bo_id, "east", "2", 500).status() == 200
-    expect is_under_limit(put_meter(chief, "b1", bo_id, "east", "1", 500))
+    expect refusal_of(put_meter(chief, "b1", bo_id, "east", "1", 500)) == "409 under_limit"
     if stage is :canceled {
       expect chief.post("{auction}/cancel", "").status() == 200
     } else {
@@ -257,12 +251,12 @@ test "a meter may draw what was counted for it, whatever room there is under the
   with_server(() => {
     Building { chief, ann_id, bo_id, .. } = furnish_for_ann()
     expect post_auction(chief, [("building/east", 500)]).status() == 201
-    expect is_under_limit(put_meter(chief, "a1", ann_id, "east", "1", 100.001))
+    expect refusal_of(put_meter(chief, "a1", ann_id, "east", "1", 100.001)) == "409 under_limit"
     expect refusal_of(put_meter(chief, "a1", ann_id, "east", "1", 90)) == "409 in_auction"
     expect put_meter(chief, "a1", ann_id, "east", "1", 100).status() == 200
     expect refusal_of(put_meter(chief, "a1", ann_id, "east", "2", 100)) == "409 in_auction"
     expect chief.delete("/meters/a1").status() == 204
-    expect is_under_limit(put_meter(chief, "b1", bo_id, "east", "1", 1))
+    expect refusal_of(put_meter(chief, "b1", bo_id, "east", "1", 1)) == "409 under_limit"
     expect put_meter(chief, "b1", bo_id, "east", "1", 0).status() == 200
     expect put_meter(chief, "a1", ann_id, "east", "1", 100).status() == 200
   })
@@ -275,14 +269,14 @@ test "the refusal names an auction that counted less and its zone, and has_award
     expect put_meter(chief, "a1", ann_id, "east", "1", 80).status() == 200
     tuesday = post_auction(chief, [("building", 70)], 25h, 26h, 29h).text_at("id")
     refusal = put_meter(chief, "a1", ann_id, "east", "1", 90)
-    expect is_under_limit(refusal)
+    expect refusal_of(refusal) == "409 under_limit"
     expect refusal.text_at("message")
       == "Auction {tuesday} limits building and counted less than that for this meter there."
 
     expect offer(ann, "/auctions/{tuesday}", "a1", [(40, 4)]).status() == 200
     wait(25h)
-    expect put_meter(chief, "a1", bo_id, "east", "1", 200).text_at("error") == "has_award"
-    expect put_meter(chief, "a1", bo_id, "east", "1", 10).text_at("error") == "has_award"
+    expect refusal_of(put_meter(chief, "a1", bo_id, "east", "1", 200)) == "409 has_award"
+    expect refusal_of(put_meter(chief, "a1", bo_id, "east", "1", 10)) == "409 has_award"
   })
 }
 
@@ -367,24 +361,22 @@ test "when a new meter races with posting, it's either counted or refused" {
 
 // ## Meters that an auction counted
 
-fn is_in_auction(reply: Reply, auction: Str) -> Bool {
-  reply.status() == 409
-    and reply.text_at("error") == "in_auction"
-    and reply.text_at("message").contains(auction.trim_prefix("/auctions/"))
-}
-
 test "a counted meter keeps its place and normal use until the repair ends or is canceled" {
   with_server(() => {
     site = furnish()
-    (chief, auction) = (site.chief, covered_auction(site))
+    (chief, auction) = (site.chief, site.east_auction(:covered))
     (is_canceled, as_posted) = (each(false, true), chief.get("/meters").body)
     for clock in ["09:30:00", "13:00:00"] {
       wait_until(clock)
-      expect is_in_auction(put_meter(chief, "a1", site.ann_id, "east", "1", 10), auction)
-      expect is_in_auction(put_meter(chief, "a1", site.ann_id, "west", "1", 500), auction)
-      expect is_in_auction(put_meter(chief, "a1", site.ann_id, "east", "2", 100), auction)
-      expect is_in_auction(put_meter(chief, "b1", site.bo_id, "east", "2", 99.999), auction)
-      expect is_under_limit(put_meter(chief, "a1", site.ann_id, "east", "1", 101))
+      expect refusal_of(put_meter(chief, "a1", site.ann_id, "east", "1", 10), naming: auction)
+        == "409 in_auction"
+      expect refusal_of(put_meter(chief, "a1", site.ann_id, "west", "1", 500), naming: auction)
+        == "409 in_auction"
+      expect refusal_of(put_meter(chief, "a1", site.ann_id, "east", "2", 100), naming: auction)
+        == "409 in_auction"
+      expect refusal_of(put_meter(chief, "b1", site.bo_id, "east", "2", 99.999), naming: auction)
+        == "409 in_auction"
+      expect refusal_of(put_meter(chief, "a1", site.ann_id, "east", "1", 101)) == "409 under_limit"
       expect chief.get("/meters").body == as_posted
       if is_canceled { break }
     }
@@ -402,12 +394,13 @@ test "a counted meter keeps its place and normal use until the repair ends or is
 test "a counted meter can be handed over, or deleted and put back, and other meters are free" {
   with_server(() => {
     site = furnish()
-    (chief, cy, auction) = (site.chief, sign_up("cy"), covered_auction(site))
+    (chief, cy, auction) = (site.chief, sign_up("cy"), site.east_auction(:covered))
     wait_until("09:30:00")
     expect put_meter(chief, "a1", site.ann_id, "east", "1", 100).status() == 200
     expect put_meter(chief, "b1", cy.id, "east", "2", 100).status() == 200
     expect chief.delete("/meters/b1").status() == 204
-    expect is_in_auction(put_meter(chief, "b1", cy.id, "east", "2", 50), auction)
+    expect refusal_of(put_meter(chief, "b1", cy.id, "east", "2", 50), naming: auction)
+      == "409 in_auction"
     expect put_meter(chief, "b1", cy.id, "east", "2", 100).status() == 200
 
     for (row, normal_kw) in [("1", 10), ("1", 500), ("2", 500)] {
@@ -419,22 +412,25 @@ test "a counted meter can be handed over, or deleted and put back, and other met
 test "a meter that was lowered before a late extension can be kept, handed over or restored" {
   with_server(() => {
     site = furnish()
-    (chief, auction) = (site.chief, covered_auction(site))
+    (chief, auction) = (site.chief, site.east_auction(:covered))
     wait_until("16:05:00")
     expect put_meter(chief, "b1", site.bo_id, "east", "3", 10).status() == 200
     expect extend(chief, auction, at("18:00:00")).status() == 200
     expect put_meter(chief, "b1", site.ann_id, "east", "3", 10).status() == 200
-    expect is_in_auction(put_meter(chief, "b1", site.ann_id, "east", "3", 100), auction)
-    expect is_in_auction(put_meter(chief, "b1", site.ann_id, "east", "2", 10), auction)
+    expect refusal_of(put_meter(chief, "b1", site.ann_id, "east", "3", 100), naming: auction)
+      == "409 in_auction"
+    expect refusal_of(put_meter(chief, "b1", site.ann_id, "east", "2", 10), naming: auction)
+      == "409 in_auction"
     expect put_meter(chief, "b1", site.ann_id, "east", "2", 100).status() == 200
-    expect is_in_auction(put_meter(chief, "b1", site.ann_id, "east", "3", 10), auction)
+    expect refusal_of(put_meter(chief, "b1", site.ann_id, "east", "3", 10), naming: auction)
+      == "409 in_auction"
   })
 }
 
 test "a meter that two auctions counted differently can't change until one is canceled" {
   with_server(() => {
     site = furnish()
-    (chief, auction) = (site.chief, covered_auction(site))
+    (chief, auction) = (site.chief, site.east_auction(:covered))
     wait_until("16:05:00")
     expect put_meter(chief, "a1", site.ann_id, "east", "1", 80).status() == 200
     next_day = post_auction(chief, [("building/east", 170)], 18h, 20h, 24h).text_at("id")
@@ -456,7 +452,7 @@ test "a meter of 0 kW is counted too, unless it's added after posting" {
     site = furnish()
     (chief, bo_id) = (site.chief, site.bo_id)
     expect put_meter(chief, "z1", bo_id, "east", "1", 0).status() == 200
-    _ = covered_auction(site)
+    _ = site.east_auction(:covered)
     wait_until("09:30:00")
     expect refusal_of(put_meter(chief, "z1", bo_id, "east", "2", 0)) == "409 in_auction"
     expect refusal_of(put_meter(chief, "z1", bo_id, "west", "1", 0)) == "409 in_auction"
@@ -496,8 +492,8 @@ test "a tenant replaces and withdraws an offer until closing" {
     expect offer(ann, auction, "a1", [(2.5, 0.75)]).status() == 200
 
     wait(1h)
-    expect offer(ann, auction, "a1", [(5, 1)]).text_at("error") == "not_open"
-    expect ann.delete("{auction}/offers/a1").text_at("error") == "not_open"
+    expect refusal_of(offer(ann, auction, "a1", [(5, 1)])) == "409 not_open"
+    expect refusal_of(ann.delete("{auction}/offers/a1")) == "409 not_open"
     expect ann.get("{auction}/offers").json_at("offers")
       == `[{"meter":"a1","blocks":[{"kw":2.500,"price":0.75}]}]`
   })
@@ -507,9 +503,9 @@ test "blocks have to rise in price, and stay within the price cap and normal use
   with_server(() => {
     Building { chief, ann, .. } = furnish()
     auction = open_auction(chief)
-    expect offer(ann, auction, "a1", [(5, 2), (5, 2)]).text_at("error") == "prices_not_rising"
-    expect offer(ann, auction, "a1", [(5, 50.01)]).text_at("error") == "over_max_price"
-    expect offer(ann, auction, "a1", [(60, 1), (40.001, 2)]).text_at("error") == "over_normal_use"
+    expect refusal_of(offer(ann, auction, "a1", [(5, 2), (5, 2)])) == "400 prices_not_rising"
+    expect refusal_of(offer(ann, auction, "a1", [(5, 50.01)])) == "400 over_max_price"
+    expect refusal_of(offer(ann, auction, "a1", [(60, 1), (40.001, 2)])) == "400 over_normal_use"
     expect offer(ann, auction, "a1", []).status() == 400
     expect offer(ann, auction, "a1", [(0, 1)]).status() == 400
     expect offer(ann, auction, "a1", [(1, -1)]).status() == 400
@@ -520,7 +516,7 @@ test "blocks have to rise in price, and stay within the price cap and normal use
 test "an offer has at most ten blocks" {
   with_server(() => {
     site = furnish()
-    auction = covered_auction(site)
+    auction = site.east_auction(:covered)
     blocks = List.filled_by(11, i => (Kw(1), Money(i + 1)))
     expect bad_field_of(offer(site.ann, auction, "a1", blocks)) == "400 blocks"
     expect offer(site.ann, auction, "a1", blocks[..10]).status() == 200
@@ -530,7 +526,7 @@ test "an offer has at most ten blocks" {
 test "after closing, a missing offer gets 404 unless its round is named, and a read's may be empty" {
   with_server(() => {
     site = furnish()
-    (ann, bo, auction) = (site.ann, site.bo, covered_auction(site))
+    (ann, bo, auction) = (site.ann, site.bo, site.east_auction(:covered))
     wait_until("10:05:00")
     expect bo.delete("{auction}/offers/b1").status() == 404
     expect refusal_of(bo.delete("{auction}/offers/b1?round=1")) == "409 not_open"
@@ -645,7 +641,7 @@ test "each limit that can't be met is named, with the kilowatts that are missing
 test "one watt at max_price lifts a short zone's rates to it" {
   with_server(() => {
     Building { chief, ann, .. } = furnish()
-    auction = "/auctions/{post_auction(chief, [("building/east", 150)]).text_at("id")}"
+    auction = path_of(post_auction(chief, [("building/east", 150)]))
     expect offer(ann, auction, "a1", [(40, 4), (0.001, 50)]).status() == 200
     wait(1h)
     expect award_lines(ann, auction) == ["a1 40.001 50.00"]
@@ -657,7 +653,7 @@ test "one watt at max_price lifts a short zone's rates to it" {
 test "a tie goes to the earlier offer, which keeps its place unless it's changed" {
   with_server(() => {
     Building { chief, ann, bo, .. } = furnish()
-    auction = "/auctions/{post_auction(chief, [("building", 290)]).text_at("id")}"
+    auction = path_of(post_auction(chief, [("building", 290)]))
     is_changed = each(false, true)
     expect offer(bo, auction, "b1", [(10, 3)]).status() == 200
     expect offer(ann, auction, "a1", [(10, 3)]).status() == 200
@@ -667,7 +663,7 @@ test "a tie goes to the earlier offer, which keeps its place unless it's changed
   })
 }
 
-test "an offer outlasts an edit to its meter, but lapses if the tenant gives the meter up" {
+test "an offer stands if its meter is deleted and put back, and lapses if it stays deleted" {
   with_server(() => {
     site = furnish()
     auction = site.auction_with_offers()
@@ -682,14 +678,14 @@ test "an offer outlasts an edit to its meter, but lapses if the tenant gives the
 test "an auction ignores meters that are moved or added, and offers to other auctions" {
   with_server(() => {
     site = furnish()
-    auction = "/auctions/{post_auction(site.chief, scenes.nested_limits[..2]).text_at("id")}"
+    auction = path_of(post_auction(site.chief, scenes.nested_limits[..2]))
     expect offer(site.ann, auction, "a1", [(20, 9)]).status() == 200
     expect offer(site.bo, auction, "b2", [(50, 1)]).status() == 200
     expect put_meter(site.chief, "b2", site.bo_id, "east", "1", 0).status() == 200
     expect put_meter(site.chief, "a2", site.ann_id, "east", "1", 0).status() == 200
     expect offer(site.ann, auction, "a2", [(50, 0)]).status() == 404
 
-    later = "/auctions/{post_auction(site.chief, starts: 5h, ends: 6h).text_at("id")}"
+    later = path_of(post_auction(site.chief, starts: 5h, ends: 6h))
     expect offer(site.ann, later, "a1", [(50, 0)]).status() == 200
     wait(1h)
     expect award_lines(site.chief, auction) == ["a1 15.000 9.00"]
@@ -712,7 +708,7 @@ test "a meter's next tenant neither sees nor inherits the last one's offer" {
 test "nobody can offer a meter that has changed hands, and its offer stands if it's handed back" {
   with_server(() => {
     site = furnish()
-    (cy, auction) = (sign_up("cy"), covered_auction(site))
+    (cy, auction) = (sign_up("cy"), site.east_auction(:covered))
     wait_until("09:30:00")
     expect put_meter(site.chief, "a1", cy.id, "east", "1", 100).status() == 200
     expect cy.client.get(auction).status() == 404
@@ -733,8 +729,7 @@ test "a meter with an award can't go to another tenant until the repair ends" {
     waited = each(1h, 2h, 299m)
     wait(waited)
     if each(false, true) { expect chief.delete("/meters/a1").status() == 204 }
-    refusal = put_meter(chief, "a1", site.bo_id, "east", "1", 100)
-    expect refusal.status() == 409 and refusal.text_at("error") == "has_award"
+    expect refusal_of(put_meter(chief, "a1", site.bo_id, "east", "1", 100)) == "409 has_award"
     expect put_meter(chief, "a1", site.ann_id, "east", "1", 100).status() == 200
 
     wait(5h - waited)
@@ -759,7 +754,7 @@ test "when a handover races with closing, either the meter changes hands or it w
   with_server(() => {
     Building { chief, ann, bo_id, .. } = furnish()
     now = Clock.now()
-    auction = "/auctions/{post_auction(chief, closes: 1s, now: now).text_at("id")}"
+    auction = path_of(post_auction(chief, closes: 1s, now: now))
     expect offer(ann, auction, "a1", [(10, 1)]).status() == 200
     wait(now + 1s + each(-10ms, 0ms, 10ms) - Clock.now())
     status = simulate(only: [], () => put_meter(chief, "a1", bo_id, "east", "1", 100).status())
@@ -775,15 +770,10 @@ test "a canceled auction has no awards, whether or not it had closed" {
     auction = site.auction_with_offers()
     wait(each(30m, 90m))
     expect site.chief.post("{auction}/cancel", "").status() == 200
-    expect offer(site.ann, auction, "a1", [(5, 1)]).text_at("error") == "not_open"
+    expect refusal_of(offer(site.ann, auction, "a1", [(5, 1)])) == "409 not_open"
     wait(1h)
     expect site.ann.get("{auction}/awards").body == `{"status":"canceled","awards":[]}`
   })
-}
-
-// How an open auction should look once it's canceled or missed.
-fn as_void(open: Reply, status: Str) -> Text {
-  open.body.replace(`"open"`, json.quote(status)).replace(`"open_round":1`, `"open_round":null`)
 }
 
 test "a canceled auction doesn't say that anything is cut, or that its limits are met" {
@@ -805,7 +795,7 @@ test "an auction whose time came while the server was down closes when it starts
     kill()
     wait(90m)
     start([])
-    expect offer(site.ann, auction, "a1", [(5, 1)]).text_at("error") == "not_open"
+    expect refusal_of(offer(site.ann, auction, "a1", [(5, 1)])) == "409 not_open"
     wait(1s)
     expect award_lines(site.chief, auction) == usual_awards
   })
@@ -815,7 +805,7 @@ test "an offer that races with closing counts if it was acknowledged, and only t
   with_server(() => {
     Building { chief, ann, bo, .. } = furnish()
     now = Clock.now()
-    auction = "/auctions/{post_auction(chief, closes: 1s, now: now).text_at("id")}"
+    auction = path_of(post_auction(chief, closes: 1s, now: now))
     wait(now + 1s - each(0ms, 5ms, 10ms, 20ms) - Clock.now())
     (tenants, names) = ([ann, bo, bo], ["a1", "b1", "b2"])
     statuses = simulate(only: [], () => {
@@ -832,31 +822,15 @@ test "an offer that races with closing counts if it was acknowledged, and only t
 
 // ## Closing late
 
-// A scene starts at 09:00, so this closes at 10:00, and its cuts last from 10:30 to 14:30.
-fn morning_auction(site: Building) -> Text {
-  posted = post_auction(site.chief, [("building/east", 70)], starts: 90m, ends: 330m)
-  auction = "/auctions/{posted.text_at("id")}"
-  expect offer(site.ann, auction, "a1", [(40, 4)]).status() == 200
-  auction
-}
-
-// The last second lets the server close what came due.
-fn stay_down_for(outage: Duration) {
-  kill()
-  wait(outage)
-  start([])
-  wait(1s)
-}
-
 test "an auction is missed for good if the server is down until over a minute into the repair" {
   with_server(() => {
-    site = furnish_for_ann()
-    (chief, auction) = (site.chief, morning_auction(site))
+    site = furnish()
+    (chief, auction) = (site.chief, site.east_auction(:covered))
     as_posted = as_void(chief.get(auction), "missed")
     wait(59m)
 
-    // It's first back at 10:32, or after the repair.
-    for outage in [each(33m, 5h), 5h] {
+    // It's first back at 12:02, or after the repair.
+    for outage in [each(123m, 7h), 5h] {
       stay_down_for(outage)
       expect site.ann.get("{auction}/awards").body == `{"status":"missed","awards":[]}`
       expect chief.get(auction).body == as_posted
@@ -866,24 +840,22 @@ test "an auction is missed for good if the server is down until over a minute in
         put_readings(chief, auction, "a1", [70]),
       ]
 
-      for refusal in refusals {
-        expect refusal.status() == 409 and refusal.text_at("error") == "missed"
-      }
+      for refusal in refusals { expect refusal_of(refusal) == "409 missed" }
     }
   })
 }
 
 test "a missed auction keeps its offers sealed, and frees its zones and its time" {
   with_server(() => {
-    site = furnish_for_ann()
-    (chief, auction) = (site.chief, morning_auction(site))
+    site = furnish()
+    (chief, auction) = (site.chief, site.east_auction(:covered))
     wait(59m)
-    stay_down_for(33m)
+    stay_down_for(123m)
     expect site.ann.get("{auction}/offers").int_at("offers.size") == 1
-    expect chief.get("{auction}/offers").body == `{"offers":[]}`
-    expect site.bo.get("{auction}/offers").status() == 404
-    expect offer(site.ann, auction, "a1", [(40, 5)]).text_at("error") == "not_open"
-    expect put_meter(chief, "b1", site.bo_id, "east", "1", 5).status() == 200
+    for other in [chief, site.bo] { expect other.get("{auction}/offers").body == `{"offers":[]}` }
+    expect sign_up("cy").client.get("{auction}/offers").status() == 404
+    expect refusal_of(offer(site.ann, auction, "a1", [(40, 5)])) == "409 not_open"
+    expect put_meter(chief, "b3", site.bo_id, "east", "1", 5).status() == 200
     expect put_meter(chief, "a1", site.ann_id, "east", "1", 10).status() == 200
     expect post_auction(chief, [("building/east", 70)], 13m, 28m, 238m).status() == 201
   })
@@ -891,10 +863,10 @@ test "a missed auction keeps its offers sealed, and frees its zones and its time
 
 test "an auction still closes if the server is back within a minute of the repair's start" {
   with_server(() => {
-    site = furnish_for_ann()
-    auction = morning_auction(site)
+    site = furnish()
+    auction = site.east_auction(:covered)
     wait(59m)
-    stay_down_for(31m + 30s)
+    stay_down_for(121m + 30s)
     expect site.ann.get(auction).text_at("status") == "closed"
     expect award_lines(site.ann, auction) == ["a1 30.000 4.00"]
   })
@@ -902,13 +874,12 @@ test "an auction still closes if the server is back within a minute of the repai
 
 test "an auction that has closed stands, however long the server is then down" {
   with_server(() => {
-    site = furnish_for_ann()
-    auction = morning_auction(site)
+    site = furnish()
+    auction = site.east_auction(:covered)
     wait(65m)
-    stay_down_for(295m)
+    stay_down_for(385m)
     expect award_lines(site.ann, auction) == ["a1 30.000 4.00"]
-    expect put_readings(site.chief, auction, "a1", [70]).status() == 204
-    expect site.chief.post("{auction}/settle", "").json_at("total_amount") == "480.00"
+    expect settle_with(site.chief, auction, [70]) == "480.00"
   })
 }
 
@@ -916,9 +887,9 @@ test "the health check fails while a round is over 30 seconds late, and names no
   with_server(() => {
     site = furnish()
     (auction, hour) = if each(false, true) {
-      (in_second_round(site), 11)
+      (site.in_second_round(), 11)
     } else {
-      (covered_auction(site), 10)
+      (site.east_auction(:covered), 10)
     }
 
     wait_until("{(hour - 1).zero_pad(2)}:59:00")
@@ -969,12 +940,12 @@ test "readings wait for the repair to end, and can be corrected until it's settl
     Building { chief, ann, .. } = furnish()
     auction = open_auction(chief)
     expect offer(ann, auction, "a1", [(10, 1)]).status() == 200
-    expect put_readings(chief, auction, "a1", [90]).text_at("error") == "open"
+    expect refusal_of(put_readings(chief, auction, "a1", [90])) == "409 open"
     wait(4h)
-    expect put_readings(chief, auction, "a1", [90]).text_at("error") == "not_ended"
+    expect refusal_of(put_readings(chief, auction, "a1", [90])) == "409 not_ended"
     wait(1h)
-    expect chief.post("{auction}/settle", "").text_at("error") == "readings_missing"
-    expect put_readings(chief, auction, "b1", [90]).text_at("error") == "no_award"
+    expect refusal_of(chief.post("{auction}/settle", "")) == "409 readings_missing"
+    expect refusal_of(put_readings(chief, auction, "b1", [90])) == "409 no_award"
     expect put_readings(chief, auction, "a1", []).status() == 400
     expect put_readings(ann, auction, "a1", [90]).status() == 403
 
@@ -985,7 +956,7 @@ test "readings wait for the repair to end, and can be corrected until it's settl
     statuses =
       simulate(only: [], () => tasks.map_index(2, _ => chief.post("{auction}/settle", "").status()))
     expect statuses.sorted() == [200, 409]
-    expect put_readings(chief, auction, "a1", [99]).text_at("error") == "settled"
+    expect refusal_of(put_readings(chief, auction, "a1", [99])) == "409 settled"
     expect award_lines(ann, auction, ["payment.amount"]) == ["30.00"]
   })
 }
@@ -993,7 +964,7 @@ test "readings wait for the repair to end, and can be corrected until it's settl
 test "a meter has at most 3,000 readings" {
   with_server(() => {
     site = furnish()
-    (chief, auction) = (site.chief, covered_auction(site))
+    (chief, auction) = (site.chief, site.east_auction(:covered))
     wait_until("16:05:00")
     expect bad_field_of(put_readings(chief, auction, "a1", List.filled(3_001, Kw(70)))) == "400 kw"
     expect put_readings(chief, auction, "a1", List.filled(3_000, Kw(70))).status() == 204
@@ -1024,7 +995,7 @@ test "a correction that races with settling is paid if it was acknowledged, and 
 test "a repair that has readings can't be canceled, even if the clock is set back" {
   with_server(() => {
     site = furnish()
-    (chief, auction) = (site.chief, covered_auction(site))
+    (chief, auction) = (site.chief, site.east_auction(:covered))
     wait_until("16:05:00")
     expect put_readings(chief, auction, "a1", [70]).status() == 204
     move_clock(-5h)
@@ -1040,42 +1011,17 @@ test "a former tenant can't become a technician and enter their own readings" {
     site = furnish()
     _ = site.auction_with_offers()
     expect site.chief.delete("/meters/a1").status() == 204
-    expect site.chief.put("/technicians/{site.ann_id}", "").status() == 409
+    expect refusal_of(site.chief.put("/technicians/{site.ann_id}", ""))
+      == "409 conflict_of_interest"
   })
 }
 
 // ## Further rounds
 
-// Round 1 closes at 10:00 with a max_price of 10, and the repair runs from 12:00 to 16:00.
-fn noon_auction(chief: TestClient, limits: [(Text, Int)]) -> Text {
-  "/auctions/{post_auction(chief, limits, 1h, 3h, 7h, at("09:00:00"), 10).text_at("id")}"
-}
-
-// The east room needs 50 kW, and round 1 has only Ann's 30 at 4.
-fn short_auction(site: Building) -> Text {
-  auction = noon_auction(site.chief, [("building/east", 150)])
-  expect offer(site.ann, auction, "a1", [(30, 4)]).status() == 200
-  auction
-}
-
-// The short auction just after 10:00, with a second round that closes at 11:00.
-fn in_second_round(site: Building) -> Text {
-  auction = short_auction(site)
-  wait_until("10:00:00")
-  expect post_round(site.chief, auction, "11:00:00").status() == 201
-  auction
-}
-
-fn refusal_of(reply: Reply) -> Text { "{reply.status()} {reply.text_at("error")}" }
-
-fn bad_field_of(reply: Reply) -> Text { "{reply.status()} {reply.text_at("field")}" }
-
-const east_misses_20 = `[{"zone":"building/east","missing_kw":20.000}]`
-
 test "a second round buys what's missing at its own price, and each part is paid at its rate" {
   with_server(() => {
     site = furnish()
-    (chief, ann, auction) = (site.chief, site.ann, short_auction(site))
+    (chief, ann, auction) = (site.chief, site.ann, site.east_auction(:short))
     wait_until("10:00:00")
     opened = post_round(chief, auction, "11:30:00")
     expect opened.status() == 201 and opened.text_at("status") == "closed"
@@ -1120,7 +1066,7 @@ test "a second round buys what's missing at its own price, and each part is paid
 test "each round has its own offers, within its max_price and what the meter has left" {
   with_server(() => {
     site = furnish()
-    (ann, auction) = (site.ann, in_second_round(site))
+    (ann, auction) = (site.ann, site.in_second_round())
     expect ann.get("{auction}/offers").body == `{"offers":[]}`
     expect ann.get("{auction}/offers?round=3").status() == 404
     expect ann.delete("{auction}/offers/a1").status() == 404
@@ -1218,7 +1164,7 @@ test "in any state of the bidding, a write only ever changes the round that it n
 test "an offer that's repeated under its idempotency key says which round it was for" {
   with_server(() => {
     site = furnish()
-    (ann, auction) = (site.ann.with_header("idempotency-key", "once"), short_auction(site))
+    (ann, auction) = (site.ann.with_header("idempotency-key", "once"), site.east_auction(:short))
     expect offer(ann, auction, "a1", [(30, 4)]).status() == 200
     wait_until("10:00:00")
     expect post_round(site.chief, auction, "11:00:00").status() == 201
@@ -1315,7 +1261,7 @@ test "a round that's refused as not needed lowers no limit, and its limits may b
 test "opening a round is refused for the first reason that applies" {
   with_server(() => {
     site = furnish()
-    (chief, auction, late) = (site.chief, short_auction(site), "12:00:01")
+    (chief, auction, late) = (site.chief, site.east_auction(:short), "12:00:01")
     expect refusal_of(post_round(chief, auction, late)) == "409 open"
     wait_until("10:00:00")
     expect post_round(site.ann, auction, "11:00:00").status() == 403
@@ -1343,7 +1289,7 @@ test "opening a round is refused for the first reason that applies" {
 test "a later round alone is missed if the server is down until over a minute into the repair" {
   with_server(() => {
     site = furnish()
-    (chief, auction) = (site.chief, in_second_round(site))
+    (chief, auction) = (site.chief, site.in_second_round())
     expect offer(site.bo, auction, "b1", [(40, 15)]).status() == 200
     is_missed = each(true, false)
     stay_down_for(at(if is_missed { "12:02:00" } else { "12:00:30" }) - Clock.now())
@@ -1359,29 +1305,28 @@ test "a later round alone is missed if the server is down until over a minute in
     expect shown.json_at("unmet_limits") == east_misses_20
     expect award_lines(chief, auction) == ["a1 30.000 4.00"]
     wait_until("16:00:00")
-    expect put_readings(chief, auction, "a1", [70]).status() == 204
-    expect chief.post("{auction}/settle", "").json_at("total_amount") == "480.00"
+    expect settle_with(chief, auction, [70]) == "480.00"
   })
 }
 
 test "the rules on meter changes cover a later round's offers and awards" {
   with_server(() => {
     site = furnish()
-    (chief, auction) = (site.chief, in_second_round(site))
+    (chief, auction) = (site.chief, site.in_second_round())
     expect offer(site.ann, auction, "a1", [(20, 1)]).status() == 200
     expect offer(site.bo, auction, "b1", [(40, 15)]).status() == 200
     expect chief.delete("/meters/a1").status() == 204
     wait_until("11:00:00")
     expect award_lines(chief, auction) == ["a1 30.000 4.00", "b1 20.000 15.00"]
     expect refusal_of(put_meter(chief, "b1", site.ann_id, "east", "2", 100)) == "409 has_award"
-    expect is_under_limit(put_meter(chief, "b1", site.bo_id, "east", "2", 101))
+    expect refusal_of(put_meter(chief, "b1", site.bo_id, "east", "2", 101)) == "409 under_limit"
   })
 }
 
 test "when two technicians open a round, only one succeeds, and only its limit applies" {
   with_server(() => {
     site = furnish()
-    auction = short_auction(site)
+    auction = site.east_auction(:short)
     wait_until("10:00:00")
     statuses = simulate(only: [], () => tasks.map_index(2, i => {
       post_round(site.chief, auction, "11:00:00", [("building/east", Kw(140 + i))]).status()
@@ -1474,23 +1419,10 @@ fn won_in(zone: Str, awards: [Won]) -> Kw {
 
 // ## Extending
 
-// Ann wins 30 kW at 4.00 at 10:00, for a repair from 12:00 to 16:00.
-fn covered_auction(site: Building) -> Text {
-  auction = noon_auction(site.chief, [("building/east", 170)])
-  expect offer(site.ann, auction, "a1", [(40, 4)]).status() == 200
-  auction
-}
-
-// Enters a1's readings and settles. Returns the total that's paid.
-fn settle_with(chief: TestClient, auction: Str, kw: List<Kw>) -> Text {
-  expect put_readings(chief, auction, "a1", kw).status() == 204
-  chief.post("{auction}/settle", "").json_at("total_amount")
-}
-
 test "extending changes only the end, and readings and payments then cover the longer repair" {
   with_server(() => {
     site = furnish()
-    (chief, ann, auction) = (site.chief, site.ann, covered_auction(site))
+    (chief, ann, auction) = (site.chief, site.ann, site.east_auction(:covered))
     wait_until("15:00:00")
     before = chief.get(auction).body
     extended = extend(chief, auction, at("18:00:00"))
@@ -1513,7 +1445,7 @@ test "extending changes only the end, and readings and payments then cover the l
 test "a tenant who stops cutting at the old end has a shortfall, and no fine" {
   with_server(() => {
     site = furnish()
-    auction = covered_auction(site)
+    auction = site.east_auction(:covered)
     wait_until("15:00:00")
     expect extend(site.chief, auction, at("18:00:00")).status() == 200
     wait_until("18:00:00")
@@ -1526,7 +1458,7 @@ test "a tenant who stops cutting at the old end has a shortfall, and no fine" {
 test "an open auction keeps its offers when it's extended, and can be extended again" {
   with_server(() => {
     site = furnish()
-    (chief, auction) = (site.chief, covered_auction(site))
+    (chief, auction) = (site.chief, site.east_auction(:covered))
     expect extend(chief, auction, at("17:00:00")).text_at("status") == "open"
     wait_until("10:00:00")
     expect award_lines(site.ann, auction) == ["a1 30.000 4.00"]
@@ -1540,7 +1472,7 @@ test "an open auction keeps its offers when it's extended, and can be extended a
 test "a repair can be extended after its old end, and is paid as one stretch" {
   with_server(() => {
     site = furnish()
-    (chief, auction) = (site.chief, covered_auction(site))
+    (chief, auction) = (site.chief, site.east_auction(:covered))
     wait_until("16:10:00")
     expect bad_field_of(extend(chief, auction, at("16:05:00"))) == "400 ends_at"
     expect extend(chief, auction, at("17:00:00")).status() == 200
@@ -1554,7 +1486,7 @@ test "a repair can be extended after its old end, and is paid as one stretch" {
 test "extending leaves a later round open, and each part earns its own rate for all the hours" {
   with_server(() => {
     site = furnish()
-    (chief, auction) = (site.chief, covered_auction(site))
+    (chief, auction) = (site.chief, site.east_auction(:covered))
     wait_until("10:15:00")
     opened = post_round(chief, auction, "11:00:00", [("building/east", 160)])
     expect offer(site.ann, auction, "a1", [(10, 15)]).status() == 200
@@ -1574,7 +1506,7 @@ test "extending leaves a later round open, and each part earns its own rate for 
 test "only a technician extends a repair, to a later end within 31 days of its start" {
   with_server(() => {
     site = furnish()
-    (chief, auction, latest) = (site.chief, covered_auction(site), at("12:00:00") + 31 * 24h)
+    (chief, auction, latest) = (site.chief, site.east_auction(:covered), at("12:00:00") + 31 * 24h)
     wait_until("15:00:00")
     before = chief.get(auction).body
     expect extend(site.ann, auction, at("18:00:00")).status() == 403
@@ -1614,7 +1546,7 @@ fn expect_fixed_end(chief: TestClient, auction: Str, refusal: Str) {
 test "a repair can't be extended or shortened once it has readings, or is settled" {
   with_server(() => {
     site = furnish()
-    (chief, auction) = (site.chief, covered_auction(site))
+    (chief, auction) = (site.chief, site.east_auction(:covered))
     wait_until("16:05:00")
     expect put_readings(chief, auction, "a1", [70]).status() == 204
     expect_fixed_end(chief, auction, "409 has_readings")
@@ -1627,11 +1559,11 @@ test "a repair can't be extended or shortened once it has readings, or is settle
 test "a canceled or missed auction can't be extended or shortened" {
   with_server(() => {
     site = furnish()
-    canceled = covered_auction(site)
+    canceled = site.east_auction(:covered)
     expect site.chief.post("{canceled}/cancel", "").status() == 200
     expect_fixed_end(site.chief, canceled, "409 canceled")
 
-    missed = covered_auction(site)
+    missed = site.east_auction(:covered)
     stay_down_for(4h)
     expect_fixed_end(site.chief, missed, "409 missed")
   })
@@ -1645,8 +1577,8 @@ fn post_evening_auction(chief: TestClient) -> Reply {
 test "a repair can be extended up to the next one, or over one that's canceled, and keeps that time" {
   with_server(() => {
     site = furnish()
-    (chief, auction) = (site.chief, covered_auction(site))
-    next = "/auctions/{post_evening_auction(chief).text_at("id")}"
+    (chief, auction) = (site.chief, site.east_auction(:covered))
+    next = path_of(post_evening_auction(chief))
     for ends_at in [at("17:00:00") + 1us, at("20:00:00")] {
       expect refusal_of(extend(chief, auction, ends_at)) == "409 overlap"
     }
@@ -1662,8 +1594,8 @@ test "a repair can be extended up to the next one, or over one that's canceled, 
 test "a repair can't be extended over a later one that's already settled" {
   with_server(() => {
     site = furnish()
-    (chief, auction) = (site.chief, covered_auction(site))
-    next = "/auctions/{post_evening_auction(chief).text_at("id")}"
+    (chief, auction) = (site.chief, site.east_auction(:covered))
+    next = path_of(post_evening_auction(chief))
     wait_until("19:00:00")
     expect chief.post("{next}/settle", "").status() == 200
     expect refusal_of(extend(chief, auction, at("20:00:00"))) == "409 overlap"
@@ -1673,13 +1605,14 @@ test "a repair can't be extended over a later one that's already settled" {
 test "the rules on meter changes hold until the new end" {
   with_server(() => {
     site = furnish()
-    (chief, auction) = (site.chief, covered_auction(site))
+    (chief, auction) = (site.chief, site.east_auction(:covered))
     wait_until(each("15:00:00", "16:10:00"))
     expect extend(chief, auction, at("18:00:00")).status() == 200
     wait_until("17:59:00")
     expect refusal_of(put_meter(chief, "a1", site.bo_id, "east", "1", 100)) == "409 has_award"
-    expect is_under_limit(put_meter(chief, "b1", site.bo_id, "east", "2", 101))
-    expect is_in_auction(put_meter(chief, "b1", site.bo_id, "east", "2", 99), auction)
+    expect refusal_of(put_meter(chief, "b1", site.bo_id, "east", "2", 101)) == "409 under_limit"
+    expect refusal_of(put_meter(chief, "b1", site.bo_id, "east", "2", 99), naming: auction)
+      == "409 in_auction"
     wait_until("18:00:00")
     expect put_meter(chief, "a1", site.bo_id, "east", "1", 101).status() == 200
   })
@@ -1688,11 +1621,11 @@ test "the rules on meter changes hold until the new end" {
 test "a handover after the old end stops an extension, until the meter is put back or deleted" {
   with_server(() => {
     site = furnish()
-    (chief, auction) = (site.chief, covered_auction(site))
+    (chief, auction) = (site.chief, site.east_auction(:covered))
     wait_until("16:05:00")
     expect put_meter(chief, "a1", site.bo_id, "east", "1", Kw(each(100, 500))).status() == 200
     refusal = extend(chief, auction, at("18:00:00"))
-    expect refusal_of(refusal) == "409 has_award" and refusal.contains("Meter a1 ")
+    expect refusal_of(refusal, naming: "Meter a1 ") == "409 has_award"
     expect bad_field_of(extend(chief, auction, at("16:01:00"))) == "400 ends_at"
     expect chief.get(auction).text_at("ends_at") == "2027-03-01T16:00:00.000Z"
 
@@ -1709,7 +1642,7 @@ test "a handover after the old end stops an extension, until the meter is put ba
 test "a meter that's lowered before a late extension is paid against its posted use" {
   with_server(() => {
     site = furnish()
-    (chief, auction) = (site.chief, covered_auction(site))
+    (chief, auction) = (site.chief, site.east_auction(:covered))
     wait_until("16:05:00")
     expect put_meter(chief, "a1", site.ann_id, "east", "1", 10).status() == 200
     expect extend(chief, auction, at("18:00:00")).status() == 200
@@ -1723,13 +1656,13 @@ test "a meter that's lowered before a late extension is paid against its posted 
 test "uncounted load after the old end stops an extension, until it's gone from the limited zone" {
   with_server(() => {
     site = furnish()
-    (chief, auction) = (site.chief, covered_auction(site))
+    (chief, auction) = (site.chief, site.east_auction(:covered))
     wait_until("16:05:00")
 
     // A meter is raised, moved in or added.
     (name, normal_kw) = each(("b1", 101), ("b2", 100), ("b3", 1))
     expect put_meter(chief, name, site.bo_id, "east", "2", Kw(normal_kw)).status() == 200
-    expect is_under_limit(extend(chief, auction, at("18:00:00")))
+    expect refusal_of(extend(chief, auction, at("18:00:00"))) == "409 under_limit"
     expect chief.get(auction).text_at("ends_at") == "2027-03-01T16:00:00.000Z"
 
     // It won nothing, so it may change hands too.
@@ -1763,7 +1696,7 @@ test "when extending races with a request that it rules out, just one succeeds" 
   set_time_limit(120s)
   with_server(() => {
     site = furnish()
-    (chief, auction) = (site.chief, covered_auction(site))
+    (chief, auction) = (site.chief, site.east_auction(:covered))
     wait_until("16:00:00")
     (rival, extender) = (each(Rival.all), each(0, 1))
     replies = simulate(only: [], () => tasks.map_index(2, i => {
@@ -1788,7 +1721,7 @@ test "when extending races with a request that it rules out, just one succeeds" 
 test "when two technicians extend a repair, the later end stands" {
   with_server(() => {
     site = furnish()
-    auction = covered_auction(site)
+    auction = site.east_auction(:covered)
     later = each(0, 1)
     statuses = simulate(only: [], () => tasks.map_index(2, i => {
       extend(site.chief, auction, at(if i == later { "18:00:00" } else { "17:00:00" })).status()
@@ -1805,7 +1738,7 @@ fn mistyped_end() -> Moment { at("12:00:00") + 30 * 24h }
 
 // The covered auction at 15:00, just after it was extended to 30 days.
 fn overlong_auction(site: Building) -> Text {
-  auction = covered_auction(site)
+  auction = site.east_auction(:covered)
   wait_until("15:00:00")
   expect extend(site.chief, auction, mistyped_end()).status() == 200
   auction
@@ -1827,7 +1760,8 @@ test "shortening takes an extension back, and everything then goes by the new en
 
     wait_until("17:00:00")
     expect refusal_of(put_readings(chief, auction, "a1", [70])) == "409 not_ended"
-    expect is_in_auction(put_meter(chief, "a1", site.ann_id, "east", "1", 10), auction)
+    expect refusal_of(put_meter(chief, "a1", site.ann_id, "east", "1", 10), naming: auction)
+      == "409 in_auction"
     wait_until("18:00:00")
     expect put_meter(chief, "a1", site.bo_id, "east", "1", 101).status() == 200
     expect put_readings(chief, auction, "a1", [70]).status() == 204
@@ -1859,7 +1793,7 @@ test "only a technician shortens a repair, to an earlier end from the posted one
 test "a repair can be shortened while its first round or a later one is open" {
   with_server(() => {
     site = furnish()
-    (chief, auction) = (site.chief, covered_auction(site))
+    (chief, auction) = (site.chief, site.east_auction(:covered))
     wait_until("09:30:00")
     expect bad_field_of(shorten(chief, auction, at("15:00:00"))) == "400 ends_at"
     expect extend(chief, auction, at("20:00:00")).status() == 200
@@ -1906,7 +1840,7 @@ test "an end moves either way, to any future time from the posted end on, and se
   set_time_limit(120s)
   with_server(() => {
     site = furnish()
-    (chief, auction) = (site.chief, covered_auction(site))
+    (chief, auction) = (site.chief, site.east_auction(:covered))
     var now = 14, end = 16
     wait_until("{now}:00:00")
     for step in steps {
@@ -1927,7 +1861,7 @@ test "an end moves either way, to any future time from the posted end on, and se
         expect reply.status() == 200
         end = step.hour
       } else {
-        expect reply.status() == 400 and reply.text_at("field") == "ends_at"
+        expect bad_field_of(reply) == "400 ends_at"
       }
 
       expect site.ann.get(auction).text_at("ends_at") == "2027-03-01T{end}:00:00.000Z"
@@ -1940,54 +1874,28 @@ test "an end moves either way, to any future time from the posted end on, and se
 
 // ## Data from an earlier release
 
-// The saved auction has no max_price. It closes after `closes`, and its cuts then last three hours.
-fn with_old_data(closes: Duration = 1h, normal_kw: Power = 100, scene: fn()) {
-  scenarios.run(main, autostart: false, settings: scenes.admin_settings, () => {
-    at = Clock.now() + closes
-    terms = Terms { title: "Pump", closes_at: at, starts_at: at, ends_at: at + 3h, max_price: none }
-    old_data.save(terms, normal_kw)
-    start([])
-    scene()
-  })
-}
-
 test "an auction that was saved with no max_price takes any price, closes and settles" {
-  with_old_data(() => {
+  with_old_data(:open, at("10:00:00"), 3h, () => {
     (chief, ann, auction) = (log_in("chief"), log_in("ann"), "/auctions/old")
     expect not ann.get(auction).contains("max_price")
-    expect offer(ann, auction, "a1", [(40, 10_000)]).status() == 200
-    wait(4h)
-    expect award_lines(ann, auction) == ["a1 30.000 10000.00"]
-    expect put_readings(chief, auction, "a1", [70]).status() == 204
-    expect chief.post("{auction}/settle", "").json_at("total_amount") == "900000.00"
+    expect offer(ann, auction, "a1", [(60, 10_000)]).status() == 200
+    wait_until("10:00:00")
+    expect award_lines(ann, auction) == ["a1 50.000 10000.00"]
+    wait_until("13:00:00")
+    expect settle_with(chief, auction, [50]) == "1500000.00"
   })
 }
 
 test "an auction that was saved with times past the year 9999 still opens, and can be canceled" {
-  with_old_data(closes: 9_000 * 365 * 24h, () => {
+  with_old_data(:open, at("12:00:00") + 9_000 * 365 * 24h, () => {
     chief = log_in("chief")
     expect chief.get("/auctions").text_at("auctions.0.status") == "open"
     expect chief.post("/auctions/old/cancel", "").text_at("status") == "canceled"
   })
 }
 
-fn with_old_short_auction(starts_at: Moment, length: Duration = 4h, scene: fn()) {
-  scenarios.run(main, autostart: false, settings: scenes.admin_settings, () => {
-    old_data.save_short(Terms {
-      title: "Pump",
-      closes_at: at("08:00:00"),
-      starts_at,
-      ends_at: starts_at + length,
-      max_price: 10,
-    })
-
-    start([])
-    scene()
-  })
-}
-
 test "a saved auction has one round and takes another, and canceling cancels both" {
-  with_old_short_auction(at("12:00:00"), () => {
+  with_old_data(:closed, at("12:00:00"), () => {
     (chief, ann, bo, auction) = (log_in("chief"), log_in("ann"), log_in("bo"), "/auctions/old")
     saved = ann.get(auction)
     expect saved.int_at("rounds.size") == 1 and saved.text_at("rounds.0.status") == "closed"
@@ -2021,7 +1929,7 @@ test "a saved auction has one round and takes another, and canceling cancels bot
 }
 
 test "a saved auction can be extended, and pays for the longer repair" {
-  with_old_short_auction(at("12:00:00"), () => {
+  with_old_data(:closed, at("12:00:00"), () => {
     (chief, ann, auction) = (log_in("chief"), log_in("ann"), "/auctions/old")
     wait_until("15:00:00")
     expect extend(chief, auction, at("18:00:00")).status() == 200
@@ -2034,7 +1942,7 @@ test "a saved auction can be extended, and pays for the longer repair" {
 }
 
 test "a saved auction's end counts as posted, even if it had been extended" {
-  with_old_short_auction(at("12:00:00"), 6h, () => {
+  with_old_data(:closed, at("12:00:00"), 6h, () => {
     (chief, auction) = (log_in("chief"), "/auctions/old")
     wait_until("15:00:00")
     expect bad_field_of(shorten(chief, auction, at("17:00:00"))) == "400 ends_at"
@@ -2045,30 +1953,30 @@ test "a saved auction's end counts as posted, even if it had been extended" {
 }
 
 test "a round can't close past the year 9999, even if its saved auction starts later" {
-  with_old_short_auction(at("12:00:00") + 9_000 * 365 * 24h, () => {
+  with_old_data(:closed, at("12:00:00") + 9_000 * 365 * 24h, () => {
     body = `{"closes_at":"9999-12-31T23:00:00-05:00","max_price":20}`
     expect bad_field_of(log_in("chief").post("/auctions/old/rounds", body)) == "400 closes_at"
   })
 }
 
 test "uncounted load that was saved earlier stays, but can't be saved again" {
-  with_old_data(normal_kw: 500, () => {
+  with_old_data(:open, at("10:00:00"), 3h, a1_kw: 500, () => {
     chief = log_in("chief")
     ann_id = chief.get("/meters").text_at("meters.0.tenant")
     expect put_meter(chief, "a2", ann_id, "west", "1", 5).status() == 200
     expect chief.get("/meters").json_at("meters.0.normal_kw") == "500.000"
-    expect is_under_limit(put_meter(chief, "a1", ann_id, "east", "1", 400))
+    expect refusal_of(put_meter(chief, "a1", ann_id, "east", "1", 400)) == "409 under_limit"
     expect put_meter(chief, "a1", ann_id, "east", "1", 100).status() == 200
   })
 }
 
 test "uncounted load that was saved earlier only stops an extension once the repair has ended" {
-  with_old_data(normal_kw: 500, () => {
+  with_old_data(:open, at("10:00:00"), 3h, a1_kw: 500, () => {
     chief = log_in("chief")
     wait_until("10:00:00")  // A longer wait would jump over its minute for closing.
     expect extend(chief, "/auctions/old", at("16:00:00")).status() == 200
     wait_until("16:00:00")
-    expect is_under_limit(extend(chief, "/auctions/old", at("18:00:00")))
+    expect refusal_of(extend(chief, "/auctions/old", at("18:00:00"))) == "409 under_limit"
   })
 }
 
@@ -2148,7 +2056,7 @@ test "a later round's offer is sealed, while it's open and once it has closed" {
   is_closed = each(false, true)
   two_worlds.run(with_server, worlds => {
     site = furnish()
-    auction = in_second_round(site)
+    auction = site.in_second_round()
     expect offer(site.bo, auction, "b1", [(40, 15)]).status() == 200
     _ = worlds.secretly_either(
       owner: site.ann,
@@ -2177,7 +2085,7 @@ test "a tenant can't see a neighbor's normal use, award or payment" {
       () => put_meter(site.chief, "a1", site.ann_id, "east", "2", 107),
     )
 
-    auction = "/auctions/{post_auction(site.chief, [("building", 270)]).text_at("id")}"
+    auction = path_of(post_auction(site.chief, [("building", 270)]))
     expect offer(site.ann, auction, "a1", [(50, 9)]).status() == 200
     for meter in ["b1", "b2"] {
       expect offer(site.bo, auction, meter, [(5, 1)]).status() == 200
@@ -2216,7 +2124,7 @@ test "someone with no meter can't tell that there's an auction" {
     (chief, stranger) = (furnish().chief, sign_up("cy").client)
     posted =
       worlds.secretly(owner: chief, outsiders: [stranger, anonymous()], () => post_auction(chief))
-    pry([stranger], "/auctions/{posted.text_at("id")}", "a1")
+    pry([stranger], path_of(posted), "a1")
     worlds.also_get(["/auctions?limit=1"])
   })
 }
@@ -2228,7 +2136,7 @@ test "whatever fails, an acknowledged offer is kept, and closing awards it once"
   set_time_limit(120s)
   with_server(() => {
     Building { chief, ann, bo, .. } = furnish()
-    auction = "/auctions/{post_auction(chief, closes: 3s).text_at("id")}"
+    auction = path_of(post_auction(chief, closes: 3s))
     expect offer(bo, auction, "b1", [(50, 2)]).status() == 200
     reply = simulate(() => {
       sent = offer(ann, auction, "a1", [(10, 9)])
@@ -2256,7 +2164,7 @@ test "whatever fails, an acknowledged correction is kept, and the payment fits t
 
     wait(2m)
     again = chief.post("{auction}/settle", "")
-    if settling.end is :status(200) { expect again.text_at("error") == "settled" }
+    if settling.end is :status(200) { expect refusal_of(again) == "409 settled" }
     was_saved = site.ann.get("{auction}/readings/a1").json_at("kw") == "[96.000]"
     if correction.end is :status(204) { expect was_saved }
     expect award_lines(site.ann, auction, ["payment.amount"])
@@ -2268,7 +2176,7 @@ test "whatever fails, a round opens with its limits or not at all, and adds its 
   set_time_limit(120s)
   with_server(() => {
     site = furnish()
-    (chief, auction) = (site.chief, short_auction(site))
+    (chief, auction) = (site.chief, site.east_auction(:short))
     wait_until("10:00:00")
     (opened, offered) = simulate(() => {
       round = post_round(chief, auction, "10:00:04", [("building/east", 145)])
@@ -2293,7 +2201,7 @@ test "whatever fails, an acknowledged extension is kept, and the payment fits th
   set_time_limit(120s)
   with_server(() => {
     site = furnish()
-    (chief, auction) = (site.chief, covered_auction(site))
+    (chief, auction) = (site.chief, site.east_auction(:covered))
     wait_until("16:00:00")
     reply = simulate(() => extend(chief, auction, at("16:01:00")))
 
@@ -2308,7 +2216,7 @@ test "whatever fails, an acknowledged shortening is kept, and the payment fits t
   set_time_limit(120s)
   with_server(() => {
     site = furnish()
-    (chief, auction) = (site.chief, covered_auction(site))
+    (chief, auction) = (site.chief, site.east_auction(:covered))
     wait_until("15:59:00")
     expect extend(chief, auction, at("16:01:00")).status() == 200
     reply = simulate(() => shorten(chief, auction, at("16:00:00")))
@@ -2323,7 +2231,7 @@ test "whatever fails, an acknowledged shortening is kept, and the payment fits t
 test "short of memory, a new auction or round gets 507 after any other refusal, and saves nothing" {
   with_server(() => {
     site = furnish()
-    (chief, auction) = (site.chief, short_auction(site))
+    (chief, auction) = (site.chief, site.east_auction(:short))
     wait_until("10:00:00")
     (retrying, now) = (chief.with_header("idempotency-key", "once"), Clock.now())
     posted = post_auction(retrying, starts: 7h, ends: 8h, now: now)
@@ -2353,7 +2261,7 @@ fn set_up_customer(name: Str) -> Customer {
   row = "{chief.get("/meters").int_at("meters.size") + 1}"
   expect put_meter(chief, name, tenant.id, "east", row, 10).status() == 200
 
-  ended = "/auctions/{post_auction(chief, [("building", 5)], 2s, 5s, 6s).text_at("id")}"
+  ended = path_of(post_auction(chief, [("building", 5)], 2s, 5s, 6s))
   expect offer(tenant.client, ended, name, [(2, 1), (2, 2)]).status() == 200
   wait(2100ms)
   round = json.object()
@@ -2369,7 +2277,7 @@ fn set_up_customer(name: Str) -> Customer {
 
   day = 24h * chief.get("/auctions").int_at("auctions.size")  // Each customer needs its own.
   posted = post_auction(chief, [("building/east/{row}", 5)], day, day + 1h, day + 90m)
-  open = "/auctions/{posted.text_at("id")}"
+  open = path_of(posted)
   expect extend(chief, open, Clock.now() + day + 110m).status() == 200
   expect shorten(chief, open, Clock.now() + day + 100m).status() == 200
   expect offer(tenant.client, open, name, [(2, 1)]).status() == 200

@@ -1,10 +1,30 @@
 // Helpers for tests that run the real server on a simulated network, disk and clock.
 import json
 import time
-import server/scenarios { Reply, TestClient, anonymous, as_user, wait }
+import server/scenarios { Reply, TestClient, anonymous, as_user, kill, start, wait }
 import ./units { Kw, Money }
 
+// ## The server and its clock
+
 pub const admin_settings: List<Text> = ["ADMIN_NAME=chief", "ADMIN_PASSWORD=chief password"]
+
+// A time on the day that a scene starts, which is just after "09:00:00".
+pub fn at(clock: Str) -> Moment {
+  time.parse("2027-03-01T{clock}Z") else panic("that's a time")
+}
+
+// The last second lets the server close what came due.
+pub fn wait_until(clock: Str) { wait(at(clock) + 1s - Clock.now()) }
+
+// The last second lets the server close what came due.
+pub fn stay_down_for(outage: Duration) {
+  kill()
+  wait(outage)
+  start([])
+  wait(1s)
+}
+
+// ## Requests
 
 pub data Person { id: Text, client: TestClient }
 
@@ -27,23 +47,6 @@ pub fn put_meter(
 ) -> Reply {
   body = json.object().put("tenant", tenant).put("room", room).put("row", row)
   by.put("/meters/{name}", body.put("normal_kw", normal_kw).finish())
-}
-
-pub data Building { chief: TestClient, ann: TestClient, bo: TestClient, ann_id: Text, bo_id: Text }
-
-// Ann has a1 in east/1, which normally draws 100 kW. Bo has only signed up.
-pub fn furnish_for_ann() -> Building {
-  (chief, ann, bo) = (log_in("chief"), sign_up("ann"), sign_up("bo"))
-  expect put_meter(chief, "a1", ann.id, "east", "1", 100).status() == 200
-  Building { chief, ann: ann.client, bo: bo.client, ann_id: ann.id, bo_id: bo.id }
-}
-
-// Each meter normally draws 100 kW. Ann has a1 in east/1, and Bo has b1 in east/2 and b2 in west/1.
-pub fn furnish() -> Building {
-  site = furnish_for_ann()
-  expect put_meter(site.chief, "b1", site.bo_id, "east", "2", 100).status() == 200
-  expect put_meter(site.chief, "b2", site.bo_id, "west", "1", 100).status() == 200
-  site
 }
 
 pub data Limit is json.Json { zone: Text, max_kw: Kw }
@@ -88,17 +91,6 @@ pub fn post_on_last_day(by: TestClient, closes: Str, starts: Str, ends: Str) -> 
   by.post("/auctions", body.finish())
 }
 
-// Returns the new auction's path. It closes in an hour, and its cuts last from hour 2 to hour 5.
-pub fn open_auction(by: TestClient) -> Text { "/auctions/{post_auction(by).text_at("id")}" }
-
-// A time on the day that a scene starts, which is just after "09:00:00".
-pub fn at(clock: Str) -> Moment {
-  time.parse("2027-03-01T{clock}Z") else panic("that's a time")
-}
-
-// The last second lets the server close what came due.
-pub fn wait_until(clock: Str) { wait(at(clock) + 1s - Clock.now()) }
-
 pub fn post_round(by: TestClient, auction: Str, closes: Str, limits: [(Text, Kw)] = []) -> Reply {
   var body = json.object().put("closes_at", at(closes)).put("max_price", 20)
   if not limits.is_empty() {
@@ -123,13 +115,34 @@ pub fn offer(by: TestClient, auction: Str, meter: Str, blocks: [(Kw, Money)]) ->
   by.put("{auction}/offers/{meter}", body.finish())
 }
 
-// At closing, a1 gets 10 kW at 9.00, b1 gets 5 kW at 2.00, and b2 gets 15 kW at 1.00.
-pub fn Building.auction_with_offers(self) -> Text {
-  auction = open_auction(@chief)
-  expect offer(@ann, auction, "a1", [(4, 0.5), (20, 9)]).status() == 200
-  expect offer(@bo, auction, "b1", [(50, 2)]).status() == 200
-  expect offer(@bo, auction, "b2", [(50, 1)]).status() == 200
-  auction
+pub fn put_readings(by: TestClient, auction: Str, meter: Str, kw: List<Kw>) -> Reply {
+  by.put("{auction}/readings/{meter}", json.object().put("kw", kw).finish())
+}
+
+// Enters a1's readings and settles. Returns the total that's paid.
+pub fn settle_with(chief: TestClient, auction: Str, kw: List<Kw>) -> Text {
+  expect put_readings(chief, auction, "a1", kw).status() == 204
+  chief.post("{auction}/settle", "").json_at("total_amount")
+}
+
+// ## Replies
+
+// The path of the auction that was just posted.
+pub fn path_of(posted: Reply) -> Text { "/auctions/{posted.text_at("id")}" }
+
+// The status and the error's code, as in "409 overlap". The message has to contain `naming`, which
+// may be an auction's path.
+pub fn refusal_of(reply: Reply, naming: Str = "") -> Text {
+  expect reply.text_at("message").contains(naming.trim_prefix("/auctions/"))
+  "{reply.status()} {reply.text_at("error")}"
+}
+
+// The status and the field that's blamed, as in "400 ends_at".
+pub fn bad_field_of(reply: Reply) -> Text { "{reply.status()} {reply.text_at("field")}" }
+
+// How an open auction should look once it's canceled or missed.
+pub fn as_void(open: Reply, status: Str) -> Text {
+  open.body.replace(`"open"`, json.quote(status)).replace(`"open_round":1`, `"open_round":null`)
 }
 
 // Returns a line for each award that the client can see, with those of its fields.
@@ -144,8 +157,37 @@ pub fn award_lines(
   })
 }
 
-pub fn put_readings(by: TestClient, auction: Str, meter: Str, kw: List<Kw>) -> Reply {
-  by.put("{auction}/readings/{meter}", json.object().put("kw", kw).finish())
+// ## Buildings
+
+pub data Building { chief: TestClient, ann: TestClient, bo: TestClient, ann_id: Text, bo_id: Text }
+
+// Ann has a1 in east/1, which normally draws 100 kW. Bo has only signed up.
+pub fn furnish_for_ann() -> Building {
+  (chief, ann, bo) = (log_in("chief"), sign_up("ann"), sign_up("bo"))
+  expect put_meter(chief, "a1", ann.id, "east", "1", 100).status() == 200
+  Building { chief, ann: ann.client, bo: bo.client, ann_id: ann.id, bo_id: bo.id }
+}
+
+// Each meter normally draws 100 kW. Ann has a1 in east/1, and Bo has b1 in east/2 and b2 in west/1.
+pub fn furnish() -> Building {
+  site = furnish_for_ann()
+  expect put_meter(site.chief, "b1", site.bo_id, "east", "2", 100).status() == 200
+  expect put_meter(site.chief, "b2", site.bo_id, "west", "1", 100).status() == 200
+  site
+}
+
+// ## An auction with nested limits, in which every meter wins
+
+// Returns the new auction's path. It closes in an hour, and its cuts last from hour 2 to hour 5.
+pub fn open_auction(by: TestClient) -> Text { path_of(post_auction(by)) }
+
+// At closing, a1 gets 10 kW at 9.00, b1 gets 5 kW at 2.00, and b2 gets 15 kW at 1.00.
+pub fn Building.auction_with_offers(self) -> Text {
+  auction = open_auction(@chief)
+  expect offer(@ann, auction, "a1", [(4, 0.5), (20, 9)]).status() == 200
+  expect offer(@bo, auction, "b1", [(50, 2)]).status() == 200
+  expect offer(@bo, auction, "b2", [(50, 1)]).status() == 200
+  auction
 }
 
 pub type Stage = open | closed | canceled | measured | settled
@@ -165,4 +207,35 @@ pub fn Building.advance(self, auction: Str, stage: Stage) {
   }
 
   if stage is :settled { expect @chief.post("{auction}/settle", "").status() == 200 }
+}
+
+// ## An auction for a repair at noon
+
+// Round 1 closes at 10:00 with a max_price of 10, and the repair runs from 12:00 to 16:00.
+pub fn noon_auction(chief: TestClient, limits: [(Text, Int)]) -> Text {
+  path_of(post_auction(chief, limits, 1h, 3h, 7h, at("09:00:00"), 10))
+}
+
+// The east room's limit and Ann's offer. Either way, she wins 30 kW at 4.00.
+pub table East | max_kw: Int | offered_kw: Kw {
+  covered      | 170         | 40
+  short        | 150         | 30
+}
+
+// A noon auction that limits the east room, where only Ann has made an offer.
+pub fn Building.east_auction(self, east: East) -> Text {
+  auction = noon_auction(@chief, [("building/east", east.max_kw)])
+  expect offer(@ann, auction, "a1", [(east.offered_kw, 4)]).status() == 200
+  auction
+}
+
+// The short auction's `unmet_limits` after round 1.
+pub const east_misses_20 = `[{"zone":"building/east","missing_kw":20.000}]`
+
+// The short auction just after 10:00, with a second round that closes at 11:00.
+pub fn Building.in_second_round(self) -> Text {
+  auction = @east_auction(:short)
+  wait_until("10:00:00")
+  expect post_round(@chief, auction, "11:00:00").status() == 201
+  auction
 }
