@@ -1,12 +1,16 @@
-// Helpers for tests that run the real server on a simulated network, disk and clock.
+// Helpers for the tests in scenes/ and main.tests, which run the real server on a simulated
+// network, disk and clock. A helper that only one subject needs is in that subject's file.
 import json
 import time
 import server/scenarios { Reply, TestClient, anonymous, as_user, kill, start, wait }
+import ./main
 import ./units { Kw, Money }
 
 // ## The server and its clock
 
 pub const admin_settings: List<Text> = ["ADMIN_NAME=chief", "ADMIN_PASSWORD=chief password"]
+
+pub fn with_server(scene: fn()) { scenarios.run(main.main, settings: admin_settings, scene) }
 
 // A time on the day that a scene starts, which is just after "09:00:00".
 pub fn at(clock: Str) -> Moment {
