@@ -92,12 +92,12 @@ fn check_end_can_move(state: State, id: Str, auction: Auction) {
 // Meters were free to change once the repair had ended.
 fn check_meters_still_fit(state: State, id: Str) {
   // These texts are safe to log, since the server made the id, and meters and zones have Names.
-  if state.handed_over_meter(id) is some(name) {
+  if state.late_extension_gets_has_award(id) is some(name) {
     message = error.any_text("Meter {name} has an award, and has since gone to another tenant.")
     fail error.conflict(message, code: "has_award")
   }
 
-  if state.undercounted_meter(id) is some((name, zone)) {
+  if state.late_extension_gets_under_limit(id) is some((name, zone)) {
     message = error.any_text("Auction {id} limits {zone}, where meter {name} has uncounted load.")
     fail error.conflict(message, code: "under_limit")
   }

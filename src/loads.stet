@@ -81,7 +81,7 @@ pub fn Load.excess_after(self, cut_kw: Kw) -> Kw {
 }
 
 // Finds a limited zone where the meter draws more than it did as `posted`.
-pub fn Meter.grown_under_limit(self, posted: Meter?, loads: [Load]) -> Zone? {
+pub fn Meter.zone_with_uncounted_load(self, posted: Meter?, loads: [Load]) -> Zone? {
   loads.first_where(load => {
     load.max_kw is not none and @use_in(load.zone) > (posted?.use_in(load.zone) else 0)
   })?.zone
@@ -99,6 +99,6 @@ pub fn Meter.draws_like(self, other: Meter?) -> Bool {
   other?.row == @row and other?.normal_kw == @normal_kw
 }
 
-pub fn Meter.is_under_limit(self, loads: [Load]) -> Bool {
+pub fn Meter.is_in_limited_zone(self, loads: [Load]) -> Bool {
   loads.any(load => load.max_kw is not none and load.zone.has(@row))
 }

@@ -42,7 +42,7 @@ fn put(caller: Staff<Text>, request: Request, meter: Str, new: NewMeter) -> Resp
   )
   database.write(request, caller, (state, tx) => {
     access.check_may_hold_meter(tx, new.tenant)
-    if state.is_awarded_to_other(name, new.tenant, tx.now) {
+    if state.saving_gets_has_award(name, new.tenant, tx.now) {
       fail error.conflict(
         "Another tenant has to cut power at this meter until a repair ends.",
         code: "has_award",
@@ -63,14 +63,14 @@ fn put(caller: Staff<Text>, request: Request, meter: Str, new: NewMeter) -> Resp
 
 fn check_fits_auctions(state: State, name: Str, meter: Meter, now: Moment) {
   // These texts are safe to log, since the server made the id, and a zone has only Names in it.
-  if state.undercounted_limit(name, meter, now) is some((id, zone)) {
+  if state.saving_gets_under_limit(name, meter, now) is some((id, zone)) {
     message =
       error.any_text("Auction {id} limits {zone} and counted less than that for this meter there.")
     fail error.conflict(message, code: "under_limit")
   }
 
   if meter.draws_like(state.meters.get(name)) { return }
-  if state.miscounting_auction(name, meter, now) is some(id) {
+  if state.saving_gets_in_auction(name, meter, now) is some(id) {
     message = error.any_text("Auction {id} counted this meter with another room, row or normal_kw.")
     fail error.conflict(message, code: "in_auction")
   }

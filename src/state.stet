@@ -109,6 +109,7 @@ pub State is saved_state.Stored {
 
     keep_tenancy_rules(before, after, edit tx)
     keep_meter_fit_rules(before, after, edit tx)
+    keep_late_extension_rule(before, after, edit tx)
     keep_step_rules(before, after, edit tx)
     keep_later_round_rules(before, after, edit tx)
     keep_moving_end_rules(before, after, edit tx)
