@@ -1,11 +1,11 @@
 // The routes that post, show and cancel auctions. There's one auction for each repair.
 import error
 import json { Json }
-import time
 import server/http { Created, Reply, Request, Response, SignedIn, Staff }
 import server/verbs { Verbs }
 import ./access { Viewer }
 import ./awards { Outcome, watts_over }
+import ./checks { Limit, Time, bad_field }
 import ./loads { Load }
 import ./memory
 import ./meters { MeterList }
@@ -217,11 +217,7 @@ fn list_meters(caller: SignedIn<Text>, request: Request, id: Str) -> MeterList {
 
 // ## Posting and canceling
 
-pub data Limit { zone: Zone, max_kw: Power }
 type Limits = List<Limit> where 1 <= it.size <= 1_000, "must have 1 to 1,000 limits"
-
-// A later time couldn't be sent back as RFC 3339.
-type Time = Moment where it.ms() <= time.max_millis, "can't be past the year 9999 in UTC"
 
 data NewAuction is Json {
   title: Title,
@@ -257,21 +253,11 @@ fn NewAuction.loads(self, state: State) -> List<Load> {
     }
   }
 
-  limits = by_zone(@limits)
+  limits = checks.limits_by_zone(@limits)
   loads.survey(state.meters.all().values(), limits) catch unknown {
     at = @limits.find_where(limit => limit.zone == unknown.zone) else panic("it's from a limit")
     fail bad_field("limits[{at}].zone", "has no meter")
   }
-}
-
-pub fn by_zone(limits: [Limit]) -> Map<Zone, Power> {
-  found = Map.of(limits, limit => (limit.zone, limit.max_kw))
-  if found.size < limits.size { fail bad_field("limits", "can't name a zone twice") }
-  found
-}
-
-pub fn bad_field(name: Str, problem: error.Sentence) -> error.Error {
-  error.with_field(error.bad_request(problem), name)
 }
 
 fn post(caller: Staff<Text>, request: Request, new: NewAuction) -> Response {
@@ -279,7 +265,7 @@ fn post(caller: Staff<Text>, request: Request, new: NewAuction) -> Response {
   database.write(request, caller, (state, tx) => {
     id = tx.new_id()
     terms = new.terms(tx.now)
-    check_time_is_free(state, id, terms)
+    checks.check_time_is_free(state, id, terms)
     state.loads.insert(id, new.loads(state))
     memory.check_room_for_round(state, state.meters.size(), spare)
     state.auctions.insert(id, Auction { terms, status: :open })
@@ -295,10 +281,7 @@ fn cancel(caller: Staff<Text>, request: Request, id: Str) -> Response {
   database.write(request, caller, (state, tx) => {
     viewer = access.writer_for(tx)
     auction = access.auction(state, viewer, id)
-    if auction.status is :missed {
-      fail error.conflict("This auction is missed.", code: "missed")
-    }
-
+    if auction.status is :missed { fail checks.wrong_status(auction) }
     if auction.status is not :canceled and state.has_started(id, auction, tx.now) {
       fail error.conflict("The cuts have started, so they have to be paid for.", code: "started")
     }
@@ -306,24 +289,4 @@ fn cancel(caller: Staff<Text>, request: Request, id: Str) -> Response {
     state.auctions.put(id, Auction { ..auction, status: :canceled })
     http.json_of(200, view(state, viewer, id))
   })
-}
-
-// ## Refusals that other routes share
-
-pub fn check_time_is_free(state: State, id: Str, terms: Terms) {
-  if state.has_overlap(id, terms) {
-    fail error.conflict("Another auction covers some of that time.", code: "overlap")
-  }
-}
-
-pub fn check_is_closed(auction: Auction) {
-  if auction.status is not :closed {
-    fail error.conflict("This auction is {auction.status}.", code: "{auction.status}")
-  }
-}
-
-pub fn check_no_round_is_open(auction: Auction) {
-  if auction.open_round() is not none {
-    fail error.conflict("A round of this auction is still open.", code: "round_open")
-  }
 }

@@ -5,7 +5,8 @@ import time
 import server/http { Request, Response, Staff }
 import server/verbs { Verbs }
 import ./access
-import ./auctions { bad_field }
+import ./auctions
+import ./checks { bad_field }
 import ./state { Auction, State, database }
 import ./terms { Terms, longest_repair }
 
@@ -14,9 +15,10 @@ pub fn add_routes(edit router: http.Router<Text>) {
   router.write("POST /auctions/:id/shorten", shorten)
 }
 
-data Extension is Json { ends_at: Moment }
+// `ends_at` isn't a `checks.Time`, since the 409s in `check_end_can_move` have to come first.
+data NewEnd is Json { ends_at: Moment }
 
-fn Extension.applied_to(self, terms: Terms, now: Moment) -> Terms {
+fn NewEnd.extended(self, terms: Terms, now: Moment) -> Terms {
   // Every valid end is taken, and no other.
   claim succeeds
     == (max(now, terms.ends_at) < @ends_at
@@ -33,29 +35,24 @@ fn Extension.applied_to(self, terms: Terms, now: Moment) -> Terms {
     fail bad_field("ends_at", "can't be more than 31 days after starts_at")
   }
 
-  if @ends_at.ms() > time.max_millis {
-    fail bad_field("ends_at", "can't be past the year 9999 in UTC")
-  }
-
+  checks.check_year("ends_at", @ends_at)
   Terms { ..terms, ends_at: @ends_at }
 }
 
-fn extend(caller: Staff<Text>, request: Request, id: Str, extension: Extension) -> Response {
+fn extend(caller: Staff<Text>, request: Request, id: Str, new: NewEnd) -> Response {
   database.write(request, caller, (state, tx) => {
     viewer = access.writer_for(tx)
     auction = access.auction(state, viewer, id)
     check_end_can_move(state, id, auction)
-    terms = extension.applied_to(auction.terms, tx.now)
-    auctions.check_time_is_free(state, id, terms)
+    terms = new.extended(auction.terms, tx.now)
+    checks.check_time_is_free(state, id, terms)
     if tx.now >= auction.terms.ends_at { check_meters_still_fit(state, id) }
     state.auctions.put(id, Auction { ..auction, terms, extended_from: auction.posted_end() })
     http.json_of(200, auctions.view(state, viewer, id))
   })
 }
 
-data Shortening is Json { ends_at: Moment }
-
-fn Shortening.applied_to(self, auction: Auction, now: Moment) -> Terms {
+fn NewEnd.shortened(self, auction: Auction, now: Moment) -> Terms {
   // Every valid end is taken, and no other.
   claim succeeds == (now < @ends_at and auction.posted_end() <= @ends_at < auction.terms.ends_at)
   claim if succeeds { result.ends_at == @ends_at }
@@ -72,18 +69,18 @@ fn Shortening.applied_to(self, auction: Auction, now: Moment) -> Terms {
   Terms { ..auction.terms, ends_at: @ends_at }
 }
 
-fn shorten(caller: Staff<Text>, request: Request, id: Str, shortening: Shortening) -> Response {
+fn shorten(caller: Staff<Text>, request: Request, id: Str, new: NewEnd) -> Response {
   database.write(request, caller, (state, tx) => {
     viewer = access.writer_for(tx)
     auction = access.auction(state, viewer, id)
     check_end_can_move(state, id, auction)
-    state.auctions.put(id, Auction { ..auction, terms: shortening.applied_to(auction, tx.now) })
+    state.auctions.put(id, Auction { ..auction, terms: new.shortened(auction, tx.now) })
     http.json_of(200, auctions.view(state, viewer, id))
   })
 }
 
 fn check_end_can_move(state: State, id: Str, auction: Auction) {
-  if auction.status is not :open { auctions.check_is_closed(auction) }
+  if auction.status is not :open | :closed { fail checks.wrong_status(auction) }
   if state.readings.count_under(id) > 0 {
     fail error.conflict("A meter already has readings for this repair.", code: "has_readings")
   }

@@ -4,7 +4,8 @@
 // chooses a round's bids, awards.stet totals them by meter, parts.stet keeps what a meter won in
 // each round, and payments.stet works out what that earned. state.stet has the stored data, and
 // state/ has its rules by subject. access.stet says who may see what, privacy.stet proves what
-// stays hidden, and the modules that `add_routes` names serve it all.
+// stays hidden, and the modules that `add_routes` names serve it all. checks.stet has the refusals
+// that those share.
 
 import cores
 import settings

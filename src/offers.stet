@@ -6,7 +6,7 @@ import server/private_rows { Private }
 import server/verbs { Verbs }
 import ./access
 import ./state { Auction, Offer, database }
-import ./terms { Blocks, Round }
+import ./terms { Blocks }
 
 pub fn add_routes(edit router: http.Router<Text>) {
   router.read("GET /auctions/:id/offers", list)
@@ -17,11 +17,12 @@ pub fn add_routes(edit router: http.Router<Text>) {
 data OfferView is Json { meter: Text, blocks: Blocks }
 data OfferList is Json { offers: List<OfferView> }
 
-data RoundWanted is http.Query { round: Int? }
+// The round whose offers are listed, or none for the latest. An empty `?round=` counts as none.
+data RoundToRead is http.Query { round: Int? }
 
-fn list(caller: SignedIn<Text>, request: Request, id: Str, wanted: RoundWanted) -> OfferList {
+fn list(caller: SignedIn<Text>, request: Request, id: Str, named: RoundToRead) -> OfferList {
   database.read(request, state => {
-    own = access.own_offers(state, access.viewer_for(caller), id, wanted.round)
+    own = access.own_offers(state, access.viewer_for(caller), id, named.round)
     OfferList { offers: own.map(((meter, offer)) => OfferView { meter, blocks: offer.blocks }) }
   })
 }
@@ -35,8 +36,8 @@ fn is_whole_number(text: Str) -> Bool {
 }
 
 // The round that a write is for, or none for whichever is open. An empty `?round=` is refused.
-data RoundMeant { round: WholeNumber? }
-RoundMeant is http.Query { null_is_none = false }
+data RoundToWrite { round: WholeNumber? }
+RoundToWrite is http.Query { null_is_none = false }
 
 data NewOffer is Json { blocks: Blocks }
 data OfferMade is Json { meter: Text, round: Int, blocks: Blocks }
@@ -46,7 +47,7 @@ fn put(
   request: Request,
   id: Str,
   meter: Str,
-  meant: RoundMeant,
+  named: RoundToWrite,
   new: NewOffer,
 ) -> Response {
   database.write(request, caller, (state, tx) => {
@@ -54,7 +55,9 @@ fn put(
     auction = access.auction(state, viewer, id)
     posted = access.meter_to_offer(state, viewer, id, meter)
     key = (id, auction.latest_round(), meter)
-    round = round_taking_offers(auction, meant, tx.now)
+    named.check_is_open(auction, tx.now)
+    check_takes_offers(auction, tx.now)
+    round = auction.round(auction.latest_round()) else panic("the latest round is there")
     if round.refusal(new.blocks, posted.normal_kw - state.won_kw((id, meter))) is some(refusal) {
       fail error.with_field(error.bad_request("{refusal.problem}", code: "{refusal}"), "blocks")
     }
@@ -74,35 +77,35 @@ fn withdraw(
   request: Request,
   id: Str,
   meter: Str,
-  meant: RoundMeant,
+  named: RoundToWrite,
 ) -> Response {
   database.write(request, caller, (state, tx) => {
     viewer = access.writer_for(tx)
     _ = access.own_posted_meter(state, viewer, (id, meter))
     auction = access.auction(state, viewer, id)
     key = (id, auction.latest_round(), meter)
-    offer = access.own_offer(state, viewer, key)
 
     // A missing offer gets 404 even after closing, unless the caller named a round that isn't open.
-    if offer is not none or meant.round is not none {
-      _ = round_taking_offers(auction, meant, tx.now)
-    }
-
-    _ = error.found(offer)
+    named.check_is_open(auction, tx.now)
+    if access.own_offer(state, viewer, key) is none { fail error.not_found() }
+    check_takes_offers(auction, tx.now)
     state.offers.remove(key)
     http.empty(204)
   })
 }
 
-fn round_taking_offers(auction: Auction, meant: RoundMeant, now: Moment) -> Round {
+// This passes if no round is named.
+fn RoundToWrite.check_is_open(self, auction: Auction, now: Moment) {
+  number = @round else return
+  check_takes_offers(auction, now)
+  if number.to_int() != auction.open_round() {
+    fail error.conflict("That isn't the round that's open.", code: "not_open")
+  }
+}
+
+fn check_takes_offers(auction: Auction, now: Moment) {
   round = auction.round(auction.latest_round()) else panic("the latest round is there")
   if auction.open_round() is none or now >= round.closes_at {
     fail error.conflict("This auction no longer takes offers.", code: "not_open")
   }
-
-  if meant.round is some(number) and number.to_int() != auction.open_round() {
-    fail error.conflict("That isn't the round that's open.", code: "not_open")
-  }
-
-  round
 }

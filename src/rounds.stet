@@ -1,11 +1,11 @@
 // The route that opens a further round of a closed auction, to buy what's still missing.
 import error
 import json { Json }
-import time
 import server/http { Created, Request, Response, Staff }
 import server/verbs { Verbs }
 import ./access
-import ./auctions { Limit, bad_field }
+import ./auctions
+import ./checks { Limit, bad_field }
 import ./loads { Load }
 import ./memory
 import ./state { Auction, State, database }
@@ -16,6 +16,7 @@ pub fn add_routes(edit router: http.Router<Text>) {
   router.write("POST /auctions/:id/rounds", open)
 }
 
+// `closes_at` isn't a `checks.Time`, since the 409s in `check_takes_round` have to come first.
 data NewRound is Json { closes_at: Moment, max_price: Price, limits: List<Limit>? }
 
 fn NewRound.round(self, terms: Terms, now: Moment) -> Round {
@@ -23,10 +24,7 @@ fn NewRound.round(self, terms: Terms, now: Moment) -> Round {
   if @closes_at > terms.starts_at { fail bad_field("closes_at", "can't be after starts_at") }
 
   // An auction that an earlier release saved may start later than that.
-  if @closes_at.ms() > time.max_millis {
-    fail bad_field("closes_at", "can't be past the year 9999 in UTC")
-  }
-
+  checks.check_year("closes_at", @closes_at)
   Round { status: :open, closes_at: @closes_at, max_price: @max_price }
 }
 
@@ -51,7 +49,7 @@ fn lowered(loads: [Load], limits: [Limit]) -> List<Load> {
     }
   }
 
-  wanted = auctions.by_zone(limits)
+  wanted = checks.limits_by_zone(limits)
   current = Map.of(loads, load => (load.zone, load.max_kw))
   if current.size < loads.size { panic("a zone has just one load") }
   for at, limit in limits {
@@ -84,12 +82,12 @@ fn open(caller: Staff<Text>, request: Request, id: Str, new: NewRound) -> Respon
 }
 
 fn check_takes_round(state: State, id: Str, auction: Auction, now: Moment) {
-  auctions.check_is_closed(auction)
+  checks.check_is_closed(auction)
   if state.has_started(id, auction, now) {
     fail error.conflict("The cuts have started.", code: "started")
   }
 
-  auctions.check_no_round_is_open(auction)
+  checks.check_no_round_is_open(auction)
   if auction.latest_round() >= max_rounds {
     fail error.conflict("An auction can have at most five rounds.", code: "too_many_rounds")
   }

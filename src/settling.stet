@@ -4,7 +4,7 @@ import json { Json }
 import server/http { Request, Response, SignedIn, Staff }
 import server/verbs { Verbs }
 import ./access { Viewer }
-import ./auctions
+import ./checks
 import ./parts { Award, watts_in }
 import ./payments { Payment, Readings }
 import ./state { Auction, State, Status, database }
@@ -182,8 +182,8 @@ fn settle(caller: Staff<Text>, request: Request, id: Str) -> Response {
 }
 
 fn check_awaits_settling(auction: Auction, now: Moment) {
-  auctions.check_is_closed(auction)
-  auctions.check_no_round_is_open(auction)
+  checks.check_is_closed(auction)
+  checks.check_no_round_is_open(auction)
   if now < auction.terms.ends_at {
     fail error.conflict("The repair hasn't ended yet.", code: "not_ended")
   }
