@@ -2,40 +2,21 @@
 // late to tell tenants what to cut, the round is missed, and with round 1 its whole auction.
 import server/http
 import server/jobs
-import server/private_rows
 import server/saved_state { Tx }
-import ./access
 import ./awards
-import ./clearing { Bid }
 import ./parts { Award, Part }
 import ./state { MeterKey, State, database }
-import ./units { Price }
-import ./zones { Row }
+import ./unsealing { is_within_offer, times_offered, unseal }
 
 // How long after `starts_at` a round may still close.
 const grace_period = 60s
 
-// How long after `closes_at` a round may stay open before the service counts as unhealthy.
-const healthy_delay = 30s
-
+// allow(slow-guard): `close`'s `require` is tested once for each round that comes due. It looks up
+// just that auction, which has at most five rounds, so the cost is accepted.
 pub fn add_job(edit router: http.Router<Text>) {
   router.background(
     () => jobs.when_due(database, state => state.auctions.times(it => it.closes), close)
   )
-}
-
-pub fn is_on_time(state: State, now: Moment) -> Bool {
-  claim result == every id: Text {
-    if state.auctions.row(id) is some(auction)
-        and auction.open_round() is some(number)
-        and auction.round(number) is some(round) {
-      now - round.closes_at <= 30s
-    }
-  }
-
-  late = state.auctions.all_by(it => it.closes.index).before(now - healthy_delay).keys()
-  prove late.is_empty() or state.auctions.row(late[0])?.open_round() is not none
-  late.is_empty()
 }
 
 fn close(edit state: State, edit tx: Tx, id: Str) {
@@ -112,90 +93,4 @@ fn add_parts(edit state: State, id: Str, round: Int, cuts: awards.Awards) {
       parts: earlier + [Part { round, kw: won.kw, rate: won.rate }],
     })
   }
-}
-
-proof fn is_within_offer(
-  state: State,
-  id: Str,
-  round: Int,
-  bids: [Bid],
-  key: (Text, Row),
-  rate: Price,
-) {
-  require every bid: Bid { bids.count_of(bid) == times_offered(state, id, round, bid) }
-  claim awards.watts_willing(bids, key, rate) <= state.watts_on_offer((id, round, key.0))
-
-  own = bids.filter(bid => (bid.meter, bid.row) == key)
-  prove awards.watts_willing(bids, key, rate) <= own.sum(bid => bid.kw.units)
-  if own.size > 0 {
-    prove times_offered(state, id, round, own[0]) > 0
-    offered = state.blocks_of((id, round, key.0))
-      .map(block => Bid { meter: key.0, row: key.1, kw: block.kw, price: block.price })
-    prove every bid: Bid { own.count_of(bid) == offered.count_of(bid) }
-    permutation_sum(own, offered, bid => bid.kw.units)
-  }
-}
-
-// How many blocks like this one are on offer. An offer has lapsed if its tenant no longer holds the
-// meter.
-spec fn times_offered(state: State, id: Str, round: Int, bid: Bid) -> Int {
-  sealed = state.offers.row((id, round, bid.meter)) else return 0
-  offer = sealed.read(private_rows.read_as(sealed.owner)) else return 0
-  if state.meters.row(bid.meter)?.tenant != sealed.owner { return 0 }
-  if state.posted_meters.row((id, bid.meter))?.row != bid.row { return 0 }
-  offer.blocks.count(block => block.kw == bid.kw and block.price == bid.price)
-}
-
-// Returns the blocks of every offer in the round, earliest offer first.
-pub fn unseal(state: State, id: Str, round: Int) -> List<Bid> {
-  // No block is lost, changed, repeated or made up.
-  claim every bid: Bid { result.count_of(bid) == times_offered(state, id, round, bid) }
-
-  sealed_offers = state.offers.all().under((id, round)).to_list()
-  var offers = List<(Text, List<Bid>)>()
-  for done, ((_, _, meter), sealed) in sealed_offers {
-    invariant every bid: Bid {
-      offers.sum(((_, bids)) => bids.count_of(bid))
-        == if any i in 0..done { sealed_offers[i].0.2 == bid.meter } {
-          times_offered(state, id, round, bid)
-        } else {
-          0
-        }
-    }
-
-    prove every i in 0..done { sealed_offers[i].0.2 != meter }
-    prove identical(state.offers.row((id, round, meter)), some(sealed))
-    if not access.holds_meter(state, sealed.owner, meter) { continue }
-    reader = private_rows.read_as(sealed.owner)
-    offer = sealed.read(reader) else panic("its owner can read it")
-    row = state.posted_meters.get((id, meter))?.row else panic("only a posted meter has an offer")
-    blocks = offer.blocks.map(block => Bid { meter, row, kw: block.kw, price: block.price })
-    prove every bid: Bid {
-      blocks.count_of(bid)
-        == if bid.meter == meter { times_offered(state, id, round, bid) } else { 0 }
-    }
-
-    offers.push((offer.arrival, blocks))
-  }
-
-  prove every bid: Bid {
-    offers.sum(((_, bids)) => bids.count_of(bid)) == times_offered(state, id, round, bid)
-  }
-
-  offers.sort_by(((arrival, _)) => arrival[..])
-  joined = offers.flat_map(((_, bids)) => bids)
-  prove every bid: Bid {
-    joined.count_of(bid) == offers.sum(((_, bids)) => bids.count_of(bid))
-  } by {
-    counts_add_up(offers, bid)
-  }
-
-  joined
-}
-
-proof fn counts_add_up(offers: [(Text, List<Bid>)], bid: Bid) {
-  claim offers.flat_map(((_, bids)) => bids).count_of(bid)
-    == offers.sum(((_, bids)) => bids.count_of(bid))
-
-  if offers.size > 0 { counts_add_up(offers[..offers.size - 1], bid) }
 }

@@ -21,6 +21,7 @@ import ./accounts
 import ./auctions
 import ./closing
 import ./extending
+import ./health
 import ./meters
 import ./offers
 import ./privacy
@@ -42,7 +43,7 @@ fn add_routes(edit router: http.Router<Text>) {
   offers.add_routes(edit router)
   settling.add_routes(edit router)
   closing.add_job(edit router)
-  router.health("/healthz", () => closing.is_on_time(database.state(), Clock.now()))
+  health.add_routes(edit router)
 }
 
 fn sign_in(request: http.SignInRequest) -> auth.SignIn<Text> {

@@ -10,12 +10,12 @@ import server/saved_state { Tx }
 import server/store
 import ./access
 import ./awards { Decision, Outcome, decide, watts_over }
-import ./closing
 import ./loads { Load, Meter, is_survey_of }
 import ./parts { Award, Part, watts_in }
 import ./payments { Payment, Readings, cents_earned, pay }
 import ./terms { Block, Blocks, Round, RoundStatus, Terms, max_rounds }
 import ./units { Kw }
+import ./unsealing { unseal }
 import ./zones { Zone }
 
 // A higher role includes the lower ones.

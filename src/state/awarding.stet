@@ -24,7 +24,7 @@ fn keep_awarding_rules(before: State, after: State, edit tx: Tx) {
         before,
         after,
         (id, number),
-        decide(before.loads_left(id), closing.unseal(before, id, number)),
+        decide(before.loads_left(id), unseal(before, id, number)),
       )
     }
   }
