@@ -118,5 +118,15 @@ pub State is saved_state.Stored {
     keep_offering_rules(before, after, edit tx)
     keep_awarding_rules(before, after, edit tx)
     keep_paying_rules(before, after, edit tx)
+
+    // The rules on awards need what was checked of an offer when it was saved, so the proofs carry
+    // that along through every later change. These lines have to stay here: the functions above
+    // only pass their proofs on to the routes if this one has a `proved require` of its own.
+    if not tx.skips_proof {
+      proved require if before.has_capped_offers() { after.has_capped_offers() }
+      proved require if before.has_capped_offers() and before.has_fitting_offers() {
+        after.has_fitting_offers()
+      }
+    }
   }
 }

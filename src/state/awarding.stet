@@ -43,7 +43,7 @@ fn keep_awarding_rules(before: State, after: State, edit tx: Tx) {
   tx.guard_rule("nobody has to cut more than their normal use", within_normal_use)
 
   // A rate and a cut come from an offer that an earlier change saved, so these proofs rest on
-  // what offering.stet carries along.
+  // what `State.rules` carries along.
   if not tx.skips_proof {
     proved require if before.has_capped_offers() { within_max_price }
     proved require if before.has_fitting_offers() { within_normal_use }

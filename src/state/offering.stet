@@ -26,15 +26,6 @@ fn keep_offering_rules(before: State, after: State, edit tx: Tx) {
 
   kept_valid_offers = tx.keeps_rule("an offer fits its round's terms and its meter", valid_offers)
   proved require kept_valid_offers
-
-  // The rules on awards need what was checked of an offer when it was saved, so the proofs carry
-  // that along through every later change.
-  if not tx.skips_proof {
-    proved require if before.has_capped_offers() { after.has_capped_offers() }
-    proved require if before.has_capped_offers() and before.has_fitting_offers() {
-      after.has_fitting_offers()
-    }
-  }
 }
 
 fn State.has_valid_offer(self, tenant: access.Viewer, key: OfferKey) -> Bool {
