@@ -31,53 +31,53 @@
 15. A technician can't hold a meter. Nobody who holds one, or had one in an auction, can become one.
 
 ## Other rules
-- Part of a block may be accepted.
-- "Cheapest" goes by the prices asked. What's paid can be more, since a whole row earns one price.
-- Awards stand when a limit is unmet, and all that was offered in the short zone is accepted.
-- Technicians enter each meter's normal use, and an auction keeps the figure from its posting.
-- Technicians choose how much notice to give, which may be none: `starts_at` may equal `closes_at`.
-- A shortfall isn't fined. It's reported and goes unpaid, and nobody ever owes money.
-- Each meter is paid by its own readings, even if its tenant moved the load to another meter.
-- Auctions can't overlap, so two repairs at once need one auction with the limits of both.
-- Limits apply to metered load, so technicians subtract any other heat before they post one.
+These are the ones that neither SPEC.md nor README.md gives.
+
+### Meters and accounts
+- Names of rooms, rows and meters have 1 to 40 lower-case letters, digits, hyphens or underscores.
 - For `under_limit`, each meter is judged alone, so spare room under a limit, or another meter's
-  removal, makes no difference. Every refusal but `in_auction` comes first, and deleting is always
-  allowed.
-- A meter of 0 kW in a limited zone is counted too. One that already differs from its posted figures,
-  as after a late extension, may be sent as it is or handed over. If two unfinished auctions counted
-  it with different figures, it can't be changed, or added again, until one ends or is canceled.
-- Uncounted load that an earlier release saved stays. A `PUT` that would keep any of it in the
-  limited zone gets `under_limit`.
-- Anyone may sign up, but sees nothing until a technician gives them a meter.
-- An offer is left out at closing if its tenant no longer holds the meter.
-- A tie goes to the earlier offer. Changing an offer loses its place, but sending it again doesn't.
-- Offers stay sealed after closing too, though a zone's price is that of someone's block.
-- Tenants see each zone's limit, price and missing kilowatts, but not its normal use, need or cut.
-- Missing kilowatts are given for each zone by itself, so a row's may be part of its room's too.
-- An auction that an earlier release saved with no `max_price` carries on as posted, and its round 1
-  shows none either.
-- Nobody can close a round early, or cancel one round by itself.
-- Only the 60 seconds after `starts_at` decide what's missed, even for a repair of under a minute.
+  removal, makes no difference. Only `in_auction` comes after it.
+- A meter of 0 kW in a limited zone is counted too.
+- A meter that already differs from its posted figures, as after a late extension, may be sent as it
+  is or handed over. If two unfinished auctions counted it with different figures, it can't be
+  changed, or added again, until one ends or is canceled.
+- Accounts and auctions are never deleted.
+
+### Posting and rounds
+- Limits apply to metered load, so technicians subtract any other heat before they post one.
+- Technicians choose how much notice to give, which may be none: `starts_at` may equal `closes_at`.
+- A limit, a reading, a block or a meter's normal use is at most 5,000,000 kW, a price is 0 to
+  10,000, and a repair lasts at most 31 days.
+- A new auction's or round's times can't be past the year 9999 in UTC. The 400 names the first field
+  that is.
 - A round's `max_price` may be above or below an earlier round's.
 - A round's `limits` may be empty, or repeat a limit as it stands. A zone that's named twice gets a
   400 for the field `limits`, as at posting.
-- A body that can't be read gets its 400 before any 409, also for a round or a new end.
-- Withdrawing an offer that isn't there gets 404, unless `?round=` names a round that isn't open.
-  Zero and negative numbers count as whole numbers there.
-- A lowered limit stays even if its round buys nothing or is missed.
 - Once a meter has readings, a new round gets `started`, even if the clock has been set back.
-- Extending before the old end isn't refused for a handover or uncounted load that an earlier release
-  saved. From the old end on it is, since those can't be told from newer changes.
+
+### Offers and closing
+- Withdrawing an offer that isn't there gets 404, even after closing, unless `?round=` names a round
+  that isn't open. Zero and negative numbers count as whole numbers there.
+- When offers are read, an empty `?round=` means the latest, and a round that isn't there gets 404.
+- A tie goes to the earlier offer. Changing an offer loses its place, but sending it again doesn't.
+- Awards stand when a limit is unmet.
+- Missing kilowatts are given for each zone by itself, so a row's may be part of its room's too.
+- Only the 60 seconds after `starts_at` decide what's missed, even for a repair of under a minute.
+- A canceled or missed auction keeps its offers sealed.
+- Canceling a missed auction, settling it or entering its readings gets 409 `missed`.
+
+### Readings and payments
+- A meter has at most 3,000 readings for a repair.
+- Each meter is paid by its own readings, even if its tenant moved the load to another meter.
+- Settling needs readings for every award, so technicians enter an estimate for a broken meter.
 - Meters have no history. If one changed hands after the old end and was put back for an extension,
   technicians have to leave the other tenant's use out of the readings.
-- A canceled or missed auction shows no awards, cuts, prices or unmet limits, pays nothing, keeps
-  its offers sealed, and frees its time for another auction.
-- Canceling a missed auction, settling it or entering its readings gets 409 `missed`.
-- Settling needs readings for every award, so technicians enter an estimate for a broken meter.
-- Each part's delivered cut is rounded down to a watt, and its payment is rounded up to a cent.
-- Names of rooms, rows and meters have 1 to 40 lower-case letters, digits, hyphens or underscores.
-- A kilowatt figure is at most 5,000,000, a price is 0 to 10,000, a repair lasts at most 31 days,
-  and a meter has at most 3,000 readings for it.
-- A new auction's or round's times can't be past the year 9999 in UTC. The 400 names the first field
-  that is. Such a time that an earlier release saved stays, and is sent as `+010000-…`.
-- Accounts and auctions are never deleted.
+
+### Data that an earlier release saved
+- An auction with no `max_price` takes any price in round 1, and shows none for itself or that round.
+- An auction's end as that release saved it counts as its posted end.
+- A time past the year 9999 is sent as `+010000-…`.
+- Saving a meter that keeps any uncounted load in a limited zone gets `under_limit`, even if the
+  load was already there.
+- A handover or uncounted load from that release only stops an extension from the old end on, when
+  it can't be told from a newer change.

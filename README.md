@@ -1,21 +1,20 @@
 # Cooling Shortfall Offers
 
-An HTTP service that buys power cuts from a data center's tenants, so that cooling equipment can be
-taken down for repair. Technicians post limits for rows, rooms and the building, and tenants make
-sealed offers. At closing, the service accepts the cheapest that meet every limit, and further
-rounds can buy what's still missing. Afterward it works out payments and shortfalls from meter
-readings.
+When technicians shut down a chiller, a data center has to produce less heat for a few hours. This
+HTTP service buys the power cuts for that from the tenants. Technicians post limits for rows, rooms
+and the building, and tenants make sealed offers. At closing, the service accepts the cheapest that
+meet every limit, or says how many kilowatts are missing. After the repair, it works out payments
+and shortfalls from meter readings.
 
-## Running it
+## Running a repair
+
+Build the server and start it. The admin whom you name is also the first technician.
 
     stet build
     ADMIN_NAME=chief ADMIN_PASSWORD='a long password' tmp/main
 
-It listens on `HOST` and `PORT` (127.0.0.1:8080), and keeps its data in the folder `DATA` (data/).
-Set `HOSTS` to the names that it's reached by. Back up an earlier release's data before you
-start on it, since that release may not be able to open it afterward.
-
-This takes a ten-second repair from start to finish:
+Then run this in another shell, with bash, curl, jq and GNU date. It takes a ten-second repair from
+start to finish, on a server that has no data yet.
 
 ```sh
 call() { curl -s -X "$2" "127.0.0.1:8080$3" -H "Authorization: Bearer $1" ${4:+--json "$4"}; echo; }
@@ -40,55 +39,55 @@ call $chief PUT /auctions/$id/readings/a1 '{"kw": [70, 82]}'
 call $chief POST /auctions/$id/settle  # She averaged 24 kW, was 6 kW short, and is paid 0.60.
 ```
 
-### Memory
+## How an auction works
 
-All the data is kept in memory, within `STET_MEMORY` (such as `512M`, or else the machine's or the
-container's). Each saved auction of 2,000 meters takes about 0.25 MB for good, even if it's canceled,
-or 1.2 MB with the longest names. A round's offers and awards add up to 2 MB.
+1. **Technicians enter the meters.** A **meter** is what one tenant draws in one row, and has a
+   normal use in kilowatts. Anyone may sign up, but sees nothing until they're given a meter.
+2. **A technician posts an auction** for the repair, with its times, a `max_price` and limits. Each
+   limit is on a **zone**, which is `building`, `building/ROOM` or `building/ROOM/ROW`. A zone has
+   to cut whatever its meters' normal use is over its limit. The auction keeps the meters as they
+   were at posting. Auctions can't overlap, so two repairs at once need one with the limits of both.
+3. **Tenants make offers** until `closes_at`. An offer has blocks of kilowatts at rising prices, and
+   a **price** is for one kilowatt cut for one hour. Nobody else can read an offer, even after
+   closing. Kilowatts have up to three decimal places, and prices have two.
+4. **The service closes the bidding.** Each row buys the cheapest blocks that it needs, or parts of
+   them. Then each room buys what it still lacks, and then the building does. Any limit that's
+   still unmet is in `unmet_limits`, with its missing kilowatts.
+5. **Each winning meter gets an award,** which says what it has to cut from `starts_at` to
+   `ends_at`. A zone's price is that of the dearest block that it, or a zone around it, had to buy.
+   A meter earns its row's price for all that was accepted. That's its **rate**, and it can be more
+   than the tenant asked.
+6. **After the repair, a technician enters readings and settles.** **Readings** are a meter's
+   average kilowatts in equal parts of the repair, such as its quarter hours. Each is credited with
+   how far it's below normal use, up to the award. The payment is the average credit × the rate ×
+   the hours. The rest of the award is the **shortfall**, which goes unpaid but isn't fined.
 
-A new auction or round gets 507 `memory`, after any other refusal, unless this **margin** is free
-below 70% of the limit: 10 KB for each meter of the largest open round, and 1 KB for each meter of
-every open round, counting the new one. That's 22 MB for one auction of 2,000 meters, so 128M holds
-about 240 of them. Restart with more memory to post again.
+## When plans change
 
-The margin isn't held back from other writes, so long lists of readings, sign-ups or idempotency keys
-can still use it up. Watch `/healthz`, which shows when closing is held up for any reason.
+**A zone is still short.** The first bidding is **round** 1. Until the cuts start, a technician can
+open another, up to five in all, and may lower limits as they do. A lowered limit stays, even if its
+round buys nothing or is missed. Each round has its own `closes_at`, `max_price`, offers and prices,
+and buys only what's still lacking. A meter can offer its normal use less what it has won. Its award
+has a **part** for each round that it won in, each paid at its own rate, and a reading's credit
+fills the earliest part first. An auction's own `closes_at`, `max_price` and zone prices are round
+1's, and its other figures count every round.
 
-## How it decides
+**The repair overruns.** A technician can **extend** it until any meter has readings. That works
+even after the old end, and is then a **late extension**. The repair is one stretch from `starts_at`
+to the new `ends_at`, at the same cuts and rates. A technician can also **shorten** it again, as far
+as the end that it was posted with.
 
-- A **meter** is what one tenant draws in one row. A **zone** is `building`, `building/ROOM` or
-  `building/ROOM/ROW`, and has to cut whatever its meters' normal use is over its limit.
-- From an auction's posting until its `ends_at`, unless it's canceled or missed, no meter can be
-  given more normal use in a zone that it limits than it counted for that meter there, which is 0 if
-  the meter wasn't there. That gets 409 `under_limit`, whose message names the auction and the zone.
-- For that same time, a meter that the auction counted in a limited zone keeps its room, row and
-  `normal_kw`. Changing any of them, or adding the meter again after deleting it, gets 409
-  `in_auction`, unless that restores all three as posted. The message names the auction, and every
-  other refusal comes first. A deleted meter still counts, and new figures need a new auction.
-- Kilowatts have up to three decimal places. A **price** has two, and is for one kilowatt cut for
-  one hour.
-- Each row buys the cheapest blocks that it needs, or parts of them. Then each room buys what it
-  still lacks, and then the building does. Any limit that's still unmet is in `unmet_limits`.
-- A zone's price is that of the dearest block that it, or a zone around it, had to buy. All of a
-  meter's kilowatts that a round accepts earn one **rate**, which is its row's price.
-- The first bidding is **round** 1. While a closed auction is short and its cuts haven't started, a
-  technician can open another, up to five in all, and may lower limits for good as they do. Each has
-  its own `closes_at`, `max_price`, offers and prices, and buys only what's still lacking. A meter
-  can offer its normal use less what it has won.
-- A meter has one **award**, with a **part** for each round that it won in. An auction's own
-  `closes_at`, `max_price` and zone prices are round 1's, and its other figures count every round.
-- If the service only comes to close an auction more than 60 seconds after its `starts_at`, as after
-  an outage, the auction is **missed** for good, and awards nothing. One that has closed stands,
-  and a later round that's as late is missed by itself.
-- A technician can **extend** a repair that overruns, even after its old end, until any meter has
-  readings. It's then one stretch from `starts_at` to the new `ends_at`, at the same cuts and rates.
-- A technician can also **shorten** it again, as far as the end that it was posted with. Cuts and
-  rates stay, and all else goes by the new end. For an auction that an earlier release saved, its
-  end as then saved counts as posted.
-- **Readings** are a meter's average kilowatts in equal parts of the repair, such as its quarter
-  hours. Each is credited with how far it's below normal use, up to the award, and fills the
-  earliest part first. Each part pays its average credit × its rate × the hours, and the rest of
-  the award is the **shortfall**.
+**The repair is called off.** A technician can **cancel** the whole auction until the cuts start.
+It then shows no results, pays nothing, and leaves its time free for another.
+
+**The server is down at closing.** It closes the auction when it's back. If that's more than 60
+seconds after `starts_at`, the auction is **missed** for good, with the same effects as canceling.
+One that has closed stands, and a later round that's as late is missed by itself.
+
+**A meter changes.** An auction relies on its meters from posting until `ends_at`, unless it's
+canceled or missed. In that time, its limited zones can't be given new load, and the meters that it
+counted there keep their room, row and `normal_kw`. A meter with an award also keeps its tenant. A
+meter can always be deleted, but it still counts, and new figures need a new auction.
 
 ## Routes
 
@@ -111,7 +110,7 @@ Bodies are JSON, and errors look like `{"error": "not_open", "message": "…"}`.
 | `GET /auctions/:id/offers?round=` | tenant | Your own offers in that round, or else the latest |
 | `POST /auctions/:id/extend` | technician | A later `ends_at`, in the future and within 31 days of `starts_at` |
 | `POST /auctions/:id/shorten` | technician | An earlier `ends_at`, in the future and no earlier than the posted end |
-| `POST /auctions/:id/cancel` | technician | Cancels every round, until the cuts start or any meter has readings. Then it gets 409 `started` |
+| `POST /auctions/:id/cancel` | technician | Cancels every round, until the cuts start or any meter has readings |
 | `GET /auctions/:id/awards` | both\* | Each meter's `cut_kw`, `max_kw`, `parts` and `rate` (null if theirs differ), and once it's settled, its `payment` |
 | `PUT /auctions/:id/readings/:meter` | technician | `kw`, after the repair. The award then has a `provisional_payment` |
 | `GET /auctions/:id/readings/:meter` | both\* | What was entered |
@@ -120,47 +119,97 @@ Bodies are JSON, and errors look like `{"error": "not_open", "message": "…"}`.
 
 \* A technician sees them all. A tenant sees their own, and the auctions that they have a meter in.
 
-An offer or a withdrawal is for the open round. Send `?round=` to be sure which that is: any other
-whole number gets 409 `not_open`, after the 404 for an auction or a meter that isn't yours. Anything
-else there, even an empty value, gets 400.
+## Refusals
 
-A new round gets 409 with the first that applies of the auction's status unless it's `closed`,
-`started`, `round_open` and `too_many_rounds`, then 400 for a bad time or limit, and last 409
-`nothing_missing`. While a later round is open, readings and settling get 409 `round_open`.
+A 400 for a bad value names it in `field`, and a body that can't be read gets its 400 before any
+409. Each list below is in order, and a request gets the first refusal that applies. NOTES.md has
+the finer rules.
 
-An extension gets 409 with the auction's status unless it's `open` or `closed`, then 409
-`has_readings`, 400 for a bad `ends_at`, and 409 `overlap` if another auction has some of the time.
-Last, once the old end has passed, it gets 409 `has_award` if a meter with an award has gone to
-another tenant, and 409 `under_limit` if a limited zone has uncounted load. Those two name a meter
-to put back or delete first. Shortening has just the first three of those refusals.
+Making or withdrawing an offer is for the open round, and you can send `?round=` to be sure which
+that is. It gets:
+1. 400 if `?round=` isn't a whole number, even if it's empty.
+2. 404 if the auction or the meter isn't yours.
+3. 409 `not_open` if no round is open, or `?round=` names another.
 
-The largest auction has 2,000 meters, 1,000 limits and five rounds of 10 blocks for each meter, and
-each round closes within about a second. NOTES.md has the finer rules.
+Saving a meter gets these, among others:
+1. 409 `has_award` if another tenant has to cut there, for a repair that hasn't ended.
+2. 409 `under_limit` if it would have more normal use in a limited zone than the auction counted for
+   it there, which is 0 if it wasn't there. The message names the auction and the zone.
+3. 409 `in_auction` if an auction counted it in a limited zone, and it's changed or added again with
+   another room, row or `normal_kw` than the posted one. The message names the auction.
+
+Opening a round gets:
+1. 409 with the auction's status, unless that's `closed`.
+2. 409 `started`, `round_open` or `too_many_rounds`, in that order.
+3. 400 for a bad time or limit.
+4. 409 `nothing_missing` if every limit is met.
+5. 507 `memory`, which is also the last refusal for a new auction (see Memory).
+
+Extending or shortening gets:
+1. 409 with the auction's status, unless that's `open` or `closed`.
+2. 409 `has_readings` if any meter has readings.
+3. 400 for a bad `ends_at`.
+4. For an extension, 409 `overlap` if another auction has some of the time.
+5. For a late extension, 409 `has_award` if a meter with an award has gone to another tenant, and
+   then 409 `under_limit` if a limited zone has uncounted load. Each names a meter to put back or
+   delete first.
+
+Canceling gets 409 `started` once the cuts have started or any meter has readings. Readings and
+settling get 409 `round_open` while a later round is open.
+
+## Operating the server
+
+It listens on `HOST` and `PORT` (127.0.0.1:8080), and keeps its data in the folder `DATA` (data/).
+Set `HOSTS` to the names that it's reached by. Watch `/healthz`, which shows when closing is held up
+for any reason. Back up an earlier release's data before you start on it, since that release may not
+be able to open it afterward.
+
+The largest auction has 2,000 meters, 1,000 limits and five rounds of 10 blocks for each meter. Each
+of its rounds closes within about a second.
+
+### Memory
+
+All the data is kept in memory, within `STET_MEMORY` (such as `512M`, or else the machine's or the
+container's). Each saved auction of 2,000 meters takes about 0.25 MB for good, even if it's canceled,
+or 1.2 MB with the longest names. A round's offers and awards add up to 2 MB.
+
+So that every open round can close, a new auction or round gets 507 `memory` unless a **margin** is
+free below 70% of the limit. The margin is 10 KB for each meter of the largest open round, and 1 KB
+for each meter of every open round, counting the new one. That's 22 MB for one auction of 2,000
+meters, so 128M holds about 240 of them. Restart with more memory to post again.
 
 ## Limits of the service
 
-- Anyone may sign up, so technicians are trusted not to give meters to their own second accounts.
-- A wrong clock can still close or miss an auction, or allow canceling before there are readings.
-- There's no password reset, and an admin can't be removed.
+**Bidding**
 - Once a meter changes hands, its new tenant can't offer it in an auction that was already posted,
   and nor can the old one unless it's handed back.
 - In a zone that's short, every offer is accepted, so one watt at `max_price` lifts that round's
   rates there to `max_price`.
 - Technicians can read the rates and then cancel, at no cost, until the cuts start.
-- A stalled disk can show an award over a minute after the start, though it was decided in time.
 - Nothing more can be bought once the cuts start, even if a winner cuts nothing.
+
+**Extending and paying**
+- Tenants aren't notified of an extension, and only see it by reading the auction. After a late
+  extension, one who had stopped cutting has a shortfall for the time in between.
+- A meter that's lowered or moved after the old end, and before a late extension, is still paid
+  against its posted normal use.
 - Readings can be corrected but not deleted, so one that's entered too soon stops an extension. A
   wrong one is final once it's settled.
-- Tenants aren't notified of an extension, and only see it by reading the auction. If it comes after
-  the old end, one who had stopped cutting has a shortfall for the time in between.
-- A meter can be lowered or moved once its repair has ended. If the repair is then extended, its
-  tenant is still paid against the posted normal use.
-- Only a new auction or round is refused for want of memory. Other writes can use up the margin, and
-  an open round can then be missed.
-- The log needs a cap on its size, since anyone who signs up can add to it with refused writes.
+
+**Accounts and secrecy**
+- Anyone may sign up, so technicians are trusted not to give meters to their own second accounts.
+- There's no password reset, and an admin can't be removed.
 - A tenant may be able to work out a neighbor's normal use, though it's never shown. If a zone gets
   no offers, say, its limit plus its missing kilowatts is its normal use. Likewise, the fall in a
   zone's missing kilowatts shows what a later round bought there.
+- Offers stay sealed after closing, but a zone's price is that of someone's block.
+
+**The machine**
+- Other writes can use up the memory margin, as long lists of readings, sign-ups or idempotency keys
+  do. An open round can then be missed.
+- A stalled disk can show an award over a minute after the start, though it was decided in time.
+- A wrong clock can close or miss an auction, or allow canceling before there are readings.
+- The log needs a cap on its size, since anyone who signs up can add to it with refused writes.
 
 ## What's proved, and what isn't
 
@@ -187,7 +236,7 @@ These gaps apply throughout:
 - A block that's cheaper than its row's price is accepted in full, and a dearer one isn't accepted.
 - Each accepted kilowatt is in just one award, and a zone's cut is the total of the awards in it.
 
-**Proved of the other calculations** (src/payments.stet, terms.stet, extending.stet and closing.stet):
+**Proved of the other calculations** (src/payments.stet, terms.stet, extending.stet and health.stet):
 - Each part of an award pays its average credit × its rate × the hours. The credit is rounded down
   to a watt, and the money up to a cent.
 - What's delivered and what's short add up to the award, and what's delivered is no more than the
@@ -202,7 +251,7 @@ These gaps apply throughout:
   no earlier than the posted one.
 - Closing counts as late exactly when some round is open over 30 seconds after its `closes_at`.
 
-**Proved of what's saved,** by any route or job (`State.rules` in src/state.stet):
+**Proved of what's saved,** by any route or job (the rules in src/state/):
 - Only technicians change meters, post or cancel auctions, open rounds, move a repair's end, enter
   readings and settle. No technician is given a meter.
 - An auction keeps a copy of every meter as it was at posting, and its zones' normal use adds up
@@ -259,7 +308,7 @@ settling.stet and privacy.stet):
   several accounts, though.
 - There are at most 2,000 meters.
 
-**Only tested:**
+**Only tested** (src/scenes/, src/main.tests and test/):
 - That valid requests are accepted, that what's saved is what was sent, and that closing runs on
   time.
 - That the memory margin is enough, at four limits from 40M to 128M, and that `/healthz` gives 503
@@ -276,3 +325,6 @@ settling.stet and privacy.stet):
 - That someone with no meter can't tell that there's an auction.
 
 Whether the time that a reply takes gives anything away is neither proved nor tested.
+
+To check all of this, run `stet prove --thorough` and `stet test --thorough --scripts`. AGENTS.md
+says where a programmer should start.
