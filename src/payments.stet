@@ -77,6 +77,8 @@ pub fn pay(award: Award, normal_kw: Power, readings: Readings, length: Duration)
   var total = Payment { delivered_kw: 0, shortfall_kw: 0, amount: 0 }, from_kw: Kw = normal_kw
   for done, won in award.parts {
     invariant from_kw.units == normal_kw.units - watts_in(award.parts[..done])
+
+    // The prover can find this itself, but it shows why each part earns its own rate.
     invariant total.amount.units == range_list(0, done).sum(i => {
       cents_for(watts_delivered(award, i, normal_kw, readings), award.parts[i].rate, length)
     })

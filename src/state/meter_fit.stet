@@ -109,11 +109,7 @@ pub fn State.saving_gets_under_limit(self, name: Str, meter: Meter, now: Moment)
   }
 
   unfinished = @unfinished_auctions(now)
-  for done, id in unfinished {
-    invariant every i in 0..done {
-      every zone: Zone { not @has_uncounted_load(unfinished[i], zone, name, meter) }
-    }
-
+  for id in unfinished {
     posted = @posted_meters.get((id, name))
     found = @loads.read(id, loads => meter.zone_with_uncounted_load(posted, loads))
       else panic("an auction is posted with its loads")
@@ -137,9 +133,7 @@ pub fn State.saving_gets_in_auction(self, name: Str, meter: Meter, now: Moment) 
   }
 
   unfinished = @unfinished_auctions(now)
-  for done, id in unfinished {
-    invariant every i in 0..done { not @differs_from_posted(unfinished[i], name, meter) }
-
+  for id in unfinished {
     posted = @posted_meters.get((id, name)) else continue
     if meter.draws_like(posted) { continue }
     is_counted = @loads.read(id, loads => posted.is_in_limited_zone(loads))
